@@ -1,0 +1,102 @@
+// A job, and one attempt to run it. Times are totals and not dates, so setting the clock can't
+// disturb them.
+import json { Json }
+import time { Milliseconds }
+import ./curve { Curve, Memory }
+import ./history { Forecast, History, ProblemSize }
+import ./policy { Policy }
+
+pub const max_evictions = 2
+
+// Smaller changes than this are the noise of a process at rest.
+const least_growth = 1 << 20
+
+// A job still counts as growing for this many samples after it last grew.
+const growth_samples = 5
+
+// An evicted job was cut short, so it would probably have grown further.
+const outgrown_margin = 1.25
+
+pub type JobId = Int
+pub type UserId = Int
+
+pub data Job {
+  id: JobId,
+  owner: UserId,
+  method: Text,
+  size: ProblemSize,
+  checkpoint: Text? = none,  // an absolute path
+  waited: Milliseconds = 0s,
+  evictions: Size = 0,
+  peak: Memory = 0,  // over all of its runs
+}
+
+pub Job is Json
+
+// A protected job is never paused or evicted again.
+pub fn Job.is_protected(self) -> Bool { @evictions >= max_evictions }
+
+pub fn Job.forecast(self, past: History, rules: Policy) -> Forecast {
+  usual = past.forecast(@method, @size, rules.guess())
+  if @evictions == 0 { return usual }
+
+  :outgrown(max(usual.peak(), curve.scale(@peak, outgrown_margin)))
+}
+
+pub type StopReason = evicted | canceled | too_large
+
+pub type RunState = running | paused | stopping(StopReason)
+
+pub data Run {
+  job: Job,
+  state: RunState = :running,
+  held: Memory = 0,
+  shape: Curve = Curve.new(),
+  worked: Milliseconds = 0s,
+  paused_for: Milliseconds = 0s,
+  stopping_for: Milliseconds = 0s,
+  // These two are values that `worked` has had.
+  checkpointed_at: Milliseconds = 0s,
+  grew_at: Milliseconds? = none,
+  // The least that it has held since it last grew, so that slow growth adds up and is noticed.
+  low_mark: Memory = 0,
+}
+
+pub Run is Json
+
+// Takes in a sample, `elapsed` after the last one.
+pub fn Run.observe(edit self, elapsed: Duration, held: Memory) {
+  match @state {
+    :running => @worked += elapsed
+    :paused => @paused_for += elapsed
+    :stopping(_) => @stopping_for += elapsed
+  }
+
+  if held >= @low_mark + least_growth {
+    @grew_at = @worked
+    @low_mark = held
+  }
+
+  @low_mark = min(@low_mark, held)
+  @held = held
+  @job.peak = max(@job.peak, held)
+  @shape.record(@worked, held)
+}
+
+// Notes a checkpoint that was written `age` ago. A file's date can be wrong, so it's only trusted
+// to place the write within the `elapsed` since the last sample.
+pub fn Run.note_checkpoint(edit self, age: Duration, elapsed: Duration) {
+  @checkpointed_at = max(@checkpointed_at, @worked - max(min(age, elapsed), 0s))
+}
+
+// The working time that an eviction would waste.
+pub fn Run.unsaved_work(self) -> Duration { @worked - @checkpointed_at }
+
+pub fn Run.is_growing(self, rules: Policy) -> Bool {
+  @grew_at is some(at) and @worked - at < rules.interval * growth_samples
+}
+
+pub fn Run.is_stopping(self) -> Bool { @state is :stopping(_) }
+
+// Counts every run, since one that's paused or has been told to stop still has all of its memory.
+pub fn total_held(runs: [Run]) -> Int { runs.sum(run => run.held) }

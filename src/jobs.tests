@@ -1,0 +1,31 @@
+import ./samples { gb, job, run_of, standard }
+
+test "time that's spent paused isn't work" {
+  var run = Run { job: job(1) }
+  run.observe(10m, gb)
+  run.state = :paused
+  run.observe(1h, gb)
+  expect run.unsaved_work() == 10m and run.paused_for == 1h
+}
+
+test "a checkpoint saves the work before it, whatever date the file has" {
+  (age, unsaved) = each((20s, 20s), (-24h, 0s), (24h, 1m))
+  var run = run_of(job(1), 1, worked: 5h)
+  run.note_checkpoint(age, elapsed: 1m)
+  expect run.unsaved_work() == unsaved
+}
+
+test "slow growth is noticed, and a stall ends it" {
+  var run = run_of(job(1), 1)
+  run.observe(1s, gb + 600_000)
+  expect not run.is_growing(standard)
+  run.observe(1s, gb + 1_200_000)
+  expect run.is_growing(standard)
+  for _ in 0..5 { run.observe(1s, gb + 1_200_000) }
+  expect not run.is_growing(standard)
+}
+
+test "an evicted job is expected to need more than it reached" {
+  evicted = Job { ..job(1, evictions: 1), peak: 60 * gb }
+  expect evicted.forecast(History.new(), standard) == :outgrown(75 * gb)
+}

@@ -1,0 +1,21 @@
+// The operator's settings, and the lines that they draw across the budget.
+import ./curve { Memory }
+
+pub data Policy {
+  budget: Memory,
+  patience: Duration = 1h,  // how long a job may be overtaken, and how long one run may be paused
+  grace: Duration = 30s,    // between asking a job to stop and killing it
+  interval: Duration = 1s,  // between samples
+}
+
+// Jobs start only if they're predicted to stay under this together, and resume only under it.
+pub fn Policy.start_line(self) -> Memory { @budget * 85 / 100 }
+
+// Above this, growing jobs are paused.
+pub fn Policy.pause_line(self) -> Memory { @budget * 90 / 100 }
+
+// Above this, jobs are evicted. The rest of the budget is for what they allocate while they stop.
+pub fn Policy.evict_line(self) -> Memory { @budget * 95 / 100 }
+
+// What a method that has never finished is assumed to need. Two such jobs can run together.
+pub fn Policy.guess(self) -> Memory { @budget * 40 / 100 }
