@@ -1,0 +1,111 @@
+// Decides which waiting job may start, and says why each of the others may not.
+//
+// The future is cut into periods that get longer with distance. A job fits if, in every period that
+// it's expected to be running, its memory and everyone else's stay under the start line.
+import ./curve { Curve, Memory }
+import ./history { Forecast, History }
+import ./jobs { Job, JobId, Run, total_held }
+import ./policy { Policy }
+
+const period_count = 90
+
+// When each period begins, counted from now. The last one ends after three years.
+const period_starts: List<Duration> = lay_out_periods()
+
+fn lay_out_periods() -> List<Duration> {
+  var starts: List<Duration> = [0s], next = 250ms
+  for _ in 0..period_count {
+    starts.push(next)
+    next = next * 5 / 4
+  }
+
+  starts
+}
+
+// A run may go a quarter faster or slower than its curve says.
+fn need_on_curve(shape: Curve, worked: Duration, period: Int) -> Memory {
+  earliest = (worked + period_starts[period]) * 4 / 5
+  latest = (worked + period_starts[period + 1]) * 5 / 4
+  shape.peak_between(earliest, latest)
+}
+
+fn need_if_started(forecast: Forecast, period: Int) -> Memory {
+  if forecast is :learned(shape) { need_on_curve(shape, 0s, period) } else { forecast.peak() }
+}
+
+// Returns what a run is expected to hold in each period.
+fn expected_memory(run: Run, forecast: Forecast) -> List<Memory> {
+  if forecast is :learned(shape) and run.state is :running {
+    expected_now = need_on_curve(shape, run.worked, 0)
+    if expected_now > 0 and run.held <= expected_now {
+      return List.filled_by(period_count, period => need_on_curve(shape, run.worked, period))
+    }
+  }
+
+  // It has no curve, or is paused, early or overdue, so nobody knows when it will grow or end.
+  List.filled(period_count, max(forecast.peak(), run.held))
+}
+
+// In `after` from now, the job would need `needed` while the runs hold `taken`.
+pub data Shortage { after: Duration, needed: Memory, taken: Int }
+
+pub type Verdict =
+  | ready
+  | behind(JobId)           // That earlier job has waited too long to be overtaken.
+  | after_protected(JobId)  // That run is protected, and so is this job.
+  | no_room(Shortage)
+
+// Returns what all the runs together are expected to hold in each period.
+fn expected_totals(runs: [Run], past: History, rules: Policy) -> List<Int> {
+  var totals = List.filled(period_count, 0)
+  for run in runs {
+    for period, expected in expected_memory(run, run.job.forecast(past, rules)) {
+      totals[period] += expected
+    }
+  }
+
+  totals
+}
+
+// Returns the first period in which a job wouldn't fit. `held` is what the runs have right now.
+fn find_shortage(forecast: Forecast, held: Int, totals: [Int], limit: Memory) -> Shortage? {
+  for period, total in totals {
+    needed = need_if_started(forecast, period)
+    taken = if period == 0 { max(total, held) } else { total }
+    if (period == 0 or needed > 0) and taken + needed > limit {
+      return Shortage { after: period_starts[period], needed, taken }
+    }
+  }
+
+  none
+}
+
+// Returns a verdict for each waiting job, as if it were the only one to start. `waiting` is in the
+// order of submission.
+pub fn review(waiting: [Job], runs: [Run], past: History, rules: Policy) -> List<Verdict> {
+  held = total_held(runs)
+  totals = expected_totals(runs, past, rules)
+  protected_run = runs.first_where(run => run.job.is_protected())?.job.id
+  var verdicts = List<Verdict>(), overdue: JobId? = none
+  for job in waiting {
+    if overdue is some(earlier) {
+      verdicts.push(:behind(earlier))
+    } else if job.is_protected() and protected_run is some(other) {
+      // Two protected jobs could outgrow the budget together, with nobody left to evict. Holding
+      // back the queue wouldn't make the other one end sooner, so this job doesn't.
+      verdicts.push(:after_protected(other))
+    } else {
+      // Any job may try its luck on an empty machine, since the forecast may be too high.
+      shortage = if runs.is_empty() {
+        none
+      } else {
+        find_shortage(job.forecast(past, rules), held, totals, rules.start_line())
+      }
+
+      verdicts.push(if shortage is some(found) { :no_room(found) } else { :ready })
+      if job.waited >= rules.patience { overdue = job.id }
+    }
+  }
+
+  verdicts
+}

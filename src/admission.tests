@@ -1,0 +1,62 @@
+import ./jobs { RunState }
+import ./samples { balloon, gb, job, run_of, standard }
+
+fn known_methods() -> History {
+  var past = History.new()
+  past.learn("ccsd", 10, balloon(5, 60, 8h))
+  past.learn("quick", 10, balloon(40, 40, 1h))
+  past.learn("slow", 10, balloon(40, 40, 20h))
+  past.learn("tiny", 10, balloon(1, 1, 1h))
+  past.learn("huge", 10, balloon(90, 90, 1h))
+  past
+}
+
+fn verdicts(waiting: [Job], runs: [Run]) -> List<Verdict> {
+  review(waiting, runs, known_methods(), standard)
+}
+
+test "a job may use the room that another won't need until it's over" {
+  small_for_now = run_of(job(1, "ccsd"), 5, worked: 1h)
+  [quick, :no_room(slow)] = verdicts([job(2, "quick"), job(3, "slow")], [small_for_now]) else {
+    panic("the slow job would meet the balloon")
+  }
+
+  expect quick == :ready
+  expect 2h < slow.after < 5h and slow.taken == 69 * gb
+}
+
+test "a run that's paused, early or overdue is expected to reach its peak and stay there" {
+  run = each(
+    run_of(job(1, "ccsd"), 5, worked: 1h, state: :paused),
+    run_of(job(1, "ccsd"), 20, worked: 1h),
+    run_of(job(1, "ccsd"), 5, worked: 20h),
+  )
+  expect verdicts([job(2, "quick")], [run])[0] is :no_room(Shortage { after: 0s, .. })
+}
+
+test "a run's memory counts whatever its state" {
+  state = each(RunState.running, :paused, :stopping(:evicted))
+  expect verdicts([job(2, "tiny")], [run_of(job(1, "tiny"), 84, state: state)])[0] is :no_room(_)
+  expect verdicts([job(2, "tiny")], [run_of(job(1, "tiny"), 83, state: state)])[0] is :ready
+}
+
+test "only two unfamiliar jobs run together, even while they're small" {
+  expect verdicts([job(2)], [run_of(job(1), 0)])[0] is :ready
+  expect verdicts([job(3)], [run_of(job(1), 0), run_of(job(2), 0)])[0] is :no_room(_)
+}
+
+test "small jobs overtake a big one until its patience runs out" {
+  runs = [run_of(job(1, "tiny"), 1, worked: 1m)]
+  expect verdicts([job(2, "huge", waited: 59m), job(3, "tiny")], runs)[1] == :ready
+  expect verdicts([job(2, "huge", waited: 1h), job(3, "tiny")], runs)[1] == :behind(2)
+}
+
+test "a job that's predicted not to fit at all still runs alone" {
+  expect verdicts([job(1, "huge")], [])[0] == :ready
+}
+
+test "protected jobs take turns, without holding up the others" {
+  waiting = [job(2, "tiny", waited: 5h, evictions: 2), job(3, "tiny")]
+  expect verdicts(waiting, [run_of(job(1, "tiny", evictions: 2), 1)])
+    == [:after_protected(1), :ready]
+}
