@@ -1,0 +1,79 @@
+import ./samples { gb, job, run_of, standard }
+
+fn growing(take run: Run) -> Run { Run { ..run, grew_at: run.worked } }
+
+// Makes every change that's needed, and returns the states that result.
+fn settled(take runs: List<Run>) -> List<RunState> {
+  var changing = runs
+  while next_step(changing, standard) is some(step) { changing[step.at].state = step.state }
+  changing.map(run => run.state)
+}
+
+const evicted = RunState.stopping(:evicted)
+
+test "nothing happens under the pause line" {
+  expect settled([growing(run_of(job(1), 45)), growing(run_of(job(2), 45))]) == [:running, :running]
+}
+
+test "over the pause line, a growing job is paused and a steady one isn't" {
+  runs: List<Run> = [growing(run_of(job(1), 46, 9h)), run_of(job(2), 45)]
+  expect settled(runs) == [:paused, :running]
+}
+
+test "if all are growing, the one with the most to lose goes on" {
+  runs = [1h, 3h, 2h].map(worked => growing(run_of(job(1), 31, worked)))
+  expect settled(runs) == [:paused, :running, :paused]
+}
+
+test "a paused job's memory keeps the pressure on" {
+  paused = run_of(job(1), 60, 9h, :paused)
+  expect settled([paused, run_of(job(2), 26)]) == [:paused, :running]
+  expect settled([paused, run_of(job(2), 25)]) == [:running, :running]
+  expect settled([paused, growing(run_of(job(2), 20)), run_of(job(3), 11)])
+    == [:paused, :paused, :running]
+  expect settled([paused, run_of(job(2), 36)]) == [:paused, evicted]
+}
+
+test "a job that's left alone resumes, however tight it is" {
+  expect settled([growing(run_of(job(1), 93, state: :paused))]) == [:running]
+}
+
+test "a job doesn't wait forever for one that has stalled" {
+  tired = Run { ..growing(run_of(job(1), 50, state: :paused)), paused_for: 1h }
+  expect settled([tired, run_of(job(2), 42)]) == [:running, :running]
+}
+
+test "the victim is the one with the least work since its checkpoint" {
+  old_but_saved = Run { ..run_of(job(1), 48, 50h), checkpointed_at: 50h - 1m }
+  expect settled([old_but_saved, run_of(job(2), 48, 5m)]) == [evicted, :running]
+}
+
+test "several cheap jobs go before a costly one, but not if it has to go anyway" {
+  cheap: List<Run> = [run_of(job(1), 2, 1m), run_of(job(2), 2, 2m)]
+  expect settled(cheap + [run_of(job(3), 94, 9h)]) == [evicted, evicted, :running]
+  costly: List<Run> = [run_of(job(3), 50, 8h), run_of(job(4), 50, 9h)]
+  expect settled(cheap + costly) == [:running, :running, evicted, :running]
+}
+
+test "of two that cost the same, the larger goes" {
+  expect settled([run_of(job(1), 1), run_of(job(2), 60), run_of(job(3), 39, 9h)])
+    == [:running, evicted, :running]
+}
+
+test "a job that was evicted twice is left alone" {
+  protected = growing(run_of(job(1, evictions: 2), 48, 1s))
+  expect settled([protected, run_of(job(2), 44, 9h)]) == [:running, :running]
+  expect settled([protected, run_of(job(2), 48, 9h)]) == [:running, evicted]
+}
+
+test "a job that can't fit alone is stopped, and costs nobody else their work" {
+  expect settled([run_of(job(1), 96, 9h), run_of(job(2), 2)]) == [:stopping(:too_large), :running]
+}
+
+test "a job that ignores the request to stop is killed after its grace, or at the budget" {
+  stubborn = run_of(job(1), 50, state: evicted)
+  expect not must_kill(stubborn, 100 * gb, standard)
+  expect must_kill(stubborn, 101 * gb, standard)
+  expect must_kill(Run { ..stubborn, stopping_for: 30s }, 50 * gb, standard)
+  expect not must_kill(run_of(job(2), 50), 101 * gb, standard)
+}
