@@ -47,9 +47,8 @@ fn Curve.widen(edit self) {
   @slice = @slice * 2
 }
 
-// Returns a curve of the same length that's at `level` throughout.
-pub fn Curve.flattened(self, level: Memory) -> Curve {
-  Curve { slice: @slice, peaks: List.filled(@peaks.size, level) }
+pub fn flat(level: Memory, length: Duration) -> Curve {
+  Curve { slice: max(length, 1ms), peaks: [level] }
 }
 
 // Returns the same shape, for a calculation that takes so many times the time and the memory.

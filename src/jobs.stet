@@ -28,7 +28,8 @@ pub data Job {
   checkpoint: Text? = none,  // an absolute path
   waited: Milliseconds = 0s,
   evictions: Size = 0,
-  peak: Memory = 0,  // over all of its runs
+  worked_before: Milliseconds = 0s,  // in the runs that were evicted
+  peak: Memory = 0,                  // over all of its runs
 }
 
 pub Job is Json

@@ -1,0 +1,165 @@
+// Every job, and its way from the queue to its end. Nothing here touches the system.
+import json { Json }
+import ./admission { Verdict }
+import ./curve { Memory }
+import ./history { History, ProblemSize }
+import ./jobs { Job, JobId, Run, RunState, UserId }
+import ./policy { Policy }
+import ./pressure
+
+const ended_jobs_kept = 1000
+
+pub type Exit = exited(Int) | killed(Int) | cannot_start(Text)
+
+// What became of a run's command, once all of its processes are gone.
+pub type Ending =
+  | by_itself(Exit)
+  | interrupted  // It ended after it was asked to, so its exit code doesn't show that it finished.
+  | never_started  // The daemon failed before it gave the word.
+  | unknown  // The machine restarted, or the process that was watching it was killed.
+
+pub Ending is Json
+
+pub type Outcome = finished(Exit) | canceled | too_large | lost
+
+pub data EndedJob { job: Job, outcome: Outcome }
+
+// An operator is root, or the user that the daemon runs as.
+pub data Caller { user: UserId, is_operator: Bool = false }
+
+pub type CancelError = not_active | not_yours
+
+pub type Scheduler {
+  pub readonly next_id: JobId = 1,
+  pub readonly waiting: List<Job> = [],  // in the order of submission
+  pub readonly runs: List<Run> = [],
+  pub readonly ended: List<EndedJob> = [],
+  pub readonly past: History = History.new(),
+}
+
+pub Scheduler is Json
+
+pub fn Scheduler.new() -> Scheduler { Scheduler {} }
+
+pub fn Scheduler.submit(
+  edit self,
+  owner: UserId,
+  method: Str,
+  size: ProblemSize,
+  take checkpoint: Text?,
+) -> JobId {
+  id = @next_id
+  @next_id += 1
+  @waiting.push(Job { id, owner, method, size, checkpoint })
+  id
+}
+
+pub fn Scheduler.cancel(edit self, id: JobId, caller: Caller) {
+  if @waiting.find_where(job => job.id == id) is some(at) {
+    if not may_cancel(caller, @waiting[at]) { fail CancelError.not_yours }
+    job = @waiting.remove(at)
+    @close(job, :canceled)
+    return
+  }
+
+  at = @find_run(id) else fail CancelError.not_active
+  if not may_cancel(caller, @runs[at].job) { fail CancelError.not_yours }
+  @runs[at].state = :stopping(:canceled)
+}
+
+fn may_cancel(caller: Caller, job: Job) -> Bool { caller.is_operator or caller.user == job.owner }
+
+pub fn Scheduler.find_run(self, id: JobId) -> Size? { @runs.find_where(run => run.job.id == id) }
+
+pub fn Scheduler.verdicts(self, rules: Policy) -> List<Verdict> {
+  admission.review(@waiting, @runs, @past, rules)
+}
+
+// Turns the first waiting job that may start into a run, and returns it.
+pub fn Scheduler.start_next(edit self, rules: Policy) -> Job? {
+  at = try @verdicts(rules).find_where(verdict => verdict is :ready)
+  job = @waiting.remove(at)
+  @runs.push(Run { job })
+  job
+}
+
+// What was seen of one run. `checkpoint_age` is set if its checkpoint has been written since the
+// last sample.
+pub data Sample { held: Memory, checkpoint_age: Duration? = none }
+
+// Moves time on by `elapsed`, with a sample for each run, in order.
+pub fn Scheduler.observe(edit self, elapsed: Duration, samples: [Sample]) {
+  require samples.size == @runs.size
+
+  for edit job in @waiting { job.waited += elapsed }
+  for at, sample in samples {
+    @runs[at].observe(elapsed, sample.held)
+    if sample.checkpoint_age is some(age) { @runs[at].note_checkpoint(age, elapsed) }
+  }
+}
+
+// Makes one change that the runs' memory calls for, and returns it. Call it until there's none.
+pub fn Scheduler.relieve(edit self, rules: Policy) -> (JobId, RunState)? {
+  step = try pressure.next_step(@runs, rules)
+  @runs[step.at].state = step.state
+  (@runs[step.at].job.id, step.state)
+}
+
+// Ends the run at this position. Returns the job's outcome, or none if it's back in the queue.
+pub fn Scheduler.finish(edit self, at: Size, ending: Ending) -> Outcome? {
+  require at < @runs.size
+
+  run = @runs.remove(at)
+  outcome = outcome_of(run.state, ending)
+  if outcome is some(final) {
+    if final is :finished(:exited(0)) { @learn(run) }
+    @close(run.job, final)
+  } else if ending is :never_started {
+    @requeue(run.job)
+  } else {
+    @requeue(Job {
+      ..run.job,
+      evictions: run.job.evictions + 1,
+      worked_before: run.job.worked_before + run.worked,
+    })
+  }
+
+  outcome
+}
+
+fn outcome_of(state: RunState, ending: Ending) -> Outcome? {
+  if ending is :by_itself(exit) { return :finished(exit) }
+
+  match state {
+    :stopping(:canceled) => :canceled
+    :stopping(:too_large) => :too_large
+    :stopping(:evicted) => none
+    // A job that may have run to its end mustn't be started again.
+    :running | :paused => if ending is :never_started { none } else { :lost }
+  }
+}
+
+// The job goes back to its old place, and keeps the time that it has waited.
+fn Scheduler.requeue(edit self, take job: Job) {
+  at = @waiting.find_where(other => other.id > job.id) else @waiting.size
+  @waiting.insert(at, job)
+}
+
+fn Scheduler.close(edit self, take job: Job, outcome: Outcome) {
+  @ended.push(EndedJob { job, outcome })
+  if @ended.size > ended_jobs_kept { @ended.remove(0) }
+}
+
+fn Scheduler.learn(edit self, run: Run) {
+  job = run.job
+
+  // A run that resumed from a checkpoint shows only the end of the curve.
+  has_resumed = job.evictions > 0 and job.checkpoint is not none
+  shape = if has_resumed {
+    curve.flat(job.peak, job.worked_before + run.worked)
+  } else {
+    copy run.shape
+  }
+
+  @past.learn(job.method, job.size, shape)
+}

@@ -1,0 +1,68 @@
+import ./samples { gb, standard }
+
+const ann = Caller { user: 1000 }
+const success = Ending.by_itself(:exited(0))
+
+fn with_two_running() -> Scheduler {
+  var queue = Scheduler.new()
+  for _ in 0..3 { _ = queue.submit(ann.user, "ccsd", 10, "/scratch/chk") }
+  while queue.start_next(standard) is not none {}
+  queue
+}
+
+// Job 2 has just written a checkpoint, so it's the cheaper one.
+fn with_second_evicted() -> Scheduler {
+  var queue = with_two_running()
+  queue.observe(1h, [Sample { held: 48 * gb }, Sample { held: 48 * gb, checkpoint_age: 1m }])
+  expect queue.relieve(standard) == (2, :stopping(:evicted))
+  queue
+}
+
+test "an evicted job goes back to its place, and waits until it fits" {
+  var queue = with_second_evicted()
+  expect queue.finish(1, :interrupted) is none
+  expect queue.waiting.map(job => (job.id, job.evictions)) == [(2, 1), (3, 0)]
+  expect queue.verdicts(standard)[0] is :no_room(_)
+}
+
+test "a job that finishes before its eviction reaches it isn't run again" {
+  var queue = with_second_evicted()
+  expect queue.finish(1, success) == :finished(:exited(0))
+}
+
+test "a job whose end nobody saw is lost, and one that never started is requeued" {
+  var queue = with_two_running()
+  expect queue.finish(0, :unknown) == :lost
+  expect queue.finish(0, :never_started) is none
+  expect queue.waiting.map(job => (job.id, job.evictions)) == [(2, 0), (3, 0)]
+}
+
+test "only a success teaches" {
+  var queue = with_two_running()
+  queue.observe(1h, [Sample { held: gb }, Sample { held: 20 * gb }])
+  _ = queue.finish(0, :by_itself(:exited(1)))
+  expect queue.past.forecast("ccsd", 10, 5) == :unfamiliar(5)
+  _ = queue.finish(0, success)
+  expect queue.past.forecast("ccsd", 10, 5).peak() == 23 * gb
+}
+
+test "a job that resumed teaches its peak over all of its runs" {
+  var queue = with_second_evicted()
+  _ = queue.finish(1, :interrupted)
+  _ = queue.finish(0, :unknown)
+  expect queue.start_next(standard)?.id == 2
+  queue.observe(1m, [Sample { held: gb }])
+  _ = queue.finish(0, success)
+  :learned(shape) = queue.past.forecast("ccsd", 10, 5) else panic("not learned")
+  expect shape.peak_between(0s, 0s) > 48 * gb and shape.duration() >= 61m
+}
+
+test "a job is canceled by its owner or an operator, and nobody else" {
+  var queue = with_second_evicted()
+  expect queue.cancel(each(1, 3), Caller { user: 1001 }) fails :not_yours
+  expect queue.cancel(4, ann) fails :not_active
+  queue.cancel(3, Caller { user: 0, is_operator: true })
+  queue.cancel(2, ann)
+  expect queue.finish(1, :interrupted) == :canceled
+  expect queue.waiting.is_empty()
+}
