@@ -1,0 +1,156 @@
+// Runs generated mixes of calculations through the scheduler, a minute at a time, and looks for the
+// harm that its users would notice. The calculations are plain arithmetic.
+import ./jobs { JobId, total_held }
+import ./policy { Policy }
+import ./pressure
+import ./samples { gb }
+import ./scheduler { Sample, Scheduler }
+
+const rules = Policy { budget: 100 * gb, patience: 20m, grace: 3m, interval: 1m }
+
+type Method = ccsd | mp2
+type Shape = steady | balloon | spike
+type Minutes = Int where 1 <= it <= 40
+type PeakGb = Int where 1 <= it <= 110
+
+// A method's name says nothing about its memory here, so the forecasts are often badly wrong.
+data Calculation {
+  method: Method,
+  shape: Shape,
+  minutes: Minutes,
+  peak_gb: PeakGb,
+  checkpoints: Bool = false,
+  is_stubborn: Bool = false,
+}
+
+type Workload = List<Calculation> where it.size <= 12
+
+fn Calculation.held_gb(self, minute: Int) -> Int {
+  match @shape {
+    :steady => @peak_gb
+    :balloon => max(1, @peak_gb * (2 * minute - @minutes) / @minutes)
+    :spike => if @minutes / 2 <= minute <= @minutes / 2 + 3 { @peak_gb } else { 1 }
+  }
+}
+
+data Progress {
+  plan: Calculation,
+  minute: Int = 0,
+  saved: Int = 0,
+  starts: Int = 0,
+  minutes_paused: Int = 0,
+}
+
+type Workstation {
+  queue: Scheduler = Scheduler.new(),
+  progress: Map<JobId, Progress> = Map(),
+  evictions: Int = 0,
+}
+
+fn Workstation.submit(edit self, plan: Calculation) -> JobId {
+  id = @queue.submit(1000, plan.method.name, 10, none)
+  @progress[id] = Progress { plan }
+  id
+}
+
+fn Workstation.of(self, id: JobId) -> Progress { @progress.get(id) else panic("it was submitted") }
+
+fn Workstation.pass_minute(edit self) {
+  @end_runs()
+  @sample_runs()
+  while @queue.relieve(rules) is some((_, state)) {
+    if state is :stopping(:evicted) { @evictions += 1 }
+  }
+
+  expect total_held(@queue.runs.filter(run => not run.is_stopping())) <= 95 * gb
+  expect @queue.runs.is_empty() or @queue.runs.any(run => run.state is not :paused)
+  while @queue.start_next(rules) is some(job) {
+    expect total_held(@queue.runs) <= 85 * gb
+    edit progress = @progress.get(job.id) else panic("it was submitted")
+    progress.starts += 1
+    progress.minute = progress.saved
+  }
+}
+
+fn Workstation.end_runs(edit self) {
+  held = total_held(@queue.runs)
+  for at in reverse 0..@queue.runs.size {
+    run = copy @queue.runs[at]
+    progress = @of(run.job.id)
+    if run.is_stopping() {
+      if not progress.plan.is_stubborn or pressure.must_kill(run, held, rules) {
+        _ = @queue.finish(at, :interrupted)
+      }
+    } else if run.state is :running and progress.minute >= progress.plan.minutes {
+      _ = @queue.finish(at, :by_itself(:exited(0)))
+    }
+  }
+}
+
+fn Workstation.sample_runs(edit self) {
+  var samples = List<Sample>()
+  for run in @queue.runs {
+    edit progress = @progress.get(run.job.id) else panic("it was submitted")
+    if run.state is :paused { progress.minutes_paused += 1 }
+    if run.state is :running { progress.minute += 1 }
+    saves = run.state is :running and progress.plan.checkpoints and progress.minute % 5 == 0
+    if saves { progress.saved = progress.minute }
+    samples.push(Sample {
+      held: progress.plan.held_gb(progress.minute) * gb,
+      checkpoint_age: if saves { 0s } else { none },
+    })
+  }
+
+  @queue.observe(1m, samples)
+}
+
+fn Workstation.drain(edit self) {
+  for _ in 0..3000 {
+    if @queue.waiting.is_empty() and @queue.runs.is_empty() { return }
+    @pass_minute()
+  }
+
+  panic("some job never ended")
+}
+
+test "every job that can fit finishes, after two evictions at most" (workload: Workload) {
+  var machine = Workstation {}
+  for plan in workload { _ = machine.submit(plan) }
+  machine.drain()
+  expect machine.queue.ended.size == workload.size
+  for ended in machine.queue.ended {
+    progress = machine.of(ended.job.id)
+    expect ended.outcome
+      == if progress.plan.peak_gb > 95 { :too_large } else { :finished(:exited(0)) }
+    expect progress.starts <= 3 and progress.minutes_paused <= 40
+  }
+}
+
+test "a big job gets its turn in an endless stream of small ones" {
+  small = Calculation { method: :mp2, shape: :steady, minutes: 10, peak_gb: 10 }
+  big = Calculation { method: :ccsd, shape: :steady, minutes: 10, peak_gb: 80 }
+  var machine = Workstation {}
+  for plan in [small, big] { _ = machine.submit(plan) }
+  machine.drain()
+
+  _ = machine.submit(small)
+  id = machine.submit(big)
+  for minute in 0..35 {
+    if minute % 3 == 0 { _ = machine.submit(small) }
+    machine.pass_minute()
+    if minute == 19 { expect machine.of(id).starts == 0 }
+  }
+
+  expect machine.of(id).starts == 1
+}
+
+test "once a balloon has been seen, its like are kept apart" {
+  plan = Calculation { method: :ccsd, shape: :balloon, minutes: 40, peak_gb: 70 }
+  var machine = Workstation {}
+  _ = machine.submit(plan)
+  machine.drain()
+  for _ in 0..5 { _ = machine.submit(plan) }
+  machine.drain()
+  expect machine.evictions == 0
+    and machine.progress.all((_, progress) => progress.minutes_paused == 0)
+}
