@@ -1,0 +1,32 @@
+// Works out which processes belong to a job.
+import json { Json }
+
+// Linux reuses a process number, but never together with the same start time before a reboot.
+pub data ProcessId { pid: Pid, started: Int }
+
+pub ProcessId is Json
+
+// Process 1 is init, which is never a job's.
+pub type Pid = Int where it > 1
+
+pub data Seen { id: ProcessId, parent: Int, is_stopped: Bool = false }
+
+// Returns those of `known` that are still alive, and all of their descendants.
+pub fn family(alive: [Seen], known: [ProcessId]) -> List<Seen> {
+  var members = alive.filter(process => known.has(process.id)), next = 0
+  while next < members.size {
+    parent = members[next].id
+    for process in alive {
+      if is_child(process, parent) and not members.has(process) { members.push(process) }
+    }
+
+    next += 1
+  }
+
+  members
+}
+
+// /proc isn't read in an instant, so a parent's number may have passed to a younger process.
+fn is_child(process: Seen, parent: ProcessId) -> Bool {
+  process.parent == parent.pid and process.id.started >= parent.started
+}

@@ -1,0 +1,93 @@
+// Reads /proc. Any process may exit between two reads, and that isn't an error.
+import io
+import ./curve { Memory }
+import ./processes { Pid, ProcessId, Seen }
+
+// Changes at each boot.
+pub fn boot_id() -> Text { copy io.read_text("/proc/sys/kernel/random/boot_id").trim() }
+
+// Returns every live process. It fails rather than leave one out, which would look like its end.
+pub fn scan() -> List<Seen> {
+  var alive = List<Seen>()
+  for name in io.list_names("/proc") {
+    pid = Pid.of(name.to_int() else continue) else continue
+    if look_up(pid) is some(process) { alive.push(process) }
+  }
+
+  alive
+}
+
+pub fn look_up(pid: Pid) -> Seen? { parse_stat(pid, try read_entry(pid, "stat")) }
+
+// Returns none if the process is gone, or hidden from this user.
+fn read_entry(pid: Pid, name: Str) -> List<u8>? {
+  io.read("/proc/{pid}/{name}") catch e {
+    if e.reason is :missing | :denied or not io.exists("/proc/{pid}") { return none }
+    fail e
+  }
+}
+
+// Returns none for a process that has exited and is waiting to be reaped.
+fn parse_stat(pid: Pid, stat: [u8]) -> Seen? {
+  // A process chooses its own name, which may have spaces and parentheses, so count from its end.
+  (_, after_name) = stat.cut_last(')')
+  fields = (try after_name).words().list()
+  state = try fields.get(0)
+  threads = try fields.get(17)?.to_int()
+
+  // It also shows as a zombie if its first thread has exited and the others work on.
+  if state == "X" or (state == "Z" and threads <= 1) { return none }
+
+  id = ProcessId { pid, started: try fields.get(19)?.to_int() }
+  Seen { id, parent: try fields.get(1)?.to_int(), is_stopped: state == "T" }
+}
+
+// Returns the memory that these processes hold, in RAM or swap. Pages of ordinary files are left
+// out, since the kernel can take those back.
+pub fn memory_of(members: [ProcessId]) -> Int {
+  var sizes = List<Int>()
+  for member in members {
+    sizes.push(counted(member.pid, "status", ["RssAnon", "RssShmem", "VmSwap"]) else 0)
+  }
+
+  // Those figures count a shared page once for each process. Dividing it among them makes the
+  // kernel walk every page, which is only worth it if more than one process is large.
+  total = sizes.sum()
+  if (total - (sizes.max() else 0)) * 16 <= total { return total }
+
+  var shares = 0
+  for at, member in members {
+    shares += counted(member.pid, "smaps_rollup", ["Pss_Anon", "Pss_Shmem", "SwapPss"])
+      else sizes[at]
+  }
+
+  shares
+}
+
+// Adds up these lines of a file. Returns none if any is missing.
+fn counted(pid: Pid, file: Str, names: [Str]) -> Int? {
+  text = try read_entry(pid, file)
+  var bytes = 0
+  for name in names {
+    kilobytes = try field(text, name)?.words().first()?.to_int()
+    bytes += Memory(kilobytes * 1024)
+  }
+
+  bytes
+}
+
+// Returns what follows the colon on the line with this name.
+fn field(text: [u8], name: Str) -> [u8]? {
+  for line in text.split('\n') {
+    (label, value) = line.cut(':')
+    if label == name { return value }
+  }
+
+  none
+}
+
+// Returns whether the process was started with this entry, NAME=VALUE, in its environment.
+pub fn has_variable(pid: Pid, entry: Str) -> Bool {
+  environment = read_entry(pid, "environ") else return false
+  environment.split(0).any(each => each == entry)
+}

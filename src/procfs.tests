@@ -1,0 +1,58 @@
+import system { FakeDisk }
+
+with Fs, Disk, FileInfo, FileControl = FakeDisk.new()
+
+fn put(path: Str, text: Str) { Fs.files["/proc/{path}"] = copy text.bytes }
+
+fn stat(name: Str, state: Str, threads: Int = 1) -> Text {
+  "40 ({name}) {state} 7 40 40 0 -1 4194304 114 0 0 0 0 0 0 0 20 0 {threads} 0 22829 519741440 415\n"
+}
+
+const forty = ProcessId { pid: 40, started: 22_829 }
+
+test "a process can't pose as another by its name" {
+  name = each("g16", "a b", ") Z 1 (", "x\ny")
+  expect parse_stat(40, stat(name, "S")) == Seen { id: forty, parent: 7 }
+}
+
+test "a zombie is gone, unless it still has threads" {
+  expect parse_stat(40, stat("g16", "Z")) is none
+  expect parse_stat(40, stat("g16", "Z", threads: 3)) is not none
+}
+
+test "a scan skips what isn't a process, and a process that has just exited" {
+  put("40/stat", stat("g16", "T"))
+  put("41/status", "")
+  put("meminfo", "")
+  expect scan() == [Seen { id: forty, parent: 7, is_stopped: true }]
+}
+
+fn put_memory(pid: Pid, private_kb: Int, shared_kb: Int, sharers: Int) -> ProcessId {
+  put(
+    "{pid}/status",
+    "RssAnon:\t {private_kb} kB\nRssFile:\t 999 kB\nRssShmem:\t {shared_kb} kB\nVmSwap:\t 1 kB\n",
+  )
+  put(
+    "{pid}/smaps_rollup",
+    "Pss_Anon: {private_kb} kB\nPss_Shmem: {shared_kb / sharers} kB\nSwapPss: 1 kB\n",
+  )
+  ProcessId { pid, started: 1 }
+}
+
+test "memory includes swap but not files, and a process that's gone holds none" {
+  expect memory_of([put_memory(10, 500, 20, 1), forty]) == 521 * 1024
+}
+
+test "memory that workers share is counted once" {
+  workers = [put_memory(10, 99, 1000, 2), put_memory(11, 99, 1000, 2)]
+  expect memory_of(workers) == 1200 * 1024
+
+  // Where the shares can't be read, too much is safer than too little.
+  _ = Fs.files.swap_remove("/proc/11/smaps_rollup")
+  expect memory_of(workers) == 1700 * 1024
+}
+
+test "a variable has to match as a whole" {
+  put("40/environ", "A=1\0RUN=abc\0")
+  expect has_variable(40, "RUN=abc") and not has_variable(40, "RUN=ab")
+}
