@@ -1,0 +1,136 @@
+// A keeper is a small process that starts one run and outlives the daemon if it has to. It adopts
+// the run's orphans, so that all of the run's processes stay below it, and saves how the run ended.
+//
+// It does nothing until a whole Launch has arrived on its input. The daemon sends that only once it
+// has saved who the keeper is, so there's never a run that the next daemon doesn't know of.
+import error
+import exec
+import file_details
+import io
+import json { Json }
+import sockets { SignalQueue }
+import system
+import tasks
+import unix
+import ./jobs { JobId }
+import ./layout { Layout }
+import ./scheduler { Ending, Exit }
+
+// Holds the run's token in its processes, so that they can be found even if the keeper is killed.
+pub const token_variable = "MEMSCHED_RUN"
+
+// Tells a keeper that its run is about to be asked to stop.
+pub const stop_notice = unix.SignalKind.usr1
+
+pub type Words = List<Text> where it.size > 0, "a command is needed"
+pub type Umask = Int where 0 <= it <= 0o777
+
+// Who submitted a job, according to the kernel.
+pub data Account { user: u32, group: u32, groups: List<u32> = [], umask: Umask = 0o022 }
+
+pub data Invocation { words: Words, folder: Text, environment: Map<Text, Text> = Map() }
+
+pub data Order { account: Account, invocation: Invocation }
+
+pub data Launch { id: JobId, order: Order }
+
+pub Invocation is Json
+pub Order is Json
+pub Launch is Json
+
+pub fn keep(folders: Layout, token: Str) {
+  // Catching the polite signals keeps one that's meant for the daemon from losing an exit code.
+  sockets.receive_signals([:chld, stop_notice, :term, :int, :hup], signals => {
+    if json.try_decode<Launch>(io.read_stdin().utf8_lossy()) is some(launch) {
+      ending = run(folders, token, launch, signals) catch e { :by_itself(:cannot_start("{e}")) }
+      save_ending(folders.ending(token), ending)
+    } else {
+      io.save(folders.ending(token), json.encode(Ending.never_started))
+    }
+  })
+}
+
+// Fails only if the command didn't start.
+fn run(folders: Layout, token: Str, launch: Launch, signals: SignalQueue) -> Ending {
+  if Exec.adopt_orphans() is :failed(cause) { fail error.other("can't adopt orphans: {cause}") }
+
+  log = folders.log(launch.id)
+  file_details.append(log, "", 0o600)
+  if launch.order.account.user != Process.user() {
+    file_details.chown(log, Int(launch.order.account.user), none)
+  }
+
+  wait_for_all(start(launch.order, log, token), signals)
+}
+
+fn start(order: Order, log: Path, token: Str) -> exec.ChildId {
+  // env enters the folder and looks for the program, so that both are done with the owner's rights.
+  arguments: List<Text> = ["-C", order.invocation.folder, "--"]
+  command = exec.any_program("/usr/bin/env", arguments + order.invocation.words)
+  options = exec.Start {
+    output: :file(log, :append),
+    error: :file(log, :append),
+    group: :new_group,
+    user: user_to_become(order.account, Process.user()),
+    settings: [exec.unset("*")],
+    env: variables(order.invocation.environment, token),
+  }
+
+  // It's detached so that the calculation goes on if this process is killed.
+  own_umask = ProcessControl.umask(order.account.umask)
+  started = exec.start_detached(command, options)
+  _ = ProcessControl.umask(own_umask)
+  match started {
+    :started(child) => child
+    :not_runnable => fail error.other("the command can't be passed to /usr/bin/env")
+    :failed(cause) => fail error.other("{cause}")
+  }
+}
+
+fn user_to_become(account: Account, current: Int) -> exec.User? {
+  if account.user == current { return none }
+  exec.User { id: account.user, group: account.group, groups: account.groups.map(id => Int(id)) }
+}
+
+fn variables(environment: Map<Text, Text>, token: Str) -> List<exec.Variable> {
+  var all = copy environment
+  all[token_variable] = token
+  all.map((name, value) => exec.Variable { name: system.any_setting(name), value })
+}
+
+// A run lasts until its last process is gone, since a script may leave its calculation running.
+fn wait_for_all(child: exec.ChildId, signals: SignalQueue) -> Ending {
+  var is_interrupted = false
+  loop {
+    while Exec.reap() is :exited(_, _) | :killed(_, _) {}
+    if Exec.has_ended(child) and has_no_orphans() { break }
+    if signals.next(1s) == stop_notice { is_interrupted = true }
+  }
+
+  // The notice is sent before the signal that ends the run, but may be further back in the queue.
+  while signals.next(10ms) is some(signal) {
+    if signal == stop_notice { is_interrupted = true }
+  }
+
+  if is_interrupted { return :interrupted }
+  match exec.wait_for_end(child) {
+    :exited(code) => :by_itself(:exited(code))
+    :killed(signal) => :by_itself(:killed(signal))
+    :gone | :timed_out => :unknown
+  }
+}
+
+// An orphan that has only just exited may have left another that wasn't listed yet.
+fn has_no_orphans() -> Bool { Exec.adopted() is :ok([]) and Exec.unreaped() is :ok([]) }
+
+// Calculations often fill the disk. That's worth waiting out, as nobody else knows the ending.
+fn save_ending(path: Path, ending: Ending) {
+  loop {
+    io.save(path, json.encode(ending)) catch io.Error { reason: :full, .. } {
+      _ = tasks.sleep(1s)
+      continue
+    }
+
+    return
+  }
+}

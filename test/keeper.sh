@@ -1,0 +1,32 @@
+#!/bin/sh
+# Plays the daemon's part with a real keeper.
+set -eu
+. "$(dirname "$0")/helpers.sh"
+mkdir -p state/logs state/private/endings work
+
+# launch ID SCRIPT
+launch() {
+  printf '{"id":%s,"order":{"account":{"user":%s,"group":%s,"umask":63},' "$1" "$(id -u)" "$(id -g)"
+  printf '"invocation":{"words":["sh","-c","%s"],"folder":"%s/work","environment":{"A":"b"}}}}' "$2" "$PWD"
+}
+ended() { test "$(cat "state/private/endings/$1.json")" = "$2"; }
+
+# The command gets its owner's folder, variables and umask, and leads a process group.
+launch 1 'echo $A$B $(umask) $(($(cut -d\\  -f5 /proc/$$/stat) - $$)); touch here; exit 3' |
+  B=secret "$PROGRAM" --dir state keep one
+ended one '{"by_itself":{"exited":3}}'
+test "$(cat state/logs/1.log)" = 'b 0077 0'
+test -e work/here
+
+# The run isn't over until a process that escaped to a session of its own has ended.
+launch 2 "setsid sh -c 'sleep 0.5; touch late' &" | "$PROGRAM" --dir state keep two
+test -e work/late
+
+# A daemon that dies partway through giving the word starts nothing.
+launch 3 'touch never' | head -c -1 | "$PROGRAM" --dir state keep three
+ended three '"never_started"'
+test ! -e work/never
+
+# A command that exits with 0 once it has been asked to stop hasn't finished its work.
+launch 4 'kill -USR1 $PPID' | "$PROGRAM" --dir state keep four
+ended four '"interrupted"'
