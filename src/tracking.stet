@@ -1,0 +1,93 @@
+// Follows one run's processes, and is the only place that signals any.
+import io
+import json { Json }
+import system { FileTime }
+import unix { SignalKind }
+import ./jobs { RunState }
+import ./keeper
+import ./processes { ProcessId, Seen }
+import ./procfs
+
+pub type Tracker {
+  pub readonly token: Text,
+  keeper: ProcessId,
+  has_keeper: Bool = true,
+  members: List<Seen> = [],  // as of the last scan, without the keeper
+  asked_to_stop: List<ProcessId> = [],
+  checkpoint_date: FileTime? = none,
+}
+
+pub Tracker is Json
+
+pub fn Tracker.new(token: Str, keeper_id: ProcessId, checkpoint: Str?) -> Tracker {
+  // A checkpoint that's already there holds none of this run's work.
+  Tracker { token, keeper: keeper_id, checkpoint_date: date_of(checkpoint) }
+}
+
+// Finds the run's processes among those that are alive.
+pub fn Tracker.refresh(edit self, alive: [Seen]) {
+  var known = @members.map(member => member.id)
+  known.push(@keeper)
+  @has_keeper = alive.any(process => process.id == @keeper)
+  if not @has_keeper { known.append(@marked(alive)) }
+  @members = processes.family(alive, known).filter(process => process.id != @keeper)
+}
+
+// Without a keeper, orphans go to init, and only their environment shows whose they are.
+fn Tracker.marked(self, alive: [Seen]) -> List<ProcessId> {
+  var found = List<ProcessId>()
+  for process in alive {
+    if process.id.started < @keeper.started { continue }
+    if procfs.has_variable(process.id.pid, "{keeper.token_variable}={@token}") {
+      found.push(process.id)
+    }
+  }
+
+  found
+}
+
+pub fn Tracker.is_over(self) -> Bool { not @has_keeper and @members.is_empty() }
+
+pub fn Tracker.memory(self) -> Int { procfs.memory_of(@members.map(member => member.id)) }
+
+// Returns the checkpoint's age, if it has been written since the last call.
+pub fn Tracker.new_checkpoint(edit self, checkpoint: Str?) -> Duration? {
+  date = try date_of(checkpoint)
+  if @checkpoint_date == date { return none }
+  @checkpoint_date = date
+  Clock.now() - date.moment()
+}
+
+// A checkpoint that's empty or can't be seen isn't counted on to have saved anything.
+fn date_of(checkpoint: Str?) -> FileTime? {
+  found = try (io.stat(system.any_path(try checkpoint)) catch _ { none })
+  if found.size > 0 { found.modified } else { none }
+}
+
+// Sends the signals that bring the processes into this state. It's called after every scan, so it
+// catches a process that was forked just before its parent's signal, and whatever a crash left
+// half done.
+pub fn Tracker.enforce(edit self, state: RunState, must_kill: Bool) {
+  if state is :stopping(_) and @has_keeper { send(@keeper, keeper.stop_notice) }
+  for member in @members {
+    if must_kill {
+      send(member.id, :kill)
+    } else if state is :paused {
+      if not member.is_stopped { send(member.id, :stop) }
+    } else {
+      // Many programs take a second SIGTERM as an order to quit without saving.
+      if state is :stopping(_) and not @asked_to_stop.has(member.id) {
+        send(member.id, :term)
+        @asked_to_stop.push(member.id)
+      }
+
+      if member.is_stopped { send(member.id, :cont) }
+    }
+  }
+}
+
+// The kernel delivers it only if the process with that number still has that start time. If it
+// fails for another reason, the next scan shows that nothing changed.
+fn send(process: ProcessId, signal: SignalKind) {
+  _ = ProcessControl.signal_exact(process.pid, process.started, signal)
+}

@@ -1,0 +1,62 @@
+import system { FakeDisk }
+import unix { FakeProcess }
+import ./processes { Pid }
+
+with Fs, Disk, FileInfo, FileControl = FakeDisk.new(), Process, ProcessControl = FakeProcess.new()
+
+fn seen(pid: Pid, parent: Int, started: Int = 100, is_stopped: Bool = false) -> Seen {
+  Seen { id: ProcessId { pid, started }, parent, is_stopped }
+}
+
+// The keeper is process 10.
+fn tracker_of(alive: [Seen]) -> Tracker {
+  var tracker = Tracker.new("abc", seen(10, 1).id, "/chk")
+  tracker.refresh(alive)
+  tracker
+}
+
+fn sent() -> Text {
+  ProcessControl.signal_exact.calls.map(call => "{call.args.what} {call.args.pid}").join(", ")
+}
+
+test "pausing and resuming reach the processes that need it, and leave the keeper alone" {
+  (state, signals) = each((RunState.paused, "stop 11"), (RunState.running, "cont 12"))
+  var tracker = tracker_of([seen(10, 1), seen(11, 10), seen(12, 11, is_stopped: true), seen(13, 1)])
+  tracker.enforce(state, must_kill: false)
+  expect sent() == signals
+}
+
+test "a paused process is woken to hear that it should stop, and is asked just once" {
+  var tracker = tracker_of([seen(10, 1), seen(11, 10, is_stopped: true)])
+  tracker.enforce(:stopping(:evicted), must_kill: false)
+  tracker.refresh([seen(10, 1), seen(11, 10)])
+  tracker.enforce(:stopping(:evicted), must_kill: false)
+  tracker.enforce(:stopping(:evicted), must_kill: true)
+  expect sent() == "usr1 10, term 11, cont 11, usr1 10, usr1 10, kill 11"
+}
+
+test "strangers that have inherited a run's numbers get no signal" {
+  var tracker = tracker_of([seen(10, 1), seen(11, 10)])
+  tracker.refresh([seen(10, 1, started: 900), seen(11, 10, started: 901)])
+  tracker.enforce(:stopping(:canceled), must_kill: true)
+  expect tracker.is_over() and sent() == ""
+}
+
+test "without its keeper, a run's processes are found by their token" {
+  Fs.files["/proc/20/environ"] = copy "MEMSCHED_RUN=abc\0".bytes
+  Fs.files["/proc/30/environ"] = copy "MEMSCHED_RUN=other\0".bytes
+  tracker = tracker_of([seen(20, 1), seen(21, 20), seen(30, 1)])
+  expect tracker.members == [seen(20, 1), seen(21, 20)] and not tracker.is_over()
+}
+
+test "a checkpoint counts once each time it's written, unless it's left over or empty" {
+  io.save("/chk", "old")
+  var tracker = tracker_of([])
+  expect tracker.new_checkpoint("/chk") is none
+  Fs.time += 1_000_000_000
+  io.save("/chk", "")
+  expect tracker.new_checkpoint("/chk") is none
+  io.save("/chk", "new")
+  expect tracker.new_checkpoint("/chk") is not none
+  expect tracker.new_checkpoint("/chk") is none
+}
