@@ -56,6 +56,7 @@ pub data Run {
   worked: Milliseconds = 0s,
   paused_for: Milliseconds = 0s,
   stopping_for: Milliseconds = 0s,
+  unwatched: Milliseconds = 0s,  // while the daemon was down
   // These two are values that `worked` has had.
   checkpointed_at: Milliseconds = 0s,
   grew_at: Milliseconds? = none,

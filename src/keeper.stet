@@ -35,7 +35,7 @@ pub data Order { account: Account, invocation: Invocation }
 pub data Launch { id: JobId, order: Order }
 
 pub Invocation is Json
-pub Order is Json
+pub Order is Json { is_saved = true }
 pub Launch is Json
 
 pub fn keep(folders: Layout, token: Str) {

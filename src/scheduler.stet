@@ -18,7 +18,7 @@ pub type Ending =
   | never_started  // The daemon failed before it gave the word.
   | unknown  // The machine restarted, or the process that was watching it was killed.
 
-pub Ending is Json
+pub Ending is Json { is_saved = true }
 
 pub type Outcome = finished(Exit) | canceled | too_large | lost
 
@@ -98,6 +98,10 @@ pub fn Scheduler.observe(edit self, elapsed: Duration, samples: [Sample]) {
   }
 }
 
+pub fn Scheduler.note_downtime(edit self, time: Duration) {
+  for edit run in @runs { run.unwatched += time }
+}
+
 // Makes one change that the runs' memory calls for, and returns it. Call it until there's none.
 pub fn Scheduler.relieve(edit self, rules: Policy) -> (JobId, RunState)? {
   step = try pressure.next_step(@runs, rules)
@@ -152,6 +156,7 @@ fn Scheduler.close(edit self, take job: Job, outcome: Outcome) {
 
 fn Scheduler.learn(edit self, run: Run) {
   job = run.job
+  if run.unwatched > run.worked / 20 { return }  // Its peak may have been missed.
 
   // A run that resumed from a checkpoint shows only the end of the curve.
   has_resumed = job.evictions > 0 and job.checkpoint is not none

@@ -46,6 +46,15 @@ test "only a success teaches" {
   expect queue.past.forecast("ccsd", 10, 5).peak() == 23 * gb
 }
 
+test "a run teaches nothing if the daemon was down for much of it" {
+  (downtime, teaches) = each((1m, true), (10m, false))
+  var queue = with_two_running()
+  queue.note_downtime(downtime)
+  queue.observe(1h, [Sample { held: gb }, Sample { held: gb }])
+  _ = queue.finish(0, success)
+  expect (queue.past.forecast("ccsd", 10, 5) is :learned(_)) == teaches
+}
+
 test "a job that resumed teaches its peak over all of its runs" {
   var queue = with_second_evicted()
   _ = queue.finish(1, :interrupted)

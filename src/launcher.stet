@@ -1,0 +1,71 @@
+// Starts keepers, in two steps, so that the daemon can save in between.
+import exec
+import json
+import net
+import system
+import ./keeper { Launch }
+import ./layout { Layout }
+import ./processes { Pid, ProcessId }
+import ./procfs
+
+pub port Keepers {
+  // Starts a keeper, which waits to be released or dismissed.
+  spawn(token: Str) within 1m -> waiting(ProcessId) | failed(Text)
+
+  // Tells the waiting keeper what to run. Its ending will say whether it heard.
+  release(launch: Launch) within 10s -> done
+
+  // Makes the waiting keeper exit with nothing done, as the daemon's death would.
+  dismiss()
+
+  // Collects the keepers that have exited.
+  reap()
+}
+
+pub type Launcher { folders: Layout, gate: net.ConnId? = none }
+
+pub fn Launcher.new(take folders: Layout) -> Launcher { Launcher { folders } }
+
+pub Launcher is Keepers {
+  fn spawn(edit self, token: Str) -> Keepers.spawn {
+    options = exec.Start {
+      input: :pipe,
+      input_permit: exec.any_input(),
+      error: :file(@folders.keepers_log(), :append),
+      group: :new_session,
+      argv0: "memsched",
+    }
+
+    command: Command =
+      "/proc/self/exe --dir={exec.any_argument(@folders.top)} keep {exec.any_argument(token)}"
+    child = match exec.start_detached(command, options) {
+      :started(started) => started
+      :not_runnable => return :failed("this program can't be run again")
+      :failed(cause) => return :failed("{cause}")
+    }
+
+    // The child keeps its number until it's reaped, so this can't find a stranger.
+    @gate = Exec.stream(child, :input)
+    pid = Pid.of(Exec.pid(child)) else return :failed("it exited at once")
+    found = procfs.look_up(pid) catch e { return :failed("{e}") }
+    if found is some(process) { :waiting(process.id) } else { :failed("it exited at once") }
+  }
+
+  fn release(edit self, launch: Launch) -> Keepers.release {
+    gate = @gate.take() else panic("a keeper is waiting")
+    gate.add(json.encode(launch)) catch e {
+      Log.line("job {launch.id}: its keeper didn't listen: {e}")
+    }
+
+    Net.close(gate)
+    :done
+  }
+
+  fn dismiss(edit self) {
+    if @gate.take() is some(gate) { Net.close(gate) }
+  }
+
+  fn reap(self) {
+    while Exec.reap() is :exited(_, _) | :killed(_, _) {}
+  }
+}

@@ -1,0 +1,193 @@
+// Carries out the scheduler's decisions on real processes, and keeps them through a crash.
+import codec
+import error
+import unix
+import ./history { ProblemSize }
+import ./jobs { Job, JobId, total_held }
+import ./keeper { Launch, Order }
+import ./launcher { Keepers }
+import ./layout { Layout }
+import ./policy { Policy }
+import ./pressure
+import ./processes { Seen }
+import ./procfs
+import ./scheduler { Caller, Ending, Sample }
+import ./store { State }
+import ./tracking { Tracker }
+
+// Each start waits for the disk, and the runs aren't watched meanwhile.
+const max_starts_per_round = 8
+
+// Samples alone are saved this often. Any other change is saved at once.
+const save_interval = 30s
+
+pub type Supervisor {
+  folders: Layout,
+  pub readonly rules: Policy,
+  pub readonly state: State,
+  has_unsaved_change: Bool = true,
+  saved_at: Duration = 0s,
+}
+
+fn uptime() -> Duration {
+  Duration.from_ms(Process.read_clock(:since_boot) / 1_000_000)
+}
+
+// Picks up where the last daemon left off. The caller has to hold the folder's lock.
+pub fn Supervisor.open(take folders: Layout, rules: Policy) -> Supervisor {
+  boot = procfs.boot_id()
+  state = store.load_state(folders) else State { boot, uptime: uptime() }
+  var opened = Supervisor { folders, rules, state }
+  if opened.state.boot != boot {
+    // Nothing outlives a reboot, and a new process may match an old one in number and start time.
+    for at in reverse 0..opened.state.queue.runs.size { opened.collect(at) }
+    opened.state.boot = boot
+    opened.state.uptime = uptime()
+  }
+
+  opened.state.queue.note_downtime(uptime() - opened.state.uptime)
+  opened
+}
+
+// The job is on disk when this returns.
+pub fn Supervisor.submit(
+  edit self,
+  method: Str,
+  size: ProblemSize,
+  take checkpoint: Text?,
+  order: Order,
+) -> JobId {
+  owner = Int(order.account.user)
+  store.save_order(@folders, @state.queue.next_id, order)
+  id = @state.queue.submit(owner, method, size, checkpoint)
+  @save() catch e {
+    // Its owner is told that it failed, and will submit it again.
+    @state.queue.cancel(id, Caller { user: owner }) catch _ { panic("it was just submitted") }
+    fail e
+  }
+
+  id
+}
+
+pub fn Supervisor.cancel(edit self, id: JobId, caller: Caller) {
+  @state.queue.cancel(id, caller)
+  @save()
+}
+
+// Samples every run, relieves any pressure, and starts what fits.
+pub fn Supervisor.round(edit self) {
+  Keepers.reap()
+  @follow(procfs.scan())
+  @sample()
+  while @state.queue.relieve(@rules) is some((id, state)) {
+    @has_unsaved_change = true
+    Log.line("job {id}: {state}")
+  }
+
+  // A full disk keeps jobs from starting, but mustn't leave the memory unguarded.
+  @save_if_due() catch e {
+    @enforce()
+    fail e
+  }
+
+  @enforce()
+  for _ in 0..max_starts_per_round { @launch(@state.queue.start_next(@rules) else break) }
+}
+
+fn Supervisor.tracker(self, id: JobId) -> edit Tracker {
+  @state.trackers.get(id) else panic("every run has a tracker")
+}
+
+fn Supervisor.follow(edit self, alive: [Seen]) {
+  for at in reverse 0..@state.queue.runs.size {
+    edit tracker = @tracker(@state.queue.runs[at].job.id)
+    tracker.refresh(alive)
+    if tracker.is_over() { @collect(at) }
+  }
+}
+
+// Ends a run whose processes are all gone.
+fn Supervisor.collect(edit self, at: Size) {
+  @finish(at, store.load_ending(@folders, @tracker(@state.queue.runs[at].job.id).token))
+}
+
+fn Supervisor.finish(edit self, at: Size, ending: Ending) {
+  id = @state.queue.runs[at].job.id
+  _ = @state.trackers.swap_remove(id)
+  @has_unsaved_change = true
+  if @state.queue.finish(at, ending) is some(outcome) {
+    Log.line("job {id}: {outcome}")
+  } else {
+    Log.line("job {id}: back in the queue")
+  }
+}
+
+fn Supervisor.sample(edit self) {
+  var samples = List<Sample>()
+  for at in 0..@state.queue.runs.size {
+    job = copy @state.queue.runs[at].job
+    edit tracker = @tracker(job.id)
+    samples.push(Sample {
+      held: tracker.memory(),
+      checkpoint_age: tracker.new_checkpoint(job.checkpoint),
+    })
+  }
+
+  now = uptime()
+  @state.queue.observe(now - @state.uptime, samples)
+  @state.uptime = now
+}
+
+fn Supervisor.enforce(edit self) {
+  held = total_held(@state.queue.runs)
+  for run in @state.queue.runs {
+    edit tracker = @state.trackers.get(run.job.id) else panic("every run has a tracker")
+    tracker.enforce(run.state, pressure.must_kill(run, held, @rules))
+  }
+}
+
+// Starts the command of a job that has just become a run, or else puts it back in the queue.
+fn Supervisor.launch(edit self, job: Job) {
+  at = @state.queue.find_run(job.id) else panic("it has just become a run")
+  prepared = @prepare(job) catch e {
+    Keepers.dismiss()
+    @finish(at, :never_started)
+    fail e
+  }
+
+  order =
+    prepared else return @finish(at, :by_itself(:cannot_start("its saved command is damaged")))
+  _ = Keepers.release(Launch { id: job.id, order })
+  Log.line("job {job.id}: started")
+}
+
+// Gets a keeper ready for the job and saves who it is. Returns none if the job's order is lost.
+fn Supervisor.prepare(edit self, job: Job) -> Order? {
+  order = try store.load_order(@folders, job.id)
+  token = codec.hex(Random.bytes(16))
+  keeper_id = match Keepers.spawn(token) {
+    :waiting(id) => id
+    :failed(cause) => fail error.other("a keeper didn't start: {cause}")
+    :timed_out | :canceled | :malformed | :cut_short(_) =>
+      fail error.other("a keeper didn't start in time")
+  }
+
+  @state.trackers[job.id] = Tracker.new(token, keeper_id, job.checkpoint)
+  @save()
+  order
+}
+
+fn Supervisor.save_if_due(edit self) {
+  is_idle = @state.queue.runs.is_empty()
+  if @has_unsaved_change or (not is_idle and @state.uptime - @saved_at >= save_interval) {
+    @save()
+    store.tidy(@folders, @state)
+  }
+}
+
+fn Supervisor.save(edit self) {
+  @has_unsaved_change = true
+  store.save_state(@folders, @state)
+  @has_unsaved_change = false
+  @saved_at = @state.uptime
+}

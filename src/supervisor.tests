@@ -1,0 +1,170 @@
+// These run the supervisor on a fake disk. Fake keepers put their processes in its /proc.
+import io
+import json
+import sim
+import system { FakeDisk, FakeLog }
+import tasks
+import unix { FakeProcess }
+import ./keeper { Account, Invocation }
+import ./processes { Pid, ProcessId }
+import ./samples { gb, standard }
+import ./scheduler { Outcome }
+
+const folders = Layout { top: "/state" }
+
+data FakeKeeper { token: Text, pid: Pid, job: JobId? = none, is_gone: Bool = false }
+
+// Each keeper's command has the next process number after its own.
+shared type FakeKeepers { all: List<FakeKeeper> = [] }
+
+FakeKeepers is Keepers {
+  fn spawn(edit self, token: Str) -> Keepers.spawn {
+    if sim.should_fail("spawn") { return :failed("too many processes") }
+    pid = Pid(100 + 2 * @all.size)
+    @all.push(FakeKeeper { token, pid })
+    :waiting(ProcessId { pid, started: 500 })
+  }
+
+  fn release(edit self, launch: Launch) -> Keepers.release {
+    edit last = @all[@all.size - 1]
+    if not last.is_gone { last.job = launch.id }
+    :done
+  }
+
+  fn dismiss(self) {}
+  fn reap(self) {}
+}
+
+fn booted_disk() -> FakeDisk {
+  var disk = FakeDisk.new()
+  disk.files["/proc/sys/kernel/random/boot_id"] = copy "first".bytes
+  for name in ["orders", "endings"] { disk.files["/state/private/{name}/.keep"] = [] }
+  disk
+}
+
+with Fs, Disk, FileInfo, FileControl = booted_disk(),
+  Process, ProcessControl = FakeProcess.new(),
+  Keepers = FakeKeepers {},
+  Log = FakeLog.new()
+
+fn put_process(pid: Int, parent: Int, held_gb: Int) {
+  stat = "{pid} (calc) S {parent} 0 0 0 0 0 0 0 0 0 0 0 0 0 0 0 1 0 500 0"
+  Fs.files["/proc/{pid}/stat"] = copy stat.bytes
+  Fs.files["/proc/{pid}/status"] =
+    copy "RssAnon: {held_gb << 20} kB\nRssShmem: 0 kB\nVmSwap: 0 kB".bytes
+}
+
+fn end_keeper(at: Int, ending: Ending) {
+  keeper = copy Keepers.all[at]
+  Keepers.all[at].is_gone = true
+  Fs.files["/state/private/endings/{keeper.token}.json"] = copy json.encode(ending).bytes
+  for pid in [Int(keeper.pid), keeper.pid + 1] { _ = Fs.files.swap_remove("/proc/{pid}/stat") }
+}
+
+// Brings /proc up to date, and runs a round. A keeper that was never released gives up.
+fn next_round(edit daemon: Supervisor, held_gb: Int = 1) {
+  for at, keeper in copy Keepers.all {
+    if keeper.is_gone { continue }
+    if keeper.job is none {
+      end_keeper(at, :never_started)
+    } else {
+      put_process(keeper.pid, 1, 0)
+      put_process(keeper.pid + 1, keeper.pid, held_gb)
+    }
+  }
+
+  _ = tasks.sleep(1s)
+  daemon.round()
+}
+
+fn finish_commands() {
+  for at, keeper in copy Keepers.all {
+    if keeper.job is not none and not keeper.is_gone { end_keeper(at, :by_itself(:exited(0))) }
+  }
+}
+
+fn submit_one(edit daemon: Supervisor) -> JobId {
+  invocation = Invocation { words: ["calc"], folder: "/" }
+  daemon.submit("ccsd", 10, none, Order { account: Account { user: 1000, group: 100 }, invocation })
+}
+
+fn with_two_running() -> Supervisor {
+  var daemon = Supervisor.open(folders, standard)
+  for _ in 0..2 { _ = submit_one(edit daemon) }
+  next_round(edit daemon)
+  daemon
+}
+
+fn starts_of(id: JobId) -> Int { Keepers.all.count(keeper => keeper.job == id) }
+
+fn outcomes(daemon: Supervisor) -> List<Outcome> {
+  daemon.state.queue.ended.map(ended => ended.outcome)
+}
+
+test "a new daemon finds the jobs that are running, and those that ended without it" {
+  _ = with_two_running()
+  end_keeper(0, :by_itself(:exited(3)))
+  var daemon = Supervisor.open(folders, standard)
+  next_round(edit daemon, held_gb: 7)
+  expect outcomes(daemon) == [:finished(:exited(3))]
+  expect daemon.state.queue.runs.map(run => (run.job.id, Int(run.held))) == [(2, 7 * gb)]
+  expect Keepers.all.size == 2
+  expect io.list_names(folders.orders()) == [".keep", "2.json"]
+}
+
+test "after a reboot, a process with a job's number and start time is left alone" {
+  _ = with_two_running()
+  Fs.files["/proc/sys/kernel/random/boot_id"] = copy "second".bytes
+  var daemon = Supervisor.open(folders, standard)
+  next_round(edit daemon, held_gb: 99)
+  expect outcomes(daemon) == [:lost, :lost]
+  expect ProcessControl.signal_exact never called
+}
+
+test "on a full disk nothing is accepted or started, but memory is still guarded" {
+  var daemon = with_two_running()
+  Fs.free_bytes = 0
+  expect submit_one(edit daemon) fails io.Error { reason: :full, .. }
+  expect next_round(edit daemon, held_gb: 48) fails io.Error { reason: :full, .. }
+  expect ProcessControl.signal_exact(what: :term) called
+  expect Keepers.all.size == 2 and daemon.state.queue.waiting.is_empty()
+}
+
+test "a job whose saved command is damaged fails, and doesn't block the queue" {
+  var daemon = Supervisor.open(folders, standard)
+  for _ in 0..2 { _ = submit_one(edit daemon) }
+  io.save(folders.order(1), "nonsense")
+  next_round(edit daemon)
+  expect outcomes(daemon) is [:finished(:cannot_start(_))] and starts_of(2) == 1
+}
+
+test "a damaged state is refused, and not replaced" {
+  io.save(folders.state(), "nonsense")
+  expect Supervisor.open(folders, standard) fails json.Error { .. }
+}
+
+fn work_through(submissions: Int) {
+  var daemon = Supervisor.open(folders, standard)
+  for _ in 0..submissions { Log.line("accepted {submit_one(edit daemon)}") }
+  for _ in 0..6 {
+    next_round(edit daemon) catch _ {}
+    finish_commands()
+  }
+}
+
+test "whatever fails, each accepted job runs exactly once" {
+  simulate(() => sim.with_crashes(() => {
+    work_through(2) catch _ {}
+  }))
+
+  work_through(0)
+  queue = Supervisor.open(folders, standard).state.queue
+  expect queue.waiting.is_empty() and queue.runs.is_empty()
+  for id in 1..queue.next_id {
+    expect starts_of(id) <= 1
+    if Log.lines.has("accepted {id}") {
+      expect starts_of(id) == 1
+      expect queue.ended.any(ended => ended.job.id == id and ended.outcome == :finished(:exited(0)))
+    }
+  }
+}
