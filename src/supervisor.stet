@@ -1,6 +1,7 @@
 // Carries out the scheduler's decisions on real processes, and keeps them through a crash.
 import codec
 import error
+import system
 import unix
 import ./history { ProblemSize }
 import ./jobs { Job, JobId, total_held }
@@ -11,6 +12,7 @@ import ./policy { Policy }
 import ./pressure
 import ./processes { Seen }
 import ./procfs
+import ./report
 import ./scheduler { Caller, Ending, Sample }
 import ./store { State }
 import ./tracking { Tracker }
@@ -81,7 +83,7 @@ pub fn Supervisor.round(edit self) {
   @sample()
   while @state.queue.relieve(@rules) is some((id, state)) {
     @has_unsaved_change = true
-    Log.line("job {id}: {state}")
+    log(id, report.state_text(state))
   }
 
   // A full disk keeps jobs from starting, but mustn't leave the memory unguarded.
@@ -116,9 +118,9 @@ fn Supervisor.finish(edit self, at: Size, ending: Ending) {
   _ = @state.trackers.swap_remove(id)
   @has_unsaved_change = true
   if @state.queue.finish(at, ending) is some(outcome) {
-    Log.line("job {id}: {outcome}")
+    log(id, report.outcome_text(outcome))
   } else {
-    Log.line("job {id}: back in the queue")
+    log(id, "back in the queue")
   }
 }
 
@@ -158,7 +160,7 @@ fn Supervisor.launch(edit self, job: Job) {
   order =
     prepared else return @finish(at, :by_itself(:cannot_start("its saved command is damaged")))
   _ = Keepers.release(Launch { id: job.id, order })
-  Log.line("job {job.id}: started")
+  log(job.id, "started")
 }
 
 // Gets a keeper ready for the job and saves who it is. Returns none if the job's order is lost.
@@ -191,3 +193,5 @@ fn Supervisor.save(edit self) {
   @has_unsaved_change = false
   @saved_at = @state.uptime
 }
+
+fn log(id: JobId, news: Str) { Log.line("job {id}: {system.unquoted_line(news)}") }

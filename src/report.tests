@@ -1,0 +1,51 @@
+import ./samples { gb, standard }
+import ./scheduler { Sample }
+
+// Job 1 is done, 2 is running, 3 is paused, and 4 and 5 wait.
+fn busy_machine() -> Scheduler {
+  var queue = Scheduler.new()
+  for method in ["hf", "ccsd", "mp2", "hf", "hf"] { _ = queue.submit(1000, method, 10, none) }
+  while queue.start_next(standard) is not none {}
+  queue.observe(30m, [Sample { held: 20 * gb }, Sample { held: 51 * gb }])
+  _ = queue.finish(0, :by_itself(:exited(0)))
+  queue.observe(30m, [Sample { held: 10 * gb }])
+  _ = queue.start_next(standard)
+  queue.observe(1m, [Sample { held: 51 * gb }, Sample { held: 40 * gb }])
+  _ = queue.relieve(standard)
+  queue
+}
+
+test "the status lists every job" {
+  expect status(busy_machine(), standard) == """
+    Jobs hold 91.0G of 100.0G.
+    JOB  USER  METHOD  SIZE  HOLDS  PEAK    STATE
+    1    1000  hf      10    -      20.0G   done
+    2    1000  ccsd    10    51.0G  ~51.0G  running
+    3    1000  mp2     10    40.0G  ~40.0G  paused
+    4    1000  hf      10    -      ~23.0G  waiting
+    5    1000  hf      10    -      ~23.0G  waiting
+
+    """
+}
+
+test "a job with no room is told who has it, paused or not" {
+  expect why(busy_machine(), 4, standard) == """
+    Job 4 has waited 1h01m. There isn't room for it.
+    At once it could need 23.0G while the others need 91.0G, and jobs may plan on 85.0G in all. Right now:
+      job 2 holds 51.0G (running)
+      job 3 holds 40.0G (paused)
+    Its expected peak is 23.0G: from past hf runs, which suggest 30m43s of work.
+
+    """
+}
+
+test "every job has an explanation" {
+  (id, words) = each(
+    (1, "has ended: done"),
+    (2, "1h01m isn't in a checkpoint"),
+    (3, "it resumes at 85.0G, when nothing else is running, or in 1h00m"),
+    (5, "Job 4 has waited over 1h00m"),
+  )
+  expect why(busy_machine(), id, standard) is some(text) and text.contains(words)
+  expect why(busy_machine(), 6, standard) is none
+}
