@@ -91,3 +91,14 @@ pub fn has_variable(pid: Pid, entry: Str) -> Bool {
   environment = read_entry(pid, "environ") else return false
   environment.split(0).any(each => each == entry)
 }
+
+pub data Rights { user: Int, groups: List<u32>, umask: Int }
+
+// Returns a process's effective user, its supplementary groups and its umask.
+pub fn rights_of(pid: Pid) -> Rights? {
+  status = try read_entry(pid, "status")
+  var groups = List<u32>()
+  for word in (try field(status, "Groups")).words() { groups.push(try u32.of(try word.to_int())) }
+  user = try field(status, "Uid")?.words().get(1)?.to_int()
+  Rights { user, groups, umask: try Int.of(try field(status, "Umask")?.trim().parse_digits(8)) }
+}

@@ -27,6 +27,7 @@ pub type Supervisor {
   folders: Layout,
   pub readonly rules: Policy,
   pub readonly state: State,
+  pub readonly trouble: Text? = none,  // why the last round failed
   has_unsaved_change: Bool = true,
   saved_at: Duration = 0s,
 }
@@ -76,8 +77,19 @@ pub fn Supervisor.cancel(edit self, id: JobId, caller: Caller) {
   @save()
 }
 
-// Samples every run, relieves any pressure, and starts what fits.
+// Samples every run, relieves any pressure, and starts what fits. Whatever fails is tried again in
+// the next round.
 pub fn Supervisor.round(edit self) {
+  @try_round() catch e {
+    if @trouble != "{e}" { Log.line("can't start jobs: {e}") }
+    @trouble = "{e}"
+    return
+  }
+
+  @trouble = none
+}
+
+fn Supervisor.try_round(edit self) {
   Keepers.reap()
   @follow(procfs.scan())
   @sample()

@@ -125,7 +125,8 @@ test "on a full disk nothing is accepted or started, but memory is still guarded
   var daemon = with_two_running()
   Fs.free_bytes = 0
   expect submit_one(edit daemon) fails io.Error { reason: :full, .. }
-  expect next_round(edit daemon, held_gb: 48) fails io.Error { reason: :full, .. }
+  next_round(edit daemon, held_gb: 48)
+  expect daemon.trouble is some(cause) and cause.contains("state.json")
   expect ProcessControl.signal_exact(what: :term) called
   expect Keepers.all.size == 2 and daemon.state.queue.waiting.is_empty()
 }
@@ -147,7 +148,7 @@ fn work_through(submissions: Int) {
   var daemon = Supervisor.open(folders, standard)
   for _ in 0..submissions { Log.line("accepted {submit_one(edit daemon)}") }
   for _ in 0..6 {
-    next_round(edit daemon) catch _ {}
+    next_round(edit daemon)
     finish_commands()
   }
 }

@@ -1,0 +1,70 @@
+// Answers one client's request.
+import json
+import sockets { Credentials }
+import unix
+import ./jobs { JobId }
+import ./keeper { Account, Order }
+import ./processes { Pid }
+import ./procfs
+import ./protocol { Reply, Request, Submission }
+import ./report
+import ./scheduler { Caller, CancelError }
+import ./supervisor { Supervisor }
+
+pub fn answer(edit daemon: Supervisor, peer: Credentials, line: [u8]) -> Reply {
+  request = json.decode<Request>(line) catch e { return :refused("the request is malformed: {e}") }
+  match request {
+    :submit(submission) => submit(edit daemon, peer, submission)
+    :cancel(id) => cancel(edit daemon, peer, id)
+    :status => :ok(report.status(daemon.state.queue, daemon.rules) + trouble_text(daemon))
+    :why(id) => {
+      text = report.why(daemon.state.queue, id, daemon.rules)
+        else return :refused("there's no record of job {id}")
+      :ok(text + trouble_text(daemon))
+    }
+  }
+}
+
+fn trouble_text(daemon: Supervisor) -> Text {
+  if daemon.trouble is some(cause) { "No job can start while this lasts: {cause}\n" } else { "" }
+}
+
+fn submit(edit daemon: Supervisor, peer: Credentials, submission: Submission) -> Reply {
+  // Only root can run a command as its owner. Anyone else would be lending out their own account.
+  if Process.user() != 0 and peer.user != Process.user() {
+    return :refused("this daemon isn't running as root, so it only takes its own user's jobs")
+  }
+
+  account = account_of(peer) else return :refused("your groups can't be read from /proc")
+  order = Order { account, invocation: submission.invocation }
+  id = daemon.submit(submission.method, submission.size, submission.checkpoint, order) catch e {
+    return :refused("the job couldn't be saved: {e}")
+  }
+
+  :ok("{id}\n")
+}
+
+fn account_of(peer: Credentials) -> Account? {
+  rights = try (procfs.rights_of(try Pid.of(peer.process)) catch _ { none })
+  if rights.user != peer.user { return none }  // The client is gone, and this is someone else.
+
+  Account {
+    user: try u32.of(peer.user),
+    group: try u32.of(peer.group),
+    groups: rights.groups,
+    umask: try keeper.Umask.of(rights.umask),
+  }
+}
+
+fn cancel(edit daemon: Supervisor, peer: Credentials, id: JobId) -> Reply {
+  caller = Caller { user: peer.user, is_operator: peer.user == 0 or peer.user == Process.user() }
+  daemon.cancel(id, caller) catch e {
+    return match e {
+      CancelError(:not_active) => :refused("job {id} isn't waiting or running")
+      CancelError(:not_yours) => :refused("job {id} is someone else's")
+      else => :refused("job {id} is canceled, but a crash could undo that, as it isn't saved: {e}")
+    }
+  }
+
+  :ok("")
+}

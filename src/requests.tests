@@ -1,0 +1,77 @@
+import system { FakeDisk }
+import unix { FakeProcess }
+import ./layout { Layout }
+import ./samples { standard }
+import ./store
+
+const folders = Layout { top: "/state" }
+
+// Ann is process 50, and Bo is process 60.
+const ann = Credentials { process: 50, user: 1000, group: 100 }
+const bo = Credentials { process: 60, user: 1001, group: 100 }
+
+fn disk_with_clients() -> FakeDisk {
+  var disk = FakeDisk.new()
+  disk.files["/proc/sys/kernel/random/boot_id"] = copy "first".bytes
+  for peer in [ann, bo] {
+    status = "Umask:\t0027\nUid:\t5\t{peer.user}\t5\t5\nGroups:\t20 30 \n"
+    disk.files["/proc/{peer.process}/status"] = copy status.bytes
+  }
+
+  disk
+}
+
+with Fs, Disk, FileInfo, FileControl = disk_with_clients(), Process = FakeProcess.new()
+
+const submission =
+  `{"submit":{"method":"hf","size":5,"invocation":{"words":["calc"],"folder":"/"}}}`
+
+fn new_daemon() -> Supervisor {
+  folders.prepare(0)
+  Supervisor.open(folders, standard)
+}
+
+test "a job gets the account of whoever connected, whatever the request says" {
+  var daemon = new_daemon()
+  forged = submission.replace(`"size"`, `"account":{"user":0,"group":0},"size"`)
+  expect answer(edit daemon, ann, forged) == :ok("1\n")
+  expect store.load_order(folders, 1)?.account
+    == Account { user: 1000, group: 100, groups: [20, 30], umask: 0o027 }
+}
+
+test "a client's groups aren't taken from a stranger that has its number" {
+  var daemon = new_daemon()
+  expect answer(edit daemon, Credentials { ..ann, process: each(0, 60, 70) }, submission)
+    is :refused(_)
+}
+
+test "a daemon that isn't root runs only its own user's jobs, but answers anyone" {
+  var daemon = new_daemon()
+  Process.own_user = ann.user
+  expect answer(edit daemon, bo, submission) is :refused(_)
+  expect answer(edit daemon, ann, submission) == :ok("1\n")
+  expect answer(edit daemon, bo, `{"why":1}`) is :ok(_)
+  expect answer(edit daemon, bo, `"status"`) is :ok(_)
+}
+
+test "a colleague can't cancel a job" {
+  var daemon = new_daemon()
+  _ = answer(edit daemon, ann, submission)
+  expect answer(edit daemon, bo, `{"cancel":1}`) == :refused("job 1 is someone else's")
+  expect answer(edit daemon, ann, `{"cancel":1}`) == :ok("")
+  expect answer(edit daemon, ann, `{"cancel":1}`) == :refused("job 1 isn't waiting or running")
+}
+
+test "a bad submission is refused" {
+  (good, bad) = each(
+    (`5`, `0`),
+    (`"hf"`, `""`),
+    (`"hf"`, `"\u001b[2J"`),
+    (`["calc"]`, `[]`),
+    (`"/"`, `"."`),
+    ("}}}", ""),
+  )
+  var daemon = new_daemon()
+  expect answer(edit daemon, ann, submission.replace(good, bad)) is :refused(_)
+  expect daemon.state.queue.waiting.is_empty()
+}
