@@ -27,6 +27,12 @@ fn read_entry(pid: Pid, name: Str) -> List<u8>? {
   }
 }
 
+// Like `read_entry`, for a file that describes the process's memory. A kernel thread has none, nor
+// has a process that's exiting, and then Linux answers ESRCH, which comes as `:other`.
+fn read_memory_entry(pid: Pid, name: Str) -> List<u8>? {
+  read_entry(pid, name) catch io.Error { reason: :other, .. } { none }
+}
+
 // Returns none for a process that has exited and is waiting to be reaped.
 fn parse_stat(pid: Pid, stat: [u8]) -> Seen? {
   // A process chooses its own name, which may have spaces and parentheses, so count from its end.
@@ -66,7 +72,7 @@ pub fn memory_of(members: [ProcessId]) -> Int {
 
 // Adds up these lines of a file. Returns none if any is missing.
 fn counted(pid: Pid, file: Str, names: [Str]) -> Int? {
-  text = try read_entry(pid, file)
+  text = try read_memory_entry(pid, file)
   var bytes = 0
   for name in names {
     kilobytes = try field(text, name)?.words().first()?.to_int()
@@ -88,7 +94,7 @@ fn field(text: [u8], name: Str) -> [u8]? {
 
 // Returns whether the process was started with this entry, NAME=VALUE, in its environment.
 pub fn has_variable(pid: Pid, entry: Str) -> Bool {
-  environment = read_entry(pid, "environ") else return false
+  environment = read_memory_entry(pid, "environ") else return false
   environment.split(0).any(each => each == entry)
 }
 

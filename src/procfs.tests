@@ -56,3 +56,11 @@ test "a variable has to match as a whole" {
   put("40/environ", "A=1\0RUN=abc\0")
   expect has_variable(40, "RUN=abc") and not has_variable(40, "RUN=ab")
 }
+
+test "a kernel thread has no variables, but an unreadable process isn't taken for gone" {
+  put("40/stat", stat("kworker/0:1", "I"))
+  Fs.read.answer_next(:failed(:other))
+  expect not has_variable(40, "RUN=abc")
+  Fs.read.answer_next(:failed(:other))
+  expect scan() fails io.Error { reason: :other, .. }
+}
