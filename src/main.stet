@@ -1,8 +1,13 @@
 import cli
 import settings
+import ./client { Submit }
+import ./daemon
+import ./jobs { JobId }
 import ./keeper
 import ./layout { Layout }
+import ./policy { Policy }
 import ./pretend { Pretend }
+import ./units { Amount }
 
 // Shares a workstation's memory among calculations.
 data Memsched {
@@ -11,10 +16,30 @@ data Memsched {
 }
 
 type Action =
-  | pretend(Pretend)   // act like a calculation, to try the scheduler with
-  | keep(token: Text)  // watch over one run (only for the daemon to use)
+  | serve(Serve)        // run the daemon
+  | submit(Submit)      // queue a calculation, and print its job number
+  | status              // list the jobs
+  | why(job: JobId)     // explain why a job is waiting, paused or over
+  | cancel(job: JobId)  // stop a job for good
+  | pretend(Pretend)    // act like a calculation, to try the scheduler with
+  | keep(token: Text)   // watch over one run (only for the daemon to use)
+
+data Serve {
+  budget: Amount,           // the memory that all jobs together may use, such as 120G
+  patience: Wait = 1h,      // how long a job may be overtaken, and how long a run may be paused
+  grace: Wait = 30s,        // how long a job gets between SIGTERM and SIGKILL
+  interval: Interval = 1s,  // the time between samples
+}
+
+type Wait = Duration where it >= 0s, "can't be negative"
+type Interval = Duration where it >= 10ms, "has to be at least 10ms"
 
 Memsched is cli.Cli { dir as "--dir FOLDER", command as "COMMAND" }
+Serve is cli.Cli { budget as "--budget MEMORY" }
+
+fn Serve.policy(self) -> Policy {
+  Policy { budget: @budget.bytes, patience: @patience, grace: @grace, interval: @interval }
+}
 
 fn main() -> u8 {
   options = cli.read<Memsched>("memsched") catch e { return cli.report(e) }
@@ -23,6 +48,11 @@ fn main() -> u8 {
   }
 
   match options.command {
+    :serve(serve) => daemon.serve(folders, serve.policy())
+    :submit(submit) => return client.ask(folders.socket(), submit.request())
+    :status => return client.ask(folders.socket(), :status)
+    :why(job) => return client.ask(folders.socket(), :why(job))
+    :cancel(job) => return client.ask(folders.socket(), :cancel(job))
     :pretend(calculation) => pretend.run(calculation)
     :keep(token) => keeper.keep(folders, token)
   }

@@ -1,0 +1,68 @@
+// The commands that talk to the daemon.
+import cli
+import error
+import io
+import json
+import net
+import streams
+import system
+import tasks
+import ./history { ProblemSize }
+import ./keeper { Invocation, Words }
+import ./protocol { Method, Reply, Request, Submission }
+
+pub data Submit {
+  method: Method,     // what kind of calculation it is, such as ccsd
+  size: ProblemSize,  // how big it is, in any unit that you always use for the method
+  checkpoint: Text?,  // the file that it saves its progress in
+  words: Words,       // the command, after --
+}
+
+pub Submit is cli.Cli {
+  method as "--method NAME", checkpoint as "--checkpoint FILE", words as "WORD"
+}
+
+// The command will run in this folder, with these environment variables.
+pub fn Submit.request(self) -> Request {
+  folder = io.real_path(".")
+  var environment = Map<Text, Text>()
+  for name in Env.names() {
+    environment[name] = copy Str(Env.get_any(name) else continue)
+  }
+
+  :submit(Submission {
+    method: @method,
+    size: @size,
+    checkpoint: @checkpoint.map(file => if file.starts_with("/") {
+      file
+    } else {
+      "{folder}/{file}"
+    }),
+    invocation: Invocation { words: @words, folder, environment },
+  })
+}
+
+// Prints the daemon's answer, and returns the exit code.
+pub fn ask(socket: Path, request: Request) -> u8 {
+  connection = net.connect_at(socket) catch e {
+    return io.report(1, "memsched: is the daemon running? {e}")
+  }
+
+  reply = tasks.limit_waits(2m, () => exchange(connection, request)) catch e {
+    return io.report(1, "memsched: no answer, so check the status before you try again: {e}")
+  }
+
+  match reply {
+    :ok(text) => io.write_stdout(text)
+    :refused(reason) => return io.report(1, "memsched: {system.unquoted_line(reason)}")
+  }
+
+  0
+}
+
+fn exchange(connection: net.Conn, request: Request) -> Reply {
+  connection.add("{json.encode(request)}\n")
+  var lines = streams.LineReader.new(system.no_limit)
+  if not connection.next_line(edit lines) { fail error.other("the daemon hung up") }
+  json.decode<Reply>(lines.line())
+}

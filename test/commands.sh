@@ -1,0 +1,42 @@
+#!/bin/sh
+# Submits, explains and cancels jobs through a real daemon.
+set -eu
+. "$(dirname "$0")/helpers.sh"
+
+fails "$PROGRAM" status
+start_daemon --budget 400M --grace 500ms
+fails "$PROGRAM" serve --budget 400M
+
+# A command gets its submitter's folder, variables and exact arguments.
+mkdir work
+odd=$(printf 'a b\n\377')
+job=$(cd work && MEMSCHED_DIR=../state BASIS=cc-pvdz submit echo -- sh -c 'echo $BASIS; printf %s "$0" > argument' "$odd")
+wait_for says "$job" 'ended: done'
+test "$(cat "state/logs/$job.log")" = cc-pvdz
+test "$(cat work/argument)" = "$odd"
+
+wait_for says "$(submit broken -- sh -c 'exit 3')" 'exit code 3'
+wait_for says "$(submit broken -- no-such-program)" 'exit code 127'
+fails says 99 .
+
+# Two unfamiliar jobs run at once. The memory of a process that has left its group still counts.
+first=$(submit new -- sh -c 'setsid "$0" pretend stall --peak 60M --time 100ms --stubborn & echo $! > escaped' "$PROGRAM")
+second=$(submit new -- sleep 600)
+third=$(submit new -- sleep 600)
+wait_for says "$third" "job $first holds 6[0-9]M"
+says "$third" "job $second holds"
+
+# Canceling reaches that process too, though it ignores SIGTERM.
+"$PROGRAM" cancel "$first"
+wait_for says "$first" 'ended: canceled'
+is_gone "$(cat escaped)"
+wait_for says "$third" 'is running'
+
+# Many clients at once each get a job of their own.
+clients=
+for _ in $(seq 100); do
+  submit new -- true >> numbers &
+  clients="$clients $!"
+done
+for client in $clients; do wait "$client"; done
+test "$(sort -u numbers | wc -l)" = 100
