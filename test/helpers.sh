@@ -14,7 +14,6 @@ wait_for() {
 fails() { if "$@"; then echo "should have failed: $*"; return 1; fi; }
 
 is_gone() { ! grep -qs '^State:.[^Z]' "/proc/$1/status"; }
-is_stopped() { grep -q '^State:.T' "/proc/$1/status"; }
 
 export MEMSCHED_DIR=state
 daemon=
@@ -59,3 +58,12 @@ submit() {
 
 # says JOB PATTERN
 says() { "$PROGRAM" why "$1" | grep -q "$2"; }
+
+# after FILE COMMAND...: a job's command, which waits for the file to appear.
+cat > after <<'END'
+#!/bin/sh
+until [ -e "$1" ]; do sleep 0.05; done
+shift
+exec "$@"
+END
+chmod +x after
