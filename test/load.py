@@ -1,0 +1,85 @@
+#!/usr/bin/env python3
+"""A long queue, a wide process tree and rude clients, against the built daemon."""
+import json, os, socket, subprocess, time
+
+PROGRAM = os.environ["PROGRAM"]
+QUEUED = int(os.environ.get("QUEUED", 1000))
+
+
+def connect():
+    client = socket.socket(socket.AF_UNIX)
+    client.settimeout(60)
+    client.connect("state/socket")
+    return client
+
+
+def send(line):
+    with connect() as client:
+        client.sendall(line + b"\n")
+        return json.loads(client.makefile().readline())
+
+
+def ask(request):
+    return send(json.dumps(request).encode())["ok"]
+
+
+def submit(method, size, *words):
+    invocation = {"words": words, "folder": os.getcwd(), "environment": {"PATH": os.environ["PATH"]}}
+    return int(ask({"submit": {"method": method, "size": size, "invocation": invocation}}))
+
+
+def wait_for(is_true):
+    deadline = time.monotonic() + 60
+    while not is_true():
+        assert time.monotonic() < deadline, "timed out"
+        time.sleep(0.05)
+
+
+def wait_until_says(job, words):
+    wait_for(lambda: words in ask({"why": job}))
+
+
+def timed(name, action):
+    start = time.monotonic()
+    result = action()
+    print(f"{name}: {time.monotonic() - start:.3f} s")
+    return result
+
+
+daemon = subprocess.Popen([PROGRAM, "--dir", "state", "serve", "--budget", "1G", "--interval", "100ms"],
+                          stderr=subprocess.DEVNULL)
+try:
+    wait_for(lambda: os.path.exists("state/socket"))
+    time.sleep(0.1)
+
+    # Clients that say nothing, too much or nonsense don't keep the others waiting.
+    silent = [connect() for _ in range(20)]
+    assert "too large" in send(b"x" * ((4 << 20) + 1))["refused"]
+    assert "malformed" in send(b"[" * (4 << 20))["refused"]
+    assert "malformed" in send(b"\xff\0")["refused"]
+
+    # A command that's too long for Linux fails, and doesn't stay in the queue.
+    wait_until_says(submit("long", 1, "true", "x" * 4_000_000), "couldn't start")
+
+    for size in [10, 20, 40, 10_000]:
+        wait_until_says(submit("known", size, PROGRAM, "pretend", "steady", "--peak", "100M", "--time", "1s"), "done")
+
+    # These two leave no room. They end by themselves if this script dies.
+    wide = submit("wide", 1, "sh", "-c", "for n in $(seq 500); do sleep 300 & done; touch forked; wait")
+    narrow = submit("narrow", 1, "sleep", "300")
+    wait_for(lambda: os.path.exists("forked"))
+    wait_until_says(narrow, "is running")
+
+    queued = timed("submit", lambda: [submit("known", 10 + n, "true") for n in range(QUEUED)])
+    assert "isn't room" in timed("why", lambda: ask({"why": queued[-1]}))
+    assert timed("status", lambda: ask("status")).count("waiting") == QUEUED
+
+    for job in [wide, narrow]:
+        ask({"cancel": job})
+    wait_until_says(wide, "ended: canceled")
+    wait_until_says(narrow, "ended: canceled")
+    wait_until_says(queued[0], "done")
+finally:
+    daemon.kill()
+    daemon.wait()
+    time.sleep(0.5)  # The last keepers are still saving their endings.
