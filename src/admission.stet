@@ -57,6 +57,8 @@ pub type Verdict =
 
 // Returns what all the runs together are expected to hold in each period.
 fn expected_totals(runs: [Run], past: History, rules: Policy) -> List<Int> {
+  claim result.size == period_count
+
   var totals = List.filled(period_count, 0)
   for run in runs {
     for period, expected in expected_memory(run, run.job.forecast(past, rules)) {
@@ -69,6 +71,8 @@ fn expected_totals(runs: [Run], past: History, rules: Policy) -> List<Int> {
 
 // Returns the first period in which a job wouldn't fit. `held` is what the runs have right now.
 fn find_shortage(forecast: Forecast, held: Int, totals: [Int], limit: Memory) -> Shortage? {
+  claim if result is none and totals.size > 0 { held + need_if_started(forecast, 0) <= limit }
+
   for period, total in totals {
     needed = need_if_started(forecast, period)
     taken = if period == 0 { max(total, held) } else { total }
@@ -80,14 +84,63 @@ fn find_shortage(forecast: Forecast, held: Int, totals: [Int], limit: Memory) ->
   none
 }
 
+spec fn may_be_overtaken(job: Job, runs: [Run], rules: Policy) -> Bool {
+  job.waited < rules.patience or (job.evictions >= 2 and runs.any(run => run.job.evictions >= 2))
+}
+
 // Returns a verdict for each waiting job, as if it were the only one to start. `waiting` is in the
 // order of submission.
 pub fn review(waiting: [Job], runs: [Run], past: History, rules: Policy) -> List<Verdict> {
+  claim result.size == waiting.size
+
+  // Nothing joins other runs once they hold over 85% of the budget, whatever their states.
+  claim every verdict in result {
+    if verdict is :ready {
+      runs.is_empty() or runs.sum(run => run.held) * 100 <= rules.budget * 85
+    }
+  }
+
+  // Nor does a job whose own predicted need at its start would take them over that.
+  claim every at in 0..waiting.size {
+    if result[at] is :ready and not runs.is_empty() {
+      (runs.sum(run => run.held) + need_if_started(waiting[at].forecast(past, rules), 0)) * 100
+        <= rules.budget * 85
+    }
+  }
+
+  // Nothing overtakes a job that has waited too long.
+  claim every later in 0..waiting.size {
+    every earlier in 0..later {
+      if result[later] is :ready { may_be_overtaken(waiting[earlier], runs, rules) }
+    }
+  }
+
+  // So the runs end, and then the first job starts, however big it is.
+  claim if runs.is_empty() and waiting.size > 0 { result[0] is :ready }
+
+  // Two jobs that can't be evicted never run together.
+  claim every at in 0..waiting.size {
+    if result[at] is :ready and waiting[at].evictions >= 2 {
+      runs.all(run => run.job.evictions < 2)
+    }
+  }
+
   held = total_held(runs)
   totals = expected_totals(runs, past, rules)
   protected_run = runs.first_where(run => run.job.is_protected())?.job.id
   var verdicts = List<Verdict>(), overdue: JobId? = none
-  for job in waiting {
+  for at, job in waiting {
+    invariant verdicts.size == at
+    invariant if overdue is none {
+      every earlier in 0..at { may_be_overtaken(waiting[earlier], runs, rules) }
+    }
+
+    invariant every later in 0..at {
+      every earlier in 0..later {
+        if verdicts[later] is :ready { may_be_overtaken(waiting[earlier], runs, rules) }
+      }
+    }
+
     if overdue is some(earlier) {
       verdicts.push(:behind(earlier))
     } else if job.is_protected() and protected_run is some(other) {

@@ -1,5 +1,6 @@
 import cli
 import settings
+import unix
 import ./client { Submit }
 import ./daemon
 import ./jobs { JobId }
@@ -7,7 +8,11 @@ import ./keeper
 import ./layout { Layout }
 import ./policy { Policy }
 import ./pretend { Pretend }
+import ./tracking
 import ./units { Amount }
+
+// There's no other way to signal a process by its number.
+claim never uses ProcessControl.signal except [tracking.Tracker.enforce]
 
 // Shares a workstation's memory among calculations.
 data Memsched {

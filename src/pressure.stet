@@ -7,11 +7,61 @@ pub data Step { at: Size, state: RunState }
 
 // Returns the most urgent change, if one is needed. Make it and ask again, until there's none.
 pub fn next_step(runs: [Run], rules: Policy) -> Step? {
+  claim if result is some(step) {
+    step.at < runs.size and runs[step.at].state is not :stopping(_)
+  }
+
+  // Nobody is evicted a third time, or while there's room.
+  claim if result is some(step) and step.state is :stopping(:evicted) {
+    runs[step.at].job.evictions < 2 and staying(runs) * 100 > rules.budget * 95
+  }
+
+  // No run that would lose less work could have gone instead, even with all those cheaper than it.
+  claim if result is some(step) and step.state is :stopping(:evicted) {
+    is_cheapest_that_suffices(runs[step.at], runs, runs, rules)
+  }
+
+  // A pause never hits a protected job, one whose patience is used up, or the last one going.
+  claim if result is some(step) and step.state is :paused {
+    runs[step.at].job.evictions < 2
+      and runs[step.at].paused_for < rules.patience
+      and runs.count(run => run.state is not :paused) >= 2
+  }
+
+  // Nobody is left paused for too long, or with nothing to wait for.
+  claim if result is none {
+    runs.all(run => run.state is not :paused or run.paused_for < rules.patience)
+      and (runs.is_empty() or runs.any(run => run.state is not :paused))
+  }
+
   if find_too_large(runs, rules) is some(at) { return Step { at, state: :stopping(:too_large) } }
   if find_victim(runs, rules) is some(at) { return Step { at, state: :stopping(:evicted) } }
   if find_to_resume(runs, rules) is some(at) { return Step { at, state: :running } }
   if find_to_pause(runs, rules) is some(at) { return Step { at, state: :paused } }
   none
+}
+
+spec fn loss(run: Run) -> Duration { run.worked - run.checkpointed_at }
+
+spec fn is_evictable(run: Run) -> Bool {
+  run.state is :running | :paused and run.job.evictions < 2 and run.held > 0
+}
+
+// The memory of the runs that are going or paused.
+spec fn staying(runs: [Run]) -> Int {
+  runs.sum(run => if run.state is :running | :paused { run.held } else { 0 })
+}
+
+// Whether evicting this run and all that would lose no more than it does gets down to 95%.
+spec fn suffices(last: Run, runs: [Run], rules: Policy) -> Bool {
+  freed = runs.sum(run => if is_evictable(run) and loss(run) <= loss(last) { run.held } else { 0 })
+  is_evictable(last) and (staying(runs) - freed) * 100 <= rules.budget * 95
+}
+
+spec fn is_cheapest_that_suffices(victim: Run, rivals: [Run], runs: [Run], rules: Policy) -> Bool {
+  suffices(victim, runs, rules) and every rival in rivals {
+    if suffices(rival, runs, rules) { loss(victim) <= loss(rival) }
+  }
 }
 
 // A run that has been asked to stop is killed when its grace is over, or the budget is spent.
@@ -31,12 +81,26 @@ fn can_evict(run: Run) -> Bool {
 // Returns the cheapest run that frees enough when it goes with all the cheaper ones. Choosing it
 // first spares any of those that turn out not to be needed.
 fn find_victim(runs: [Run], rules: Policy) -> Size? {
+  claim if result is some(at) {
+    at < runs.size and is_evictable(runs[at]) and staying(runs) > rules.evict_line()
+  }
+
+  claim if result is some(at) { is_cheapest_that_suffices(runs[at], runs, runs, rules) }
+
   // Memory that's already on its way out mustn't cost a second job its work.
   excess = runs.sum(run => if run.is_stopping() { 0 } else { run.held }) - rules.evict_line()
   if excess <= 0 { return none }
 
   var victim: Size? = none
   for at, run in runs {
+    invariant if victim is some(best) {
+      best < at
+        and is_evictable(runs[best])
+        and is_cheapest_that_suffices(runs[best], runs[..at], runs, rules)
+    } else {
+      every other in runs[..at] { not suffices(other, runs, rules) }
+    }
+
     if not can_evict(run) or freed_up_to(runs, run.unsaved_work()) < excess { continue }
     if victim is some(best) and not is_better_victim(run, runs[best]) { continue }
     victim = at

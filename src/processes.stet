@@ -13,6 +13,18 @@ pub data Seen { id: ProcessId, parent: Int, is_stopped: Bool = false }
 
 // Returns those of `known` that are still alive, and all of their descendants.
 pub fn family(alive: [Seen], known: [ProcessId]) -> List<Seen> {
+  claim every process in alive {
+    if known.has(process.id) { result.has(process) }
+  }
+
+  // No stranger gets in: each member is known, or is the child of an earlier member.
+  claim every at, member in result {
+    alive.has(member)
+      and (known.has(member.id) or any earlier in 0..at {
+        member.parent == result[earlier].id.pid and member.id.started >= result[earlier].id.started
+      })
+  }
+
   var members = alive.filter(process => known.has(process.id)), next = 0
   while next < members.size {
     parent = members[next].id

@@ -36,6 +36,11 @@ pub type Scheduler {
   pub readonly ended: List<EndedJob> = [],
   pub readonly past: History = History.new(),
 }
+  // No job is evicted more than twice.
+  claim every job in @waiting { job.evictions <= 2 }
+  claim every run in @runs {
+    run.job.evictions <= if run.state is :stopping(:evicted) { 1 } else { 2 }
+  }
 
 pub Scheduler is Json
 
@@ -55,6 +60,21 @@ pub fn Scheduler.submit(
 }
 
 pub fn Scheduler.cancel(edit self, id: JobId, caller: Caller) {
+  claim if fails { identical(self, old self) }
+  claim if succeeds {
+    @waiting.size == (old @waiting).size - 1
+      or @runs.any(run => run.job.id == id and run.state is :stopping(:canceled))
+  }
+
+  // An ordinary user can't take a colleague's job out of the queue, or change a colleague's run.
+  claim every job in old @waiting {
+    caller.is_operator or job.owner == caller.user or @waiting.has(job)
+  }
+
+  claim @runs.size == (old @runs).size and every at, run in old @runs {
+    caller.is_operator or run.job.owner == caller.user or @runs[at] == run
+  }
+
   if @waiting.find_where(job => job.id == id) is some(at) {
     if not may_cancel(caller, @waiting[at]) { fail CancelError.not_yours }
     job = @waiting.remove(at)
@@ -113,6 +133,16 @@ pub fn Scheduler.relieve(edit self, rules: Policy) -> (JobId, RunState)? {
 pub fn Scheduler.finish(edit self, at: Size, ending: Ending) -> Outcome? {
   require at < @runs.size
 
+  // A job goes back in the queue only if it never started, or if it was evicted before it could
+  // finish, and that eviction is counted.
+  claim if result is not none { @waiting == old @waiting }
+  claim if result is none and ending is not :never_started {
+    run = (old @runs)[at]
+    run.state is :stopping(:evicted)
+      and ending is not :by_itself(_)
+      and @waiting.any(job => job.id == run.job.id and job.evictions == run.job.evictions + 1)
+  }
+
   run = @runs.remove(at)
   outcome = outcome_of(run.state, ending)
   if outcome is some(final) {
@@ -145,6 +175,8 @@ fn outcome_of(state: RunState, ending: Ending) -> Outcome? {
 
 // The job goes back to its old place, and keeps the time that it has waited.
 fn Scheduler.requeue(edit self, take job: Job) {
+  proved require job.evictions <= 2
+
   at = @waiting.find_where(other => other.id > job.id) else @waiting.size
   @waiting.insert(at, job)
 }

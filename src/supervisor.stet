@@ -162,6 +162,13 @@ fn Supervisor.enforce(edit self) {
 
 // Starts the command of a job that has just become a run, or else puts it back in the queue.
 fn Supervisor.launch(edit self, job: Job) {
+  // A command starts only once a state that names its keeper is safely on disk.
+  claim before Keepers.release(launch) {
+    last store.save_state(_, saved) returned _
+      and saved.trackers.has(launch.id)
+      and saved.queue.runs.any(run => run.job.id == launch.id)
+  }
+
   at = @state.queue.find_run(job.id) else panic("it has just become a run")
   prepared = @prepare(job) catch e {
     Keepers.dismiss()

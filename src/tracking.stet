@@ -68,6 +68,11 @@ fn date_of(checkpoint: Str?) -> FileTime? {
 // catches a process that was forked just before its parent's signal, and whatever a crash left
 // half done.
 pub fn Tracker.enforce(edit self, state: RunState, must_kill: Bool) {
+  claim before ProcessControl.signal_exact(pid, started, _) {
+    target = ProcessId { pid, started }
+    target == old @keeper or (old @members).any(member => member.id == target)
+  }
+
   if state is :stopping(_) and @has_keeper { send(@keeper, keeper.stop_notice) }
   for member in @members {
     if must_kill {
