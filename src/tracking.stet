@@ -8,6 +8,10 @@ import ./keeper
 import ./processes { ProcessId, Seen }
 import ./procfs
 
+// A checkpoint that changed more recently than this may be half written. Counting it would make its
+// job the cheapest to evict at the very moment when that would ruin the file.
+const checkpoint_settling = 1s
+
 pub type Tracker {
   pub readonly token: Text,
   keeper: ProcessId,
@@ -50,12 +54,13 @@ pub fn Tracker.is_over(self) -> Bool { not @has_keeper and @members.is_empty() }
 
 pub fn Tracker.memory(self) -> Int { procfs.memory_of(@members.map(member => member.id)) }
 
-// Returns the checkpoint's age, if it has been written since the last call.
+// Returns the checkpoint's age, if there's a finished one that hasn't been reported yet.
 pub fn Tracker.new_checkpoint(edit self, checkpoint: Str?) -> Duration? {
   date = try date_of(checkpoint)
-  if @checkpoint_date == date { return none }
+  age = Clock.now() - date.moment()
+  if @checkpoint_date == date or age.abs() < checkpoint_settling { return none }
   @checkpoint_date = date
-  Clock.now() - date.moment()
+  age
 }
 
 // A checkpoint that's empty or can't be seen isn't counted on to have saved anything.

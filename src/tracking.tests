@@ -1,4 +1,6 @@
+import file_details
 import system { FakeDisk }
+import tasks
 import unix { FakeProcess }
 import ./processes { Pid }
 
@@ -49,14 +51,25 @@ test "without its keeper, a run's processes are found by their token" {
   expect tracker.members == [seen(20, 1), seen(21, 20)] and not tracker.is_over()
 }
 
-test "a checkpoint counts once each time it's written, unless it's left over or empty" {
-  io.save("/chk", "old")
+fn write_checkpoint(text: Str) {
+  io.save("/chk", text)
+  now = FileTime.of(Clock.now())
+  file_details.set_times("/chk", now, now)
+}
+
+test "a checkpoint counts once, unless it's left over, empty or still being written" {
+  write_checkpoint("old")
   var tracker = tracker_of([])
+  _ = tasks.sleep(1m)
   expect tracker.new_checkpoint("/chk") is none
-  Fs.time += 1_000_000_000
-  io.save("/chk", "")
+
+  write_checkpoint("")
+  _ = tasks.sleep(1m)
   expect tracker.new_checkpoint("/chk") is none
-  io.save("/chk", "new")
-  expect tracker.new_checkpoint("/chk") is not none
+
+  write_checkpoint("new")
+  expect tracker.new_checkpoint("/chk") is none
+  _ = tasks.sleep(2s)
+  expect tracker.new_checkpoint("/chk") is some(age) and age.seconds() == 2
   expect tracker.new_checkpoint("/chk") is none
 }

@@ -9,12 +9,15 @@ start_daemon --budget 300M --patience 0s --grace 1s
 # The older job is the cheaper one, and it ignores SIGTERM.
 saver=$(submit saver --checkpoint saved -- ./after grow sh -c '
   "$0" pretend stall --peak 150M --time 100ms --stubborn &
-  while :; do date > new; mv new saved; sleep 0.05; done' "$PROGRAM")
+  ./after save cp after saved; wait' "$PROGRAM")
 other=$(submit other -- ./after go "$PROGRAM" pretend stall --peak 140M --time 100ms)
 wait_for says "$other" 'is running'
 touch grow
 wait_for grep -qs stalled "state/logs/$saver.log"
 sleep 3
+touch save
+wait_for test -s saved
+sleep 1.5
 touch go
 wait_for says "$saver" 'evicted 1 time'
 says "$saver" "isn't room"
