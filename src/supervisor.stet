@@ -75,6 +75,7 @@ pub fn Supervisor.submit(
 pub fn Supervisor.cancel(edit self, id: JobId, caller: Caller) {
   @state.queue.cancel(id, caller)
   @save()
+  @enforce()  // Its grace has begun, so it should hear now.
 }
 
 // Samples every run, relieves any pressure, and starts what fits. Whatever fails is tried again in

@@ -112,6 +112,18 @@ test "a new daemon finds the jobs that are running, and those that ended without
   expect io.list_names(folders.orders()) == [".keep", "2.json"]
 }
 
+test "a canceled job is asked to stop at once, and stays canceled through a crash" {
+  var daemon = with_two_running()
+  next_round(edit daemon)
+  daemon.cancel(1, Caller { user: 1000 })
+  expect ProcessControl.signal_exact(pid: 101, what: :term) called
+
+  end_keeper(0, :interrupted)
+  daemon = Supervisor.open(folders, standard)
+  next_round(edit daemon)
+  expect outcomes(daemon) == [:canceled] and starts_of(1) == 1
+}
+
 test "after a reboot, a process with a job's number and start time is left alone" {
   _ = with_two_running()
   Fs.files["/proc/sys/kernel/random/boot_id"] = copy "second".bytes
