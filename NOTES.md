@@ -16,3 +16,28 @@
 5. Whenever the daemon crashes, no accepted job is forgotten and none is started twice.
 6. No process is signaled unless it belongs to a job, even if it has a job's old process number.
 7. Nobody runs a command as someone else, or cancels a colleague's job.
+
+## Other rules
+- A job lasts until its last process has exited, and has its command's exit code. So a script may
+  leave its calculation in the background, and a helper that it leaves behind keeps the job running.
+- Work is measured as time spent running, without pauses, and not as processor time.
+- A job's memory is its anonymous, shared and swapped pages. Cached files, and files in /dev/shm that
+  it hasn't mapped, don't count. Nor does anything that wasn't submitted.
+- A checkpoint counts once its date has changed during this run, it isn't empty, and it has been left
+  alone for a second. Resuming from it is up to the command, which is run again unchanged.
+- A job that's asked to stop hasn't finished, even if it then exits with 0. So an evicted job that
+  ignores SIGTERM and completes within its grace is run again.
+- An evicted job keeps its place and its waiting time. It's expected to need a quarter more than it
+  had reached, from the moment that it restarts.
+- A failed job isn't retried. Nor is a lost one, whose keeper was killed or whose machine restarted.
+- A run teaches nothing if it failed, ended before its first sample, or went unwatched for over a
+  twentieth of its time. A method keeps 60 runs, and at most three of one size.
+- The daemon continues a job that someone stopped by hand. A paused job stays paused while the daemon
+  is down.
+- If the daemon can't save, it accepts and starts nothing, but still pauses and evicts. It refuses to
+  start with a damaged state, or in a folder that anyone else can write in.
+- Anyone may see each job's owner, method, size and memory, but not its command or its output.
+- `why` remembers the last 1,000 jobs that ended, and `status` lists ten of them. Logs are never
+  removed.
+- A request is at most 4 MiB. 64 clients are served at a time, and one that's silent for 10 seconds
+  is dropped.
