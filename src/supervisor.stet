@@ -81,6 +81,8 @@ pub fn Supervisor.cancel(edit self, id: JobId, caller: Caller) {
 // Samples every run, relieves any pressure, and starts what fits. Whatever fails is tried again in
 // the next round.
 pub fn Supervisor.round(edit self) {
+  claim never uses Keepers.release except [Supervisor.launch]
+
   @try_round() catch e {
     if @trouble != "{e}" { Log.line("can't start jobs: {e}") }
     @trouble = "{e}"
