@@ -1,6 +1,5 @@
 // Reads /proc. Any process may exit between two reads, and that isn't an error.
 import io
-import ./curve { Memory }
 import ./processes { Pid, ProcessId, Seen }
 
 // Changes at each boot.
@@ -70,13 +69,16 @@ pub fn memory_of(members: [ProcessId]) -> Int {
   shares
 }
 
-// Adds up these lines of a file. Returns none if any is missing.
+// Up to a petabyte, the most that a budget can be.
+type Kilobytes = Int where 0 <= it <= 1 << 40
+
+// Adds up these lines of a file. Returns none if any is missing or isn't an amount of memory.
 fn counted(pid: Pid, file: Str, names: [Str]) -> Int? {
   text = try read_memory_entry(pid, file)
   var bytes = 0
   for name in names {
     kilobytes = try field(text, name)?.words().first()?.to_int()
-    bytes += Memory(kilobytes * 1024)
+    bytes += 1024 * try Kilobytes.of(kilobytes)
   }
 
   bytes

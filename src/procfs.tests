@@ -52,6 +52,11 @@ test "memory that workers share is counted once" {
   expect memory_of(workers) == 1700 * 1024
 }
 
+test "a figure that can't be an amount of memory is as good as missing" {
+  put("40/status", "RssAnon:{each(-1, 23_372_036_854_775_807)}")
+  expect counted(40, "status", ["RssAnon"]) is none
+}
+
 test "a variable has to match as a whole" {
   put("40/environ", "A=1\0RUN=abc\0")
   expect has_variable(40, "RUN=abc") and not has_variable(40, "RUN=ab")

@@ -1,4 +1,5 @@
 // What the daemon keeps on disk.
+import error
 import io
 import json { Json }
 import time { Milliseconds }
@@ -21,7 +22,12 @@ pub State is Json { is_saved = true }
 // it would forget the running jobs.
 pub fn load_state(folders: Layout) -> State? {
   saved = io.read(folders.state()) catch io.Error { reason: :missing, .. } { return none }
-  json.decode_saved<State>(saved)
+  state = json.decode_saved<State>(saved)
+  if state.queue.runs.map(run => run.job.id).sorted() != state.trackers.keys().sorted() {
+    fail error.other("the saved state is damaged: its runs and their trackers don't match")
+  }
+
+  state
 }
 
 pub fn save_state(folders: Layout, state: State) { io.save(folders.state(), json.encode(state)) }

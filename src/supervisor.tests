@@ -156,6 +156,11 @@ test "a damaged state is refused, and not replaced" {
   expect Supervisor.open(folders, standard) fails json.Error { .. }
 }
 
+test "a state with a run that nothing tracks is refused" {
+  store.save_state(folders, State { ..with_two_running().state, trackers: Map() })
+  expect Supervisor.open(folders, standard) fails error.Error { .. }
+}
+
 fn work_through(submissions: Int) {
   var daemon = Supervisor.open(folders, standard)
   for _ in 0..submissions { Log.line("accepted {submit_one(edit daemon)}") }
