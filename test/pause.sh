@@ -4,10 +4,12 @@ set -eu
 . "$(dirname "$0")/helpers.sh"
 start_daemon --budget 1000M
 
-steady=$(submit steady -- "$PROGRAM" pretend stall --peak 780M --time 100ms)
+steady=$(submit steady -- ./after grow "$PROGRAM" pretend stall --peak 780M --time 100ms)
 growing=$(submit growing -- ./after go sh -c 'echo $$ > pid; exec "$0" pretend stall --peak 200M --time 10s' "$PROGRAM")
-wait_for grep -qs stalled "state/logs/$steady.log"
 wait_for says "$growing" 'is running'
+touch grow
+wait_for grep -qs stalled "state/logs/$steady.log"
+sleep 1  # By now it no longer counts as growing.
 touch go
 wait_for says "$growing" 'is paused'
 wait_for grep -q '^State:.T' "/proc/$(cat pid)/status"
