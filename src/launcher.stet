@@ -12,17 +12,18 @@ pub port Keepers {
   // Starts a keeper, which waits to be released or dismissed.
   spawn(token: Str) within 1m -> waiting(ProcessId) | failed(Text)
 
-  // Tells the waiting keeper what to run. Its ending will say whether it heard.
-  release(launch: Launch) within 10s -> done
+  // Tells the keeper with this token what to run. Its ending will say whether it heard.
+  release(token: Str, launch: Launch) within 10s -> done
 
-  // Makes the waiting keeper exit with nothing done, as the daemon's death would.
+  // Makes any waiting keeper exit with nothing done, as the daemon's death would.
   dismiss()
 
   // Collects the keepers that have exited.
   reap()
 }
 
-pub type Launcher { folders: Layout, gate: net.ConnId? = none }
+// `gates` has the input of each keeper that's waiting, by its token.
+pub type Launcher { folders: Layout, gates: Map<Text, net.ConnId> = Map() }
 
 pub fn Launcher.new(take folders: Layout) -> Launcher { Launcher { folders } }
 
@@ -44,15 +45,16 @@ pub Launcher is Keepers {
       :failed(cause) => return :failed("{cause}")
     }
 
+    @gates[token] = Exec.stream(child, :input) else panic("the input is a pipe")
+
     // The child keeps its number until it's reaped, so this can't find a stranger.
-    @gate = Exec.stream(child, :input)
     pid = Pid.of(Exec.pid(child)) else return :failed("it exited at once")
     found = procfs.look_up(pid) catch e { return :failed("{e}") }
     if found is some(process) { :waiting(process.id) } else { :failed("it exited at once") }
   }
 
-  fn release(edit self, launch: Launch) -> Keepers.release {
-    gate = @gate.take() else panic("a keeper is waiting")
+  fn release(edit self, token: Str, launch: Launch) -> Keepers.release {
+    gate = @gates.swap_remove(token) else panic("that keeper is waiting")
     gate.add(json.encode(launch)) catch e {
       Log.line("job {launch.id}: its keeper didn't listen: {e}")
     }
@@ -62,7 +64,8 @@ pub Launcher is Keepers {
   }
 
   fn dismiss(edit self) {
-    if @gate.take() is some(gate) { Net.close(gate) }
+    for _, gate in @gates { Net.close(gate) }
+    @gates.clear()
   }
 
   fn reap(self) {

@@ -166,9 +166,10 @@ fn Supervisor.enforce(edit self) {
 // Starts the command of a job that has just become a run, or else puts it back in the queue.
 fn Supervisor.launch(edit self, job: Job) {
   // A command starts only once a state that names its keeper is safely on disk.
-  claim before Keepers.release(launch) {
+  claim before Keepers.release(token, launch) {
     last store.save_state(_, saved) returned _
-      and saved.trackers.has(launch.id)
+      and saved.trackers.get(launch.id) is some(tracker)
+      and tracker.token == token
       and saved.queue.runs.any(run => run.job.id == launch.id)
   }
 
@@ -181,7 +182,7 @@ fn Supervisor.launch(edit self, job: Job) {
 
   order =
     prepared else return @finish(at, :by_itself(:cannot_start("its saved command is damaged")))
-  _ = Keepers.release(Launch { id: job.id, order })
+  _ = Keepers.release(@tracker(job.id).token, Launch { id: job.id, order })
   log(job.id, "started")
 }
 

@@ -25,9 +25,11 @@ FakeKeepers is Keepers {
     :waiting(ProcessId { pid, started: 500 })
   }
 
-  fn release(edit self, launch: Launch) -> Keepers.release {
-    edit last = @all[@all.size - 1]
-    if not last.is_gone { last.job = launch.id }
+  fn release(edit self, token: Str, launch: Launch) -> Keepers.release {
+    for edit keeper in @all {
+      if keeper.token == token and not keeper.is_gone { keeper.job = launch.id }
+    }
+
     :done
   }
 
@@ -170,11 +172,7 @@ fn work_through(submissions: Int) {
   }
 }
 
-test "whatever fails, each accepted job runs exactly once" {
-  simulate(() => sim.with_crashes(() => {
-    work_through(2) catch _ {}
-  }))
-
+fn expect_each_ran_once() {
   work_through(0)
   queue = Supervisor.open(folders, standard).state.queue
   expect queue.waiting.is_empty() and queue.runs.is_empty()
@@ -185,4 +183,21 @@ test "whatever fails, each accepted job runs exactly once" {
       expect queue.ended.any(ended => ended.job.id == id and ended.outcome == :finished(:exited(0)))
     }
   }
+}
+
+fn work_through_crashes() {
+  sim.with_crashes(() => {
+    work_through(2) catch _ {}
+  })
+}
+
+test "whatever fails, each accepted job runs exactly once" {
+  simulate(() => work_through_crashes())
+  expect_each_ran_once()
+}
+
+test "a release that comes late doesn't reach the next keeper" {
+  faults = "late_request(Keepers.release, 1, 5001ms), crash(Log.line, 4), crash_after(Disk.write_at, 14), order(266451552)"
+  simulate(replay: faults, () => work_through_crashes())
+  expect_each_ran_once()
 }
