@@ -1,4 +1,4 @@
-// Pretend calculations, which hold real memory.
+// Pretend calculations, which hold real memory and keep a processor busy.
 import cli
 import error
 import exec
@@ -83,7 +83,7 @@ fn calculate(options: Pretend) {
       worker = start_worker(max(worker_bytes, 1 << 20))
     }
 
-    _ = tasks.sleep(options.time / step_count)
+    compute_for(options.time / step_count)
     if (step + 1) % 10 == 0 and options.checkpoint is some(file) {
       io.save(file.path(), "{step + 1}\n", durable: false)
     }
@@ -95,6 +95,12 @@ fn calculate(options: Pretend) {
   }
 
   say("finished, with {units.memory_text(blocks.size * block_bytes)}")
+}
+
+// Sleeping here would look just like a hang.
+fn compute_for(time: Duration) {
+  end = Clock.monotonic() + time
+  while Clock.monotonic() < end {}
 }
 
 fn say(line: Str) { io.write_stdout("{line}\n") }
