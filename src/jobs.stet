@@ -48,6 +48,12 @@ pub type StopReason = evicted | canceled | too_large
 
 pub type RunState = running | paused | stopping(StopReason)
 
+// What a run's processes did between two samples.
+pub type Activity =
+  | working
+  | idle
+  | held_up  // They didn't work, but were stopped or hadn't started, so perhaps they couldn't.
+
 pub data Run {
   job: Job,
   state: RunState = :running,

@@ -9,7 +9,13 @@ pub ProcessId is Json
 // Process 1 is init, which is never a job's.
 pub type Pid = Int where it > 1
 
-pub data Seen { id: ProcessId, parent: Int, is_stopped: Bool = false }
+pub data Seen {
+  id: ProcessId,
+  parent: Int,
+  is_stopped: Bool = false,
+  is_runnable: Bool = false,  // It's on a processor, or waiting for one.
+  ticks: Int = 0,             // the processor time of its threads and of the children it has reaped
+}
 
 // Returns those of `known` that are still alive, and all of their descendants.
 pub fn family(alive: [Seen], known: [ProcessId]) -> List<Seen> {

@@ -43,8 +43,17 @@ fn parse_stat(pid: Pid, stat: [u8]) -> Seen? {
   // It also shows as a zombie if its first thread has exited and the others work on.
   if state == "X" or (state == "Z" and threads <= 1) { return none }
 
-  id = ProcessId { pid, started: try fields.get(19)?.to_int() }
-  Seen { id, parent: try fields.get(1)?.to_int(), is_stopped: state == "T" }
+  // These are utime, stime, cutime and cstime.
+  var ticks = 0
+  for at in 11..=14 { ticks += try Size.of(try fields.get(at)?.to_int()) }
+
+  Seen {
+    id: ProcessId { pid, started: try fields.get(19)?.to_int() },
+    parent: try fields.get(1)?.to_int(),
+    is_stopped: state == "T",
+    is_runnable: state == "R",
+    ticks,
+  }
 }
 
 // Returns the memory that these processes hold, in RAM or swap. Pages of ordinary files are left

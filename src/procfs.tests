@@ -15,6 +15,11 @@ test "a process can't pose as another by its name" {
   expect parse_stat(40, stat(name, "S")) == Seen { id: forty, parent: 7 }
 }
 
+test "processor time is the process's own and its finished children's, in user and kernel mode" {
+  busy = "40 (g16) R 7 40 40 0 -1 4194304 114 9 9 9 1000 200 30 4 20 0 1 0 22829 519741440 415\n"
+  expect parse_stat(40, busy) == Seen { id: forty, parent: 7, is_runnable: true, ticks: 1234 }
+}
+
 test "a zombie is gone, unless it still has threads" {
   expect parse_stat(40, stat("g16", "Z")) is none
   expect parse_stat(40, stat("g16", "Z", threads: 3)) is not none

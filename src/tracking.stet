@@ -3,7 +3,7 @@ import io
 import json { Json }
 import system { FileTime }
 import unix { SignalKind }
-import ./jobs { RunState }
+import ./jobs { Activity, RunState }
 import ./keeper
 import ./processes { ProcessId, Seen }
 import ./procfs
@@ -19,6 +19,9 @@ pub type Tracker {
   members: List<Seen> = [],  // as of the last scan, without the keeper
   asked_to_stop: List<ProcessId> = [],
   checkpoint_date: FileTime? = none,
+  // These two cover every scan since the last sample, as a round can fail between the two.
+  has_worked: Bool = false,
+  was_held_up: Bool = false,
 }
 
 pub Tracker is Json
@@ -34,7 +37,34 @@ pub fn Tracker.refresh(edit self, alive: [Seen]) {
   known.push(@keeper)
   @has_keeper = alive.any(process => process.id == @keeper)
   if not @has_keeper { known.append(@marked(alive)) }
-  @members = processes.family(alive, known).filter(process => process.id != @keeper)
+  found = processes.family(alive, known).filter(process => process.id != @keeper)
+  if shows_work(@members, found) { @has_worked = true }
+  if is_held_up(@members) or is_held_up(found) { @was_held_up = true }
+  @members = found
+}
+
+// A process that came or went was working too, however little of that reached a counter.
+fn shows_work(before: [Seen], after: [Seen]) -> Bool {
+  after.any(process => process.is_runnable) or ticks_by_process(before) != ticks_by_process(after)
+}
+
+fn ticks_by_process(members: [Seen]) -> Map<ProcessId, Int> {
+  Map.of(members, member => (member.id, member.ticks))
+}
+
+// The run's own state doesn't settle this, as a crash can come between saving it and the signals.
+fn is_held_up(members: [Seen]) -> Bool {
+  members.is_empty() or members.any(member => member.is_stopped)
+}
+
+// Returns what the processes have done since `forget_activity`.
+pub fn Tracker.activity(self) -> Activity {
+  if @has_worked { :working } else if @was_held_up { :held_up } else { :idle }
+}
+
+pub fn Tracker.forget_activity(edit self) {
+  @has_worked = false
+  @was_held_up = false
 }
 
 // Without a keeper, orphans go to init, and only their environment shows whose they are.

@@ -51,6 +51,44 @@ test "without its keeper, a run's processes are found by their token" {
   expect tracker.members == [seen(20, 1), seen(21, 20)] and not tracker.is_over()
 }
 
+const shell = seen(11, 10)
+const child = Seen { ..seen(12, 11), ticks: 50 }
+
+// The keeper wakes now and then, so its own time grows from scan to scan.
+fn activity_over(first: List<Seen>, later: [List<Seen>]) -> Activity {
+  var tracker = tracker_of(first + [seen(10, 1)])
+  tracker.forget_activity()
+  for at, scan in later {
+    tracker.refresh(scan + [Seen { ..seen(10, 1), ticks: at + 1 }])
+  }
+
+  tracker.activity()
+}
+
+test "a run is working if any of its processes computes, waits for a processor, starts or ends" {
+  after: List<Seen> = each(
+    [shell, Seen { ..child, ticks: 51 }],
+    [shell, Seen { ..child, is_runnable: true }],
+    [shell, child, seen(13, 12)],
+    [shell, Seen { ..seen(12, 11, started: 101), ticks: 50 }],
+    [shell],
+  )
+  expect activity_over([shell, child], [after]) == :working
+  expect activity_over([shell, child], [after, after]) == :working
+}
+
+test "a run is idle if only its keeper and strangers work" {
+  stranger = Seen { ..seen(20, 1), is_runnable: true, ticks: 7 }
+  expect activity_over([shell, child], [[child, shell, stranger]]) == :idle
+}
+
+test "a run isn't idle while a process is stopped, or before its command has started" {
+  stopped = Seen { ..child, is_stopped: true }
+  expect activity_over([shell, child], [[shell, stopped]]) == :held_up
+  expect activity_over([shell, stopped], [[shell, child], [shell, child]]) == :held_up
+  expect activity_over([], [[]]) == :held_up
+}
+
 fn write_checkpoint(text: Str) {
   io.save("/chk", text)
   now = FileTime.of(Clock.now())
