@@ -21,6 +21,10 @@
 - A job lasts until its last process has exited, and has its command's exit code. So a script may
   leave its calculation in the background, and a helper that it leaves behind keeps the job running.
 - Work is measured as time spent running, without pauses, and not as processor time.
+- A run's processor time includes its finished children's, and not its keeper's. A process that
+  starts, ends or is waiting for a core counts as working.
+- Time while the daemon is down counts toward a stall, if the run used no processor time in it. Time
+  in which one of its processes is stopped doesn't. A stalled run isn't paused.
 - A job's memory is its anonymous, shared and swapped pages. Cached files, and files in /dev/shm that
   it hasn't mapped, don't count. Nor does anything that wasn't submitted.
 - A checkpoint counts once its date has changed during this run, it isn't empty, and it has been left

@@ -19,12 +19,12 @@ Build it with `stet build`, which writes tmp/main. It needs Linux 5.3 and GNU `e
 
 | Command | What it does |
 |-|-|
-| `serve --budget 120G` | Runs the daemon. It also takes `--patience` (1h), `--grace` (30s) and `--interval` (1s) |
+| `serve --budget 120G` | Runs the daemon. It also takes `--patience` (1h), `--stall-after` (1h), `--grace` (30s) and `--interval` (1s) |
 | `submit --method NAME --size N [--checkpoint FILE] -- COMMAND…` | Queues a job and prints its number. It runs as you, in your folder, with your variables and umask |
 | `status` | Lists the jobs. A `~` marks a predicted peak |
-| `why JOB` | Says why a job is waiting, paused or over. Anyone may ask |
+| `why JOB` | Says why a job is waiting, paused, stalled or over. Anyone may ask |
 | `cancel JOB` | Stops a job of yours. Root may cancel any |
-| `pretend steady\|balloon\|spike\|stall --peak 200M` | Acts like a calculation. `--stubborn` ignores polite signals |
+| `pretend steady\|balloon\|spike\|stall --peak 200M` | Acts like a calculation, and keeps a core busy while it works. `--stubborn` ignores polite signals |
 
 The daemon's folder is `--dir`, `$MEMSCHED_DIR` or /var/lib/memsched, and a job's output is in its
 logs/JOB.log. Run the daemon as root to serve a group. Otherwise it takes only its own user's jobs.
@@ -46,6 +46,12 @@ that has never finished is assumed to need 40% of the budget.
 **Fairness.** Once a job has waited for `--patience`, nothing overtakes it, and on an empty machine
 anything starts. A run is paused for at most `--patience` in all. A job that has been evicted twice
 is *protected* from both pauses and eviction, and only one such job runs at a time.
+
+**Stalls.** A run is *stalled* once none of its processes has used processor time for
+`--stall-after`, not counting pauses, and until it works again. `status` and `why` show it. Nobody
+can always tell hung from slow: a hang that spins or polls goes unnoticed, and a run that only waits
+for a disk or another machine looks hung. Linux counts processor time in hundredths of a second, so
+a run that uses less than that can look idle too.
 
 **Crashes.** Each run has a small *keeper* process, which adopts its orphans and saves its exit
 code. The keeper starts the command only after the daemon has saved who the keeper is. A process is

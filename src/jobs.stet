@@ -63,6 +63,7 @@ pub data Run {
   paused_for: Milliseconds = 0s,
   stopping_for: Milliseconds = 0s,
   unwatched: Milliseconds = 0s,  // while the daemon was down
+  idle_for: Milliseconds = 0s,   // since it last used a processor, without pauses
   // These two are values that `worked` has had.
   checkpointed_at: Milliseconds = 0s,
   grew_at: Milliseconds? = none,
@@ -91,6 +92,15 @@ pub fn Run.observe(edit self, elapsed: Duration, held: Memory) {
   @shape.record(@worked, held)
 }
 
+// Notes what its processes did in the `elapsed` since the last sample.
+pub fn Run.note_activity(edit self, activity: Activity, elapsed: Duration) {
+  match activity {
+    :working => @idle_for = 0s
+    :idle => if @state is :running { @idle_for += elapsed }
+    :held_up => {}
+  }
+}
+
 // Notes a checkpoint that was written `age` ago. A file's date can be wrong, so it's only trusted
 // to place the write within the `elapsed` since the last sample.
 pub fn Run.note_checkpoint(edit self, age: Duration, elapsed: Duration) {
@@ -100,8 +110,13 @@ pub fn Run.note_checkpoint(edit self, age: Duration, elapsed: Duration) {
 // The working time that an eviction would waste.
 pub fn Run.unsaved_work(self) -> Duration { @worked - @checkpointed_at }
 
+// A stalled run isn't growing, however lately it grew. Pausing it would only hide its stall.
 pub fn Run.is_growing(self, rules: Policy) -> Bool {
-  @grew_at is some(at) and @worked - at < rules.interval * growth_samples
+  @grew_at is some(at) and @worked - at < rules.interval * growth_samples and not @is_stalled(rules)
+}
+
+pub fn Run.is_stalled(self, rules: Policy) -> Bool {
+  @state is :running and @idle_for >= rules.stall_after
 }
 
 pub fn Run.is_stopping(self) -> Bool { @state is :stopping(_) }

@@ -25,6 +25,30 @@ test "slow growth is noticed, and a stall ends it" {
   expect not run.is_growing(standard)
 }
 
+test "a run is stalled after an hour without processor time, and until it works again" {
+  var run = run_of(job(1), 1)
+  run.note_activity(:idle, 1h - 1ms)
+  expect not run.is_stalled(standard)
+  run.note_activity(:idle, 1ms)
+  expect run.is_stalled(standard)
+  run.note_activity(:working, 1s)
+  run.note_activity(:idle, 59m)
+  expect not run.is_stalled(standard)
+}
+
+test "time that's spent paused or stopped doesn't count toward a stall" {
+  (state, activity) = each((RunState.paused, Activity.idle), (RunState.running, Activity.held_up))
+  var run = run_of(job(1), 1)
+  run.note_activity(:idle, 30m)
+  run.state = state
+  run.note_activity(activity, 5h)
+  expect not run.is_stalled(standard)
+  run.state = :running
+  expect not run.is_stalled(standard)
+  run.note_activity(:idle, 30m)
+  expect run.is_stalled(standard)
+}
+
 test "an evicted job is expected to need more than it reached" {
   evicted = Job { ..job(1, evictions: 1), peak: 60 * gb }
   expect evicted.forecast(History.new(), standard) == :outgrown(75 * gb)

@@ -24,26 +24,34 @@ type Action =
   | serve(Serve)        // run the daemon
   | submit(Submit)      // queue a calculation, and print its job number
   | status              // list the jobs
-  | why(job: JobId)     // explain why a job is waiting, paused or over
+  | why(job: JobId)     // explain why a job is waiting, paused, stalled or over
   | cancel(job: JobId)  // stop a job for good
   | pretend(Pretend)    // act like a calculation, to try the scheduler with
   | keep(token: Text)   // watch over one run (only for the daemon to use)
 
 data Serve {
-  budget: Amount,           // the memory that all jobs together may use, such as 120G
-  patience: Wait = 1h,      // how long a job may be overtaken, and how long a run may be paused
-  grace: Wait = 30s,        // how long a job gets between SIGTERM and SIGKILL
-  interval: Interval = 1s,  // the time between samples
+  budget: Amount,              // the memory that all jobs together may use, such as 120G
+  patience: Wait = 1h,         // how long a job may be overtaken, and how long a run may be paused
+  grace: Wait = 30s,           // how long a job gets between SIGTERM and SIGKILL
+  interval: Interval = 1s,     // the time between samples
+  stall_after: IdleTime = 1h,  // how long a run may use no processor time before it's stalled
 }
 
 type Wait = Duration where it >= 0s, "can't be negative"
 type Interval = Duration where it >= 10ms, "has to be at least 10ms"
+type IdleTime = Duration where it > 0s, "has to be above zero"
 
 Memsched is cli.Cli { dir as "--dir FOLDER", command as "COMMAND" }
 Serve is cli.Cli { budget as "--budget MEMORY" }
 
 fn Serve.policy(self) -> Policy {
-  Policy { budget: @budget.bytes, patience: @patience, grace: @grace, interval: @interval }
+  Policy {
+    budget: @budget.bytes,
+    patience: @patience,
+    grace: @grace,
+    interval: @interval,
+    stall_after: @stall_after,
+  }
 }
 
 fn main() -> u8 {

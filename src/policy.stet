@@ -4,8 +4,9 @@ import ./curve { Memory }
 pub data Policy {
   budget: Memory,
   patience: Duration = 1h,  // how long a job may be overtaken, and how long one run may be paused
-  grace: Duration = 30s,    // between asking a job to stop and killing it
+  grace: Duration = 30s,  // between asking a job to stop and killing it
   interval: Duration = 1s,  // between samples
+  stall_after: Duration = 1h,  // how long a run may be idle before it counts as stalled
 }
 
 // Jobs start only if they're predicted to stay under this together, and resume only under it.

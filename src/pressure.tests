@@ -20,6 +20,11 @@ test "over the pause line, a growing job is paused and a steady one isn't" {
   expect settled(runs) == [:paused, :running]
 }
 
+test "a stalled run isn't paused, however lately it grew" {
+  stalled = Run { ..growing(run_of(job(1), 46)), idle_for: 1h }
+  expect settled([stalled, run_of(job(2), 45)]) == [:running, :running]
+}
+
 test "if all are growing, the one with the most to lose goes on" {
   runs = [1h, 3h, 2h].map(worked => growing(run_of(job(1), 31, worked)))
   expect settled(runs) == [:paused, :running, :paused]

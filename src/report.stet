@@ -21,7 +21,7 @@ pub fn status(queue: Scheduler, rules: Policy) -> Text {
         run.job,
         memory_text(run.held),
         expected_peak(run.job, queue, rules),
-        state_text(run.state),
+        run_state_text(run, rules),
       )
     )
   }
@@ -40,6 +40,10 @@ fn row(job: Job, held: Str, peak: Str, state: Str) -> List<Text> {
 
 fn expected_peak(job: Job, queue: Scheduler, rules: Policy) -> Text {
   "~{memory_text(max(job.forecast(queue.past, rules).peak(), job.peak))}"
+}
+
+fn run_state_text(run: Run, rules: Policy) -> Str {
+  if run.is_stalled(rules) { "stalled" } else { state_text(run.state) }
 }
 
 pub fn state_text(state: RunState) -> Str {
@@ -104,8 +108,9 @@ fn shortage_text(shortage: Shortage, runs: [Run], rules: Policy) -> Text {
     "In about {time_text(shortage.after + 999ms)}"
   }
 
-  holders =
-    runs.map(run => "  job {run.job.id} holds {memory_text(run.held)} ({state_text(run.state)})\n")
+  holders = runs.map(
+    run => "  job {run.job.id} holds {memory_text(run.held)} ({run_state_text(run, rules)})\n"
+  )
   "There isn't room for it.\n"
     + "{when} it could need {memory_text(shortage.needed)} while the others need {memory_text(shortage.taken)}, "
     + "and jobs may plan on {memory_text(rules.start_line())} in all. Right now:\n"
@@ -113,11 +118,15 @@ fn shortage_text(shortage: Shortage, runs: [Run], rules: Policy) -> Text {
 }
 
 fn run_text(run: Run, held_by_all: Int, rules: Policy) -> Text {
-  var text = "Job {run.job.id} is {state_text(run.state)}, and holds {memory_text(run.held)}. "
+  var text = "Job {run.job.id} is {run_state_text(run, rules)}, and holds {memory_text(run.held)}. "
     + "It has worked for {time_text(run.worked)}, of which {time_text(run.unsaved_work())} isn't in a checkpoint.\n"
   if run.state is :paused {
     text += "It was growing when memory got tight. Jobs hold {memory_text(held_by_all)}, and it resumes "
       + "at {memory_text(rules.start_line())}, when nothing else is running, or in {time_text(rules.patience - run.paused_for)}.\n"
+  }
+
+  if run.is_stalled(rules) {
+    text += "It has used no processor time for {time_text(run.idle_for)}.\n"
   }
 
   text

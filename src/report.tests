@@ -49,3 +49,23 @@ test "every job has an explanation" {
   expect why(busy_machine(), id, standard) is some(text) and text.contains(words)
   expect why(busy_machine(), 6, standard) is none
 }
+
+// Job 1 has hung, and job 2 is waiting for its room.
+fn hung_machine() -> Scheduler {
+  var queue = Scheduler.new()
+  for method in ["dft", "ccsd"] { _ = queue.submit(1000, method, 10, none) }
+  _ = queue.start_next(standard)
+  queue.observe(90m, [Sample { held: 50 * gb, activity: :idle }])
+  queue
+}
+
+fn says(queue: Scheduler, id: JobId, words: Str) -> Bool {
+  why(queue, id, standard) is some(text) and text.contains(words)
+}
+
+test "a stalled run is shown as one" {
+  queue = hung_machine()
+  expect status(queue, standard).contains("50.0G  ~50.0G  stalled\n")
+  expect says(queue, 1, "Job 1 is stalled") and says(queue, 1, "no processor time for 1h30m")
+  expect says(queue, 2, "job 1 holds 50.0G (stalled)")
+}

@@ -3,7 +3,7 @@ import json { Json }
 import ./admission { Verdict }
 import ./curve { Memory }
 import ./history { History, ProblemSize }
-import ./jobs { Job, JobId, Run, RunState, UserId }
+import ./jobs { Activity, Job, JobId, Run, RunState, UserId }
 import ./policy { Policy }
 import ./pressure
 
@@ -105,7 +105,7 @@ pub fn Scheduler.start_next(edit self, rules: Policy) -> Job? {
 
 // What was seen of one run. `checkpoint_age` is set if its checkpoint has been written since the
 // last sample.
-pub data Sample { held: Memory, checkpoint_age: Duration? = none }
+pub data Sample { held: Memory, checkpoint_age: Duration? = none, activity: Activity = :working }
 
 // Moves time on by `elapsed`, with a sample for each run, in order.
 pub fn Scheduler.observe(edit self, elapsed: Duration, samples: [Sample]) {
@@ -114,6 +114,7 @@ pub fn Scheduler.observe(edit self, elapsed: Duration, samples: [Sample]) {
   for edit job in @waiting { job.waited += elapsed }
   for at, sample in samples {
     @runs[at].observe(elapsed, sample.held)
+    @runs[at].note_activity(sample.activity, elapsed)
     if sample.checkpoint_age is some(age) { @runs[at].note_checkpoint(age, elapsed) }
   }
 }

@@ -140,6 +140,8 @@ fn Supervisor.finish(edit self, at: Size, ending: Ending) {
 }
 
 fn Supervisor.sample(edit self) {
+  // The reads below can be slow, and the scan says nothing of what the runs do meanwhile.
+  now = uptime()
   var samples = List<Sample>()
   for at in 0..@state.queue.runs.size {
     job = copy @state.queue.runs[at].job
@@ -147,12 +149,13 @@ fn Supervisor.sample(edit self) {
     samples.push(Sample {
       held: tracker.memory(),
       checkpoint_age: tracker.new_checkpoint(job.checkpoint),
+      activity: tracker.activity(),
     })
   }
 
-  now = uptime()
   @state.queue.observe(now - @state.uptime, samples)
   @state.uptime = now
+  for _, edit tracker in @state.trackers { tracker.forget_activity() }
 }
 
 fn Supervisor.enforce(edit self) {

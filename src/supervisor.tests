@@ -49,8 +49,8 @@ with Fs, Disk, FileInfo, FileControl = booted_disk(),
   Keepers = FakeKeepers {},
   Log = FakeLog.new()
 
-fn put_process(pid: Int, parent: Int, held_gb: Int) {
-  stat = "{pid} (calc) S {parent} 0 0 0 0 0 0 0 0 0 0 0 0 0 0 0 1 0 500 0"
+fn put_process(pid: Int, parent: Int, held_gb: Int, state: Str = "S", ticks: Int = 0) {
+  stat = "{pid} (calc) {state} {parent} 0 0 0 0 0 0 0 0 0 {ticks} 0 0 0 0 0 1 0 500 0"
   Fs.files["/proc/{pid}/stat"] = copy stat.bytes
   Fs.files["/proc/{pid}/status"] =
     copy "RssAnon: {held_gb << 20} kB\nRssShmem: 0 kB\nVmSwap: 0 kB".bytes
@@ -161,6 +161,32 @@ test "a damaged state is refused, and not replaced" {
 test "a state with a run that nothing tracks is refused" {
   store.save_state(folders, State { ..with_two_running().state, trackers: Map() })
   expect Supervisor.open(folders, standard) fails error.Error { .. }
+}
+
+fn stalled_jobs(daemon: Supervisor) -> List<JobId> {
+  daemon.state.queue.runs.filter(run => run.is_stalled(standard)).map(run => run.job.id)
+}
+
+test "time without a daemon counts toward a stall, unless the run worked or was left stopped" {
+  (state, ticks) = each(("S", 1), ("T", 0))
+  var daemon = with_two_running()
+  next_round(edit daemon)
+  daemon.save()
+  put_process(103, 102, 1, state, ticks)
+  _ = tasks.sleep(2h)
+  daemon = Supervisor.open(folders, standard)
+  daemon.round()
+  expect stalled_jobs(daemon) == [1]
+}
+
+test "work that's seen in a round that fails still counts" {
+  var daemon = with_two_running()
+  next_round(edit daemon)
+  _ = tasks.sleep(2h)
+  put_process(103, 102, 1, ticks: 1)
+  daemon.follow(procfs.scan())  // The round got no further.
+  daemon.round()
+  expect stalled_jobs(daemon) == [1]
 }
 
 fn work_through(submissions: Int) {

@@ -20,7 +20,7 @@ daemon=
 
 # start_daemon OPTION...
 start_daemon() {
-  "$PROGRAM" serve --interval 50ms "$@" 2>> daemon.log &
+  "$PROGRAM" serve --interval "${interval:-50ms}" "$@" 2>> daemon.log &
   daemon=$!
   trap clean_up EXIT
   wait_for is_serving
