@@ -189,6 +189,28 @@ test "work that's seen in a round that fails still counts" {
   expect stalled_jobs(daemon) == [1]
 }
 
+// Jobs 1 and 2 are about to be found stalled, and job 3 needs the room of one of them.
+fn with_two_hung() -> Supervisor {
+  var daemon = with_two_running()
+  _ = submit_one(edit daemon)
+  next_round(edit daemon)
+  _ = tasks.sleep(2h)
+  daemon
+}
+
+test "a hung run makes way for a job whose patience has run out" {
+  var daemon = with_two_hung()
+  next_round(edit daemon)
+  expect ProcessControl.signal_exact(pid: 101, what: :term) called
+
+  next_round(edit daemon)
+  expect starts_of(3) == 0
+  end_keeper(0, :interrupted)
+  next_round(edit daemon)
+  expect starts_of(3) == 1 and starts_of(1) == 1
+  expect ProcessControl.signal_exact(pid: 103) never called
+}
+
 fn work_through(submissions: Int) {
   var daemon = Supervisor.open(folders, standard)
   for _ in 0..submissions { Log.line("accepted {submit_one(edit daemon)}") }
