@@ -84,8 +84,16 @@ fn find_shortage(forecast: Forecast, held: Int, totals: [Int], limit: Memory) ->
   none
 }
 
+spec fn has_stalled(run: Run, rules: Policy) -> Bool {
+  run.state is :running and run.idle_for >= rules.stall_after
+}
+
+// A job that's out of patience is only overtaken while it waits for a run that can be expected to
+// end.
 spec fn may_be_overtaken(job: Job, runs: [Run], rules: Policy) -> Bool {
-  job.waited < rules.patience or (job.evictions >= 2 and runs.any(run => run.job.evictions >= 2))
+  job.waited < rules.patience
+    or (job.evictions >= 2
+      and runs.any(run => run.job.evictions >= 2 and not has_stalled(run, rules)))
 }
 
 // Returns a verdict for each waiting job, as if it were the only one to start. `waiting` is in the

@@ -6,7 +6,7 @@ import ./pressure
 import ./samples { gb }
 import ./scheduler { Sample, Scheduler }
 
-const rules = Policy { budget: 100 * gb, patience: 20m, grace: 3m, interval: 1m }
+const rules = Policy { budget: 100 * gb, patience: 20m, grace: 3m, interval: 1m, stall_after: 10m }
 
 type Method = ccsd | mp2
 type Shape = steady | balloon | spike
@@ -21,6 +21,7 @@ data Calculation {
   peak_gb: PeakGb,
   checkpoints: Bool = false,
   is_stubborn: Bool = false,
+  hangs: Bool = false,  // where it would have finished
 }
 
 type Workload = List<Calculation> where it.size <= 12
@@ -40,6 +41,8 @@ data Progress {
   starts: Int = 0,
   minutes_paused: Int = 0,
 }
+
+fn Progress.is_hung(self) -> Bool { @plan.hangs and @minute >= @plan.minutes }
 
 type Workstation {
   queue: Scheduler = Scheduler.new(),
@@ -81,7 +84,9 @@ fn Workstation.end_runs(edit self) {
       if not progress.plan.is_stubborn or pressure.must_kill(run, held, rules) {
         _ = @queue.finish(at, :interrupted)
       }
-    } else if run.state is :running and progress.minute >= progress.plan.minutes {
+    } else if run.state is :running
+        and progress.minute >= progress.plan.minutes
+        and not progress.plan.hangs {
       _ = @queue.finish(at, :by_itself(:exited(0)))
     }
   }
@@ -92,38 +97,54 @@ fn Workstation.sample_runs(edit self) {
   for run in @queue.runs {
     edit progress = @progress.get(run.job.id) else panic("it was submitted")
     if run.state is :paused { progress.minutes_paused += 1 }
-    if run.state is :running { progress.minute += 1 }
-    saves = run.state is :running and progress.plan.checkpoints and progress.minute % 5 == 0
+    works = run.state is :running and not progress.is_hung()
+    if works { progress.minute += 1 }
+    saves = works and progress.plan.checkpoints and progress.minute % 5 == 0
     if saves { progress.saved = progress.minute }
     samples.push(Sample {
       held: progress.plan.held_gb(progress.minute) * gb,
       checkpoint_age: if saves { 0s } else { none },
+      activity: if works { :working } else { :idle },
     })
   }
 
   @queue.observe(1m, samples)
 }
 
+// Whether this job has had its turn, and will do no more by itself.
+fn Workstation.is_through(self, id: JobId) -> Bool {
+  @queue.ended.any(ended => ended.job.id == id)
+    or @queue.runs.any(run => run.job.id == id and run.state is :running and @of(id).is_hung())
+}
+
 fn Workstation.drain(edit self) {
   for _ in 0..3000 {
-    if @queue.waiting.is_empty() and @queue.runs.is_empty() { return }
+    if @progress.all((id, _) => @is_through(id)) { return }
     @pass_minute()
   }
 
-  panic("some job never ended")
+  panic("some job never had its turn")
 }
 
-test "every job that can fit finishes, after two evictions at most" (workload: Workload) {
+test "every job that can fit finishes, after two evictions at most, whichever others hang" (
+  workload: Workload,
+) {
   var machine = Workstation {}
   for plan in workload { _ = machine.submit(plan) }
   machine.drain()
-  expect machine.queue.ended.size == workload.size
+  expect machine.queue.ended.size + machine.queue.runs.size == workload.size
   for ended in machine.queue.ended {
-    progress = machine.of(ended.job.id)
-    expect ended.outcome
-      == if progress.plan.peak_gb > 95 { :too_large } else { :finished(:exited(0)) }
-    expect progress.starts <= 3 and progress.minutes_paused <= 40
+    plan = machine.of(ended.job.id).plan
+    if plan.peak_gb > 95 {
+      expect ended.outcome == :too_large
+    } else if not plan.hangs {
+      expect ended.outcome == :finished(:exited(0))
+    }
   }
+
+  expect machine.progress.all(
+    (_, progress) => progress.starts <= 3 and progress.minutes_paused <= 40
+  )
 }
 
 test "a big job gets its turn in an endless stream of small ones" {
