@@ -1,12 +1,7 @@
 # Notes
 
 ## Open questions about the spec
-- **May a waiting job push out a running one?** Here it never does. A big job gets its turn because
-  later jobs stop starting, and the running ones end. So a calculation that hangs forever can keep
-  it waiting until someone cancels that calculation. `why` names the jobs that are in the way.
-- **Should a job run again after a reboot?** It may have finished just before, and nothing may start
-  twice, so it's reported as lost and its owner decides.
-- **Do processor cores limit what starts?** The spec only speaks of memory, so they don't.
+None.
 
 ## Rules that must always hold
 1. A job starts beside others only if it fits with all the memory that they hold, paused or not.
@@ -16,6 +11,8 @@
 5. Whenever the daemon crashes, no accepted job is forgotten and none is started twice.
 6. No process is signaled unless it belongs to a job, even if it has a job's old process number.
 7. Nobody runs a command as someone else, or cancels a colleague's job.
+8. A stalled run never keeps a job that is out of patience from its turn.
+9. A run that is working, or is idle only because it was paused, is never stopped for a waiting job.
 
 ## Other rules
 - A job lasts until its last process has exited, and has its command's exit code. So a script may
@@ -25,6 +22,13 @@
   starts, ends or is waiting for a core counts as working.
 - Time while the daemon is down counts toward a stall, if the run used no processor time in it. Time
   in which one of its processes is stopped doesn't. A stalled run isn't paused.
+- A stalled run is spared if runs that are already being stopped will leave enough room. Once it has
+  been asked to stop, working again doesn't save it. If it's canceled then, it ends as canceled.
+- A job that's out of patience and protected holds back the queue while the protected run that it
+  waits for is stalled, and not while that run works.
+- The room that a stalled run leaves goes to the queue in order, so an earlier job that was evicted
+  may take it first.
+- Processor cores don't limit what starts.
 - A job's memory is its anonymous, shared and swapped pages. Cached files, and files in /dev/shm that
   it hasn't mapped, don't count. Nor does anything that wasn't submitted.
 - A checkpoint counts once its date has changed during this run, it isn't empty, and it has been left
@@ -38,8 +42,9 @@
   twentieth of its time. A method keeps 60 runs, and at most three of one size.
 - The daemon continues a job that someone stopped by hand. A paused job stays paused while the daemon
   is down.
-- If the daemon can't save, it accepts and starts nothing, but still pauses and evicts. It refuses to
-  start with a damaged state, or in a folder that anyone else can write in.
+- If the daemon can't save, it accepts and starts nothing, but still pauses and evicts. Once it has
+  found that out, it picks no stalled run to stop. It refuses to start with a damaged state, or in a
+  folder that anyone else can write in.
 - Anyone may see each job's owner, method, size and memory, but not its command or its output.
 - `why` remembers the last 1,000 jobs that ended, and `status` lists ten of them. Logs are never
   removed.

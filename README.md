@@ -53,6 +53,12 @@ can always tell hung from slow: a hang that spins or polls goes unnoticed, and a
 for a disk or another machine looks hung. Linux counts processor time in hundredths of a second, so
 a run that uses less than that can look idle too.
 
+A stalled run is left alone unless a job whose patience has run out could start if the stalled runs
+were gone. Then they get SIGTERM, and SIGKILL after the grace, longest stalled first, until that job
+can start. Protected ones do too. Such a run ends as `stalled`, isn't requeued and teaches nothing,
+and `why` names the job that it made way for. That job still waits for the processes to be gone, so
+one that even SIGKILL can't end keeps its room.
+
 **Crashes.** Each run has a small *keeper* process, which adopts its orphans and saves its exit
 code. The keeper starts the command only after the daemon has saved who the keeper is. A process is
 known by its number, its start time and the boot, and never by its number alone.

@@ -85,7 +85,8 @@ fn find_shortage(forecast: Forecast, held: Int, totals: [Int], limit: Memory) ->
 }
 
 spec fn has_stalled(run: Run, rules: Policy) -> Bool {
-  run.state is :running and run.idle_for >= rules.stall_after
+  (run.state is :running and run.idle_for >= rules.stall_after)
+    or run.state is :stopping(:stalled(_))
 }
 
 // A job that's out of patience is only overtaken while it waits for a run that can be expected to
@@ -136,6 +137,7 @@ pub fn review(waiting: [Job], runs: [Run], past: History, rules: Policy) -> List
   held = total_held(runs)
   totals = expected_totals(runs, past, rules)
   protected_run = runs.first_where(run => run.job.is_protected())?.job.id
+  is_protected_run_going = runs.any(run => run.job.is_protected() and not run.has_stalled(rules))
   var verdicts = List<Verdict>(), overdue: JobId? = none
   for at, job in waiting {
     invariant verdicts.size == at
@@ -153,8 +155,11 @@ pub fn review(waiting: [Job], runs: [Run], past: History, rules: Policy) -> List
       verdicts.push(:behind(earlier))
     } else if job.is_protected() and protected_run is some(other) {
       // Two protected jobs could outgrow the budget together, with nobody left to evict. Holding
-      // back the queue wouldn't make the other one end sooner, so this job doesn't.
+      // back the queue wouldn't make the other one end sooner, so this job doesn't. But one that
+      // has stalled is only stopped once there's room for this job, so then that room has to be
+      // kept.
       verdicts.push(:after_protected(other))
+      if job.waited >= rules.patience and not is_protected_run_going { overdue = job.id }
     } else {
       // Any job may try its luck on an empty machine, since the forecast may be too high.
       shortage = if runs.is_empty() {

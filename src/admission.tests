@@ -60,3 +60,11 @@ test "protected jobs take turns, without holding up the others" {
   expect verdicts(waiting, [run_of(job(1, "tiny", evictions: 2), 1)])
     == [:after_protected(1), :ready]
 }
+
+test "a protected job that's out of patience isn't overtaken while it waits for a stalled one" {
+  state = each(RunState.running, :stopping(:stalled(2)))
+  stalled = Run { ..run_of(job(1, "tiny", evictions: 2), 1, state: state), idle_for: 1h }
+  (waited, next) = each((59m, Verdict.ready), (1h, Verdict.behind(2)))
+  expect verdicts([job(2, "tiny", waited, evictions: 2), job(3, "tiny")], [stalled])
+    == [:after_protected(1), next]
+}

@@ -44,7 +44,11 @@ pub fn Job.forecast(self, past: History, rules: Policy) -> Forecast {
   :outgrown(max(usual.peak(), curve.scale(@peak, outgrown_margin)))
 }
 
-pub type StopReason = evicted | canceled | too_large
+pub type StopReason =
+  | evicted
+  | canceled
+  | too_large
+  | stalled(JobId)  // It's making way for that job.
 
 pub type RunState = running | paused | stopping(StopReason)
 
@@ -117,6 +121,11 @@ pub fn Run.is_growing(self, rules: Policy) -> Bool {
 
 pub fn Run.is_stalled(self, rules: Policy) -> Bool {
   @state is :running and @idle_for >= rules.stall_after
+}
+
+// Whether it's stalled, or is being stopped for that.
+pub fn Run.has_stalled(self, rules: Policy) -> Bool {
+  @is_stalled(rules) or @state is :stopping(:stalled(_))
 }
 
 pub fn Run.is_stopping(self) -> Bool { @state is :stopping(_) }

@@ -42,17 +42,18 @@ fn expected_peak(job: Job, queue: Scheduler, rules: Policy) -> Text {
   "~{memory_text(max(job.forecast(queue.past, rules).peak(), job.peak))}"
 }
 
-fn run_state_text(run: Run, rules: Policy) -> Str {
+fn run_state_text(run: Run, rules: Policy) -> Text {
   if run.is_stalled(rules) { "stalled" } else { state_text(run.state) }
 }
 
-pub fn state_text(state: RunState) -> Str {
+pub fn state_text(state: RunState) -> Text {
   match state {
     :running => "running"
     :paused => "paused"
     :stopping(:evicted) => "being evicted"
     :stopping(:canceled) => "being canceled"
     :stopping(:too_large) => "being stopped, as it's too large for the budget"
+    :stopping(:stalled(for_job)) => "stalled, and being stopped to make way for job {for_job}"
   }
 }
 
@@ -64,6 +65,7 @@ pub fn outcome_text(outcome: Outcome) -> Text {
     :finished(:cannot_start(cause)) => "couldn't start: {cause}"
     :canceled => "canceled"
     :too_large => "too large for the budget, even alone"
+    :stalled(_) => "stalled"
     :lost => "lost: nobody saw how it ended, so it wasn't run again"
   }
 }
@@ -86,7 +88,14 @@ pub fn why(queue: Scheduler, id: JobId, rules: Policy) -> Text? {
   }
 
   ended = try queue.ended.first_where(each => each.job.id == id)
+  cause = if ended.outcome is :stalled(for_job) {
+    "It was stopped to make way for job {for_job}.\n"
+  } else {
+    ""
+  }
+
   "Job {id} has ended: {outcome_text(ended.outcome)}.\n"
+    + cause
     + "It held at most {memory_text(ended.job.peak)}.\n"
     + evictions_text(ended.job)
 }

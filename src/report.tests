@@ -69,3 +69,16 @@ test "a stalled run is shown as one" {
   expect says(queue, 1, "Job 1 is stalled") and says(queue, 1, "no processor time for 1h30m")
   expect says(queue, 2, "job 1 holds 50.0G (stalled)")
 }
+
+test "a stalled run that's stopped names the job that it made way for" {
+  var queue = hung_machine()
+  _ = queue.make_way(standard)
+  expect says(queue, 1, "being stopped to make way for job 2")
+  _ = queue.finish(0, :interrupted)
+  expect why(queue, 1, standard) == """
+    Job 1 has ended: stalled.
+    It was stopped to make way for job 2.
+    It held at most 50.0G.
+
+    """
+}

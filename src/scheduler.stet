@@ -6,6 +6,7 @@ import ./history { History, ProblemSize }
 import ./jobs { Activity, Job, JobId, Run, RunState, UserId }
 import ./policy { Policy }
 import ./pressure
+import ./stalls
 
 const ended_jobs_kept = 1000
 
@@ -20,7 +21,12 @@ pub type Ending =
 
 pub Ending is Json { is_saved = true }
 
-pub type Outcome = finished(Exit) | canceled | too_large | lost
+pub type Outcome =
+  | finished(Exit)
+  | canceled
+  | too_large
+  | lost
+  | stalled(JobId)  // It made way for that job.
 
 pub data EndedJob { job: Job, outcome: Outcome }
 
@@ -130,6 +136,14 @@ pub fn Scheduler.relieve(edit self, rules: Policy) -> (JobId, RunState)? {
   (@runs[step.at].job.id, step.state)
 }
 
+// Stops one stalled run that's in the way of a waiting job, and returns the change. Call it until
+// there's none.
+pub fn Scheduler.make_way(edit self, rules: Policy) -> (JobId, RunState)? {
+  stop = try stalls.next_stop(@waiting, @runs, @past, rules)
+  @runs[stop.at].state = :stopping(:stalled(stop.for_job))
+  (@runs[stop.at].job.id, @runs[stop.at].state)
+}
+
 // Ends the run at this position. Returns the job's outcome, or none if it's back in the queue.
 pub fn Scheduler.finish(edit self, at: Size, ending: Ending) -> Outcome? {
   require at < @runs.size
@@ -168,6 +182,7 @@ fn outcome_of(state: RunState, ending: Ending) -> Outcome? {
   match state {
     :stopping(:canceled) => :canceled
     :stopping(:too_large) => :too_large
+    :stopping(:stalled(for_job)) => :stalled(for_job)
     :stopping(:evicted) => none
     // A job that may have run to its end mustn't be started again.
     :running | :paused => if ending is :never_started { none } else { :lost }

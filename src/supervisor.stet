@@ -78,8 +78,8 @@ pub fn Supervisor.cancel(edit self, id: JobId, caller: Caller) {
   @enforce()  // Its grace has begun, so it should hear now.
 }
 
-// Samples every run, relieves any pressure, and starts what fits. Whatever fails is tried again in
-// the next round.
+// Samples every run, relieves any pressure, starts what fits, and has stalled runs make way.
+// Whatever fails is tried again in the next round.
 pub fn Supervisor.round(edit self) {
   claim never uses Keepers.release except [Supervisor.launch]
 
@@ -109,6 +109,13 @@ fn Supervisor.try_round(edit self) {
 
   @enforce()
   for _ in 0..max_starts_per_round { @launch(@state.queue.start_next(@rules) else break) }
+
+  // This comes last, since a daemon that can't start jobs would stop a run for nothing.
+  while @state.queue.make_way(@rules) is some((id, state)) {
+    log(id, report.state_text(state))
+    @save()
+    @enforce()  // Its grace has begun, so it should hear now.
+  }
 }
 
 fn Supervisor.tracker(self, id: JobId) -> edit Tracker {

@@ -73,6 +73,10 @@ fn Workstation.pass_minute(edit self) {
     progress.starts += 1
     progress.minute = progress.saved
   }
+
+  while @queue.make_way(rules) is some((id, _)) {
+    expect @of(id).is_hung() and @queue.waiting.any(job => job.waited >= 20m)
+  }
 }
 
 fn Workstation.end_runs(edit self) {
@@ -139,6 +143,8 @@ test "every job that can fit finishes, after two evictions at most, whichever ot
       expect ended.outcome == :too_large
     } else if not plan.hangs {
       expect ended.outcome == :finished(:exited(0))
+    } else {
+      expect ended.outcome is :stalled(_)
     }
   }
 
