@@ -42,9 +42,9 @@ None.
   twentieth of its time. A method keeps 60 runs, and at most three of one size.
 - The daemon continues a job that someone stopped by hand. A paused job stays paused while the daemon
   is down.
-- If the daemon can't save, it accepts and starts nothing, but still pauses and evicts. Once it has
-  found that out, it picks no stalled run to stop. It refuses to start with a damaged state, or in a
-  folder that anyone else can write in.
+- If the daemon can't save, it accepts and starts nothing and has no stalled run make way, but still
+  pauses and evicts. It refuses to start with a damaged state, or in a folder that anyone else can
+  write in.
 - Anyone may see each job's owner, method, size and memory, but not its command or its output.
 - `why` remembers the last 1,000 jobs that ended, and `status` lists ten of them. Logs are never
   removed.

@@ -144,6 +144,12 @@ pub fn Scheduler.make_way(edit self, rules: Policy) -> (JobId, RunState)? {
   (@runs[stop.at].job.id, @runs[stop.at].state)
 }
 
+// Takes back what `make_way` has just decided, before the run has been signaled.
+pub fn Scheduler.spare(edit self, id: JobId) {
+  at = @find_run(id) else panic("it was just told to make way")
+  @runs[at].state = :running
+}
+
 // Ends the run at this position. Returns the job's outcome, or none if it's back in the queue.
 pub fn Scheduler.finish(edit self, at: Size, ending: Ending) -> Outcome? {
   require at < @runs.size

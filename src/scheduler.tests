@@ -75,3 +75,17 @@ test "a job is canceled by its owner or an operator, and nobody else" {
   expect queue.finish(1, :interrupted) == :canceled
   expect queue.waiting.is_empty()
 }
+
+test "a run that's stopped as stalled isn't requeued and teaches nothing, unless it had finished" {
+  (ending, outcome) = each(
+    (Ending.interrupted, Outcome.stalled(3)),
+    (Ending.unknown, Outcome.stalled(3)),
+    (success, Outcome.finished(:exited(0))),
+  )
+  var queue = with_two_running()
+  queue.observe(1h, [Sample { held: gb }, Sample { held: gb, activity: :idle }])
+  expect queue.make_way(standard) == (2, :stopping(:stalled(3)))
+  expect queue.finish(1, ending) == outcome
+  expect queue.waiting.map(job => job.id) == [3]
+  expect (queue.past.forecast("ccsd", 10, 5) is :learned(_)) == (ending == success)
+}

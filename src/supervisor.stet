@@ -112,8 +112,13 @@ fn Supervisor.try_round(edit self) {
 
   // This comes last, since a daemon that can't start jobs would stop a run for nothing.
   while @state.queue.make_way(@rules) is some((id, state)) {
+    @save() catch e {
+      // If it were stopped now, a crash would leave it lost, with no word of why.
+      @state.queue.spare(id)
+      fail e
+    }
+
     log(id, report.state_text(state))
-    @save()
     @enforce()  // Its grace has begun, so it should hear now.
   }
 }

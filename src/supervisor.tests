@@ -211,6 +211,58 @@ test "a hung run makes way for a job whose patience has run out" {
   expect ProcessControl.signal_exact(pid: 103) never called
 }
 
+test "a daemon that can't start jobs leaves the stalled runs alone" {
+  var daemon = with_two_hung()
+  Fs.free_bytes = 0
+  for _ in 0..2 { next_round(edit daemon) }
+  expect stalled_jobs(daemon) == [1, 2]
+  expect ProcessControl.signal_exact never called
+}
+
+test "a stalled run isn't signaled until its stop has been saved" {
+  var daemon = with_two_hung()
+  daemon.rules.patience = 24h
+  next_round(edit daemon)  // Its saves are up to date, so nothing warns it of the full disk.
+  daemon.rules.patience = 1h
+  Fs.free_bytes = 0
+  for _ in 0..2 { next_round(edit daemon) }
+  expect ProcessControl.signal_exact never called
+}
+
+test "a stalled run that's canceled while it makes way costs no other run its work" {
+  var daemon = with_two_hung()
+  next_round(edit daemon)
+  daemon.cancel(1, Caller { user: 1000 })
+  next_round(edit daemon)
+  end_keeper(0, :interrupted)
+  next_round(edit daemon)
+  expect outcomes(daemon) == [:canceled] and stalled_jobs(daemon) == [2] and starts_of(3) == 1
+}
+
+// Each command ends as soon as it's signaled.
+fn obey_signals() {
+  var daemon = Supervisor.open(folders, standard)
+  for _ in 0..4 {
+    next_round(edit daemon)
+    for at, keeper in copy Keepers.all {
+      is_signaled = ProcessControl.signal_exact.calls.any(call => call.args.pid == keeper.pid + 1)
+      if is_signaled and not keeper.is_gone { end_keeper(at, :interrupted) }
+    }
+  }
+}
+
+test "whatever fails, one stalled run makes way, and isn't run again" {
+  var first = with_two_hung()
+  first.save()  // Otherwise the runs' processes would be new to the next daemon, and so not idle.
+  simulate(() => sim.with_crashes(() => {
+    obey_signals() catch _ {}
+  }))
+
+  obey_signals()
+  expect outcomes(Supervisor.open(folders, standard)) == [:stalled(3)]
+  expect [1, 2, 3].all(id => starts_of(id) == 1)
+}
+
 fn work_through(submissions: Int) {
   var daemon = Supervisor.open(folders, standard)
   for _ in 0..submissions { Log.line("accepted {submit_one(edit daemon)}") }
