@@ -72,7 +72,14 @@ These are about the decisions, given the samples and the predictions.
 - A job is cleared to join others only if all that they hold, paused or not, and its own predicted
   need at its start are within 85% of the budget.
 - No job is cleared ahead of one whose patience has run out, unless that one is protected and is
-  waiting for another protected job. On an empty machine the first job is always cleared.
+  waiting for another protected job that hasn't stalled. On an empty machine the first job is always
+  cleared.
+- A run is chosen to make way only if it isn't paused, has been idle for `--stall-after` and is the
+  longest stalled, and only for a job that's out of patience and would be cleared without the stalled
+  runs. A sample that shows work resets a run's idle time, and a pause adds nothing to it.
+- If only stalled runs are left and the first job is out of patience, either it would be cleared
+  beside them or one is chosen. Unless that run is seen to end by itself first, or is canceled, it
+  ends as stalled and teaches nothing.
 - A job is chosen for eviction only above 95%, and only if the evictable jobs that would lose less
   work can't free enough. Its count of evictions never passes two.
 - A job is never chosen for a pause if it's protected, has used up its patience or is the last one
@@ -85,10 +92,12 @@ These are about the decisions, given the samples and the predictions.
 
 ## What's only tested
 - The predictions, the fit later in a run, and that enough is evicted. Generated workloads also check
-  that every job that can fit finishes.
+  that every job that can fit finishes, whichever others hang.
+- That just enough stalled runs are stopped, and that their stops survive crashes and disk errors.
 - That each accepted job runs exactly once through crashes and disk errors, both in simulation and by
   killing the real daemon.
-- Reading /proc, noticing checkpoints and reboots, finding a run whose keeper was killed, and that
-  the signals carry out the decisions. The scripts in test/ use real processes and memory.
+- Reading /proc, telling whether a run has worked, noticing checkpoints and reboots, finding a run
+  whose keeper was killed, and that the signals carry out the decisions. The scripts in test/ use
+  real processes and memory.
 - Who a caller is, and which account their job gets. That's tested with fakes alone: no test really
   switches to a second user.

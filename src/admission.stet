@@ -84,7 +84,7 @@ fn find_shortage(forecast: Forecast, held: Int, totals: [Int], limit: Memory) ->
   none
 }
 
-spec fn has_stalled(run: Run, rules: Policy) -> Bool {
+pub spec fn has_stalled(run: Run, rules: Policy) -> Bool {
   (run.state is :running and run.idle_for >= rules.stall_after)
     or run.state is :stopping(:stalled(_))
 }

@@ -98,6 +98,12 @@ pub fn Run.observe(edit self, elapsed: Duration, held: Memory) {
 
 // Notes what its processes did in the `elapsed` since the last sample.
 pub fn Run.note_activity(edit self, activity: Activity, elapsed: Duration) {
+  // Work ends a stall, and neither a pause nor a stopped process brings one any nearer.
+  claim if activity is :working { @idle_for == 0s }
+  claim if activity is :held_up or (activity is :idle and @state is :paused) {
+    @idle_for == old @idle_for
+  }
+
   match activity {
     :working => @idle_for = 0s
     :idle => if @state is :running { @idle_for += elapsed }

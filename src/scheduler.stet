@@ -139,6 +139,11 @@ pub fn Scheduler.relieve(edit self, rules: Policy) -> (JobId, RunState)? {
 // Stops one stalled run that's in the way of a waiting job, and returns the change. Call it until
 // there's none.
 pub fn Scheduler.make_way(edit self, rules: Policy) -> (JobId, RunState)? {
+  // Only a run that had been idle for too long is touched.
+  claim @runs.size == (old @runs).size and every at, run in old @runs {
+    @runs[at] == run or (run.state is :running and run.idle_for >= rules.stall_after)
+  }
+
   stop = try stalls.next_stop(@waiting, @runs, @past, rules)
   @runs[stop.at].state = :stopping(:stalled(stop.for_job))
   (@runs[stop.at].job.id, @runs[stop.at].state)
@@ -162,6 +167,11 @@ pub fn Scheduler.finish(edit self, at: Size, ending: Ending) -> Outcome? {
     run.state is :stopping(:evicted)
       and ending is not :by_itself(_)
       and @waiting.any(job => job.id == run.job.id and job.evictions == run.job.evictions + 1)
+  }
+
+  // A run that was stopped as stalled ends for good, and teaches nothing.
+  claim if (old @runs)[at].state is :stopping(:stalled(for_job)) and ending is not :by_itself(_) {
+    result == :stalled(for_job) and identical(@past, old @past)
   }
 
   run = @runs.remove(at)
