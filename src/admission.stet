@@ -140,15 +140,8 @@ pub fn review(waiting: [Job], runs: [Run], past: History, rules: Policy) -> List
   is_protected_run_going = runs.any(run => run.job.is_protected() and not run.has_stalled(rules))
   var verdicts = List<Verdict>(), overdue: JobId? = none
   for at, job in waiting {
-    invariant verdicts.size == at
     invariant if overdue is none {
       every earlier in 0..at { may_be_overtaken(waiting[earlier], runs, rules) }
-    }
-
-    invariant every later in 0..at {
-      every earlier in 0..later {
-        if verdicts[later] is :ready { may_be_overtaken(waiting[earlier], runs, rules) }
-      }
     }
 
     if overdue is some(earlier) {

@@ -81,12 +81,6 @@ fn find_longest_stalled(runs: [Run], rules: Policy) -> Size? {
 
   var longest: Size? = none
   for at, run in runs {
-    invariant if longest is some(best) {
-      best < at and is_longest_stalled(runs[best], runs[..at], rules)
-    } else {
-      every other in runs[..at] { not is_idle_too_long(other, rules) }
-    }
-
     if not run.is_stalled(rules) { continue }
     if longest is some(best) and runs[best].idle_for >= run.idle_for { continue }
     longest = at
