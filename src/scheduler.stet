@@ -117,6 +117,15 @@ pub data Sample { held: Memory, checkpoint_age: Duration? = none, activity: Acti
 pub fn Scheduler.observe(edit self, elapsed: Duration, samples: [Sample]) {
   require samples.size == @runs.size
 
+  // No run comes nearer to a stall by working or by being paused.
+  claim @runs.size == samples.size and every at, run in old @runs {
+    if samples[at].activity is :working {
+      @runs[at].idle_for == 0s
+    } else if run.state is :paused {
+      @runs[at].idle_for == run.idle_for
+    }
+  }
+
   for edit job in @waiting { job.waited += elapsed }
   for at, sample in samples {
     @runs[at].observe(elapsed, sample.held)
