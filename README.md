@@ -84,8 +84,15 @@ These are about the decisions, given the samples and the predictions.
   work can't free enough. Its count of evictions never passes two.
 - A job is never chosen for a pause if it's protected, has used up its patience or is the last one
   going. A job that has used up its patience isn't left paused, and nor are all jobs at once.
+- The queue starts the first job that's cleared, and makes each pause, eviction and stop that's
+  chosen, and changes nothing else. A round starts a command only for the job that the queue has just
+  started, and only once no more pauses or evictions are called for.
 - A run goes back in the queue only if it never started, or was being evicted and wasn't seen to end
-  by itself first. A keeper is told to start only after its run has been saved.
+  by itself first. It keeps its waiting time. Any other run that ends goes on record, with its own
+  exit code, or why it was stopped, or as lost.
+- A run is passed on to be learned from if its command exited with 0 by itself and the daemon watched
+  nearly all of it. No other teaches anything: not one that failed, was lost, or was stopped.
+- A keeper is told to start only after its run has been saved.
 - Signals go only to the exact number and start time of a run's keeper or of a process in its tree.
   A tree has only processes that were known to be the run's, and their descendants.
 - Canceling can't remove or stop a colleague's job, unless the caller is marked as an operator.

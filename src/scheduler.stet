@@ -103,6 +103,21 @@ pub fn Scheduler.verdicts(self, rules: Policy) -> List<Verdict> {
 
 // Turns the first waiting job that may start into a run, and returns it.
 pub fn Scheduler.start_next(edit self, rules: Policy) -> Job? {
+  // The first job that's cleared starts, with a fresh run. Nothing else changes.
+  claim {
+    verdicts = admission.review(old @waiting, old @runs, old @past, rules)
+    if verdicts.find_where(verdict => verdict is :ready) is some(at) {
+      job = (old @waiting)[at]
+      result == job
+        and @waiting == (old @waiting).without(at)
+        and @runs == old @runs + [Run { job }]
+    } else {
+      result is none and identical(self, old self)
+    }
+  }
+
+  claim identical(self, Scheduler { ..old self, waiting: @waiting, runs: @runs })
+
   at = try @verdicts(rules).find_where(verdict => verdict is :ready)
   job = @waiting.remove(at)
   @runs.push(Run { job })
@@ -138,8 +153,26 @@ pub fn Scheduler.note_downtime(edit self, time: Duration) {
   for edit run in @runs { run.unwatched += time }
 }
 
+// Whether the run at this position has taken this state, and nothing else has changed.
+spec fn changes_only(before: Scheduler, after: Scheduler, at: Size, state: RunState) -> Bool {
+  at < before.runs.size
+    and after.runs == before.runs.with_item_at(at, Run { ..before.runs[at], state })
+    and after.waiting == before.waiting
+    and after.ended == before.ended
+    and after.next_id == before.next_id
+    and identical(after.past, before.past)
+}
+
 // Makes one change that the runs' memory calls for, and returns it. Call it until there's none.
 pub fn Scheduler.relieve(edit self, rules: Policy) -> (JobId, RunState)? {
+  // It makes the change that was chosen, and no other.
+  claim if pressure.next_step(old @runs, rules) is some(step) {
+    changes_only(old self, self, step.at, step.state)
+      and result == (@runs[step.at].job.id, step.state)
+  } else {
+    result is none and identical(self, old self)
+  }
+
   step = try pressure.next_step(@runs, rules)
   @runs[step.at].state = step.state
   (@runs[step.at].job.id, step.state)
@@ -153,6 +186,14 @@ pub fn Scheduler.make_way(edit self, rules: Policy) -> (JobId, RunState)? {
     @runs[at] == run or (run.state is :running and run.idle_for >= rules.stall_after)
   }
 
+  // It stops the run that was chosen, and no other.
+  claim if stalls.next_stop(old @waiting, old @runs, old @past, rules) is some(stop) {
+    state = RunState.stopping(:stalled(stop.for_job))
+    changes_only(old self, self, stop.at, state) and result == (@runs[stop.at].job.id, state)
+  } else {
+    result is none and identical(self, old self)
+  }
+
   stop = try stalls.next_stop(@waiting, @runs, @past, rules)
   @runs[stop.at].state = :stopping(:stalled(stop.for_job))
   (@runs[stop.at].job.id, @runs[stop.at].state)
@@ -160,6 +201,10 @@ pub fn Scheduler.make_way(edit self, rules: Policy) -> (JobId, RunState)? {
 
 // Takes back what `make_way` has just decided, before the run has been signaled.
 pub fn Scheduler.spare(edit self, id: JobId) {
+  claim any at, run in old @runs {
+    run.job.id == id and changes_only(old self, self, at, :running)
+  }
+
   at = @find_run(id) else panic("it was just told to make way")
   @runs[at].state = :running
 }
@@ -181,6 +226,42 @@ pub fn Scheduler.finish(edit self, at: Size, ending: Ending) -> Outcome? {
   // A run that was stopped as stalled ends for good, and teaches nothing.
   claim if (old @runs)[at].state is :stopping(:stalled(for_job)) and ending is not :by_itself(_) {
     result == :stalled(for_job) and identical(@past, old @past)
+  }
+
+  // Nor does one that failed, was canceled, was evicted or was lost. Only a command that exited
+  // with 0 by itself teaches, and only if the daemon watched nearly all of it.
+  claim identical(@past, old @past)
+    or (ending is :by_itself(:exited(0))
+      and (old @runs)[at].unwatched <= (old @runs)[at].worked / 20)
+
+  // Such a run is passed on to the history, under its own method and size.
+  claim if ending is :by_itself(:exited(0))
+      and (old @runs)[at].unwatched <= (old @runs)[at].worked / 20 {
+    job = (old @runs)[at].job
+    History.learn(_, job.method, job.size, _) called
+  }
+
+  // What's reported is what happened, and a run whose end nobody saw is never taken for a success.
+  claim match (ending, (old @runs)[at].state) {
+    (:by_itself(exit), _) => result == :finished(exit)
+    (_, :stopping(:canceled)) => result == :canceled
+    (_, :stopping(:too_large)) => result == :too_large
+    (_, :stopping(:stalled(for_job))) => result == :stalled(for_job)
+    (_, :stopping(:evicted)) | (:never_started, _) => result is none
+    else => result == :lost
+  }
+
+  // No job is forgotten: this one is on record or back in the queue, and the others stay.
+  claim @runs == (old @runs).without(at)
+  claim if result is some(outcome) {
+    @ended.last() == EndedJob { job: (old @runs)[at].job, outcome }
+  } else {
+    any place, job in @waiting {
+      job.id == (old @runs)[at].job.id
+        and job.owner == (old @runs)[at].job.owner
+        and job.waited == (old @runs)[at].job.waited
+        and @waiting.without(place) == old @waiting
+    }
   }
 
   run = @runs.remove(at)

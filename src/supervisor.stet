@@ -13,7 +13,7 @@ import ./pressure
 import ./processes { Seen }
 import ./procfs
 import ./report
-import ./scheduler { Caller, Ending, Sample }
+import ./scheduler { Caller, Ending, Sample, Scheduler }
 import ./store { State }
 import ./tracking { Tracker }
 
@@ -82,6 +82,22 @@ pub fn Supervisor.cancel(edit self, id: JobId, caller: Caller) {
 // Whatever fails is tried again in the next round.
 pub fn Supervisor.round(edit self) {
   claim never uses Keepers.release except [Supervisor.launch]
+
+  // The only command that starts is that of the job that the queue has just started, and it starts
+  // only once the pressure on memory has been dealt with.
+  claim before Keepers.release(_, launch) {
+    last Scheduler.start_next(_, _) returned some(job) and job.id == launch.id
+  }
+
+  claim before Scheduler.start_next(_, _) { last Scheduler.relieve(_, _) returned none }
+
+  // Stalled runs make way until none has to. A stop is only taken back if it couldn't be saved.
+  claim if @trouble is none { last Scheduler.make_way(_, _) returned none }
+  claim before Scheduler.spare(_, spared) {
+    last Scheduler.make_way(_, _) returned some((id, _))
+      and id == spared
+      and store.save_state failed _
+  }
 
   @try_round() catch e {
     if @trouble != "{e}" { Log.line("can't start jobs: {e}") }
