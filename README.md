@@ -82,8 +82,13 @@ These are about the decisions, given the samples and the predictions.
   ends as stalled and teaches nothing.
 - A job is chosen for eviction only above 95%, and only if the evictable jobs that would lose less
   work can't free enough. Its count of evictions never passes two.
-- A job is never chosen for a pause if it's protected, has used up its patience or is the last one
-  going. A job that has used up its patience isn't left paused, and nor are all jobs at once.
+- Enough is evicted: once the pressure has been dealt with, the runs that aren't being stopped hold at
+  most 95%. Two protected jobs never run together. A job is only stopped as too large if it's over 95%
+  by itself.
+- Over 90%, and only then, growing jobs are paused, cheapest first. The only ones that go on are those
+  that are protected, have used up their patience or are the last one going.
+- A paused job resumes at 85%, when it has used up its patience or when all jobs are paused, and not
+  otherwise.
 - The queue starts the first job that's cleared, and makes each pause, eviction and stop that's
   chosen, and changes nothing else. A round starts a command only for the job that the queue has just
   started, and only once no more pauses or evictions are called for.
@@ -98,7 +103,7 @@ These are about the decisions, given the samples and the predictions.
 - Canceling can't remove or stop a colleague's job, unless the caller is marked as an operator.
 
 ## What's only tested
-- The predictions, the fit later in a run, and that enough is evicted. Generated workloads also check
+- The predictions, and the fit later in a run. Generated workloads also check
   that every job that can fit finishes, whichever others hang.
 - That just enough stalled runs are stopped, and that their stops survive crashes and disk errors.
 - That each accepted job runs exactly once through crashes and disk errors, both in simulation and by

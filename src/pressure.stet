@@ -1,4 +1,6 @@
 // Decides what happens to the runs when memory gets tight.
+part proofs/pressure
+
 import ./jobs { Run, RunState, total_held }
 import ./policy { Policy }
 
@@ -34,8 +36,50 @@ pub fn next_step(runs: [Run], rules: Policy) -> Step? {
       and (runs.is_empty() or runs.any(run => run.state is not :paused))
   }
 
+  // Enough is evicted: the runs that stay hold at most 95% of the budget. It takes two protected
+  // runs to make that impossible, and a Scheduler never has two.
+  claim if result is none and runs.count(run => run.job.evictions >= 2) <= 1 {
+    staying(runs) * 100 <= rules.budget * 95
+  }
+
+  // Over 90%, every growing run that may be paused is, until it's the last one going.
+  claim if result is none
+      and runs.sum(run => run.held) * 100 > rules.budget * 90
+      and runs.count(run => run.state is not :paused) >= 2 {
+    runs.all(run => not is_pausable(run, rules))
+  }
+
+  // Nothing else is paused, and the one with the least to lose goes first.
+  claim if result is some(step) and step.state is :paused {
+    runs.sum(run => run.held) * 100 > rules.budget * 90
+      and is_cheapest_to_pause(runs[step.at], runs, rules)
+  }
+
+  // Paused runs resume at 85%. Above that, one only resumes if it has been paused for too long, or
+  // nothing else is going.
+  claim if result is none and runs.sum(run => run.held) * 100 <= rules.budget * 85 {
+    runs.all(run => run.state is not :paused)
+  }
+
+  claim if result is some(step) and step.state is :running {
+    runs[step.at].state is :paused
+      and (runs.sum(run => run.held) * 100 <= rules.budget * 85
+        or runs[step.at].paused_for >= rules.patience
+        or runs.all(run => run.state is :paused))
+  }
+
+  // Pressure only ends a job for good if it's over 95% by itself, and nobody is evicted for one.
+  claim if result is some(step) and step.state is :stopping(reason) {
+    if reason is :evicted {
+      runs.all(run => run.state is :stopping(_) or run.held * 100 <= rules.budget * 95)
+    } else {
+      reason is :too_large and runs[step.at].held * 100 > rules.budget * 95
+    }
+  }
+
   if find_too_large(runs, rules) is some(at) { return Step { at, state: :stopping(:too_large) } }
   if find_victim(runs, rules) is some(at) { return Step { at, state: :stopping(:evicted) } }
+  proof some_eviction_suffices(runs, rules)
   if find_to_resume(runs, rules) is some(at) { return Step { at, state: :running } }
   if find_to_pause(runs, rules) is some(at) { return Step { at, state: :paused } }
   none
@@ -64,6 +108,22 @@ spec fn is_cheapest_that_suffices(victim: Run, rivals: [Run], runs: [Run], rules
   }
 }
 
+// It has grown within five samples' worth of work, and hasn't stalled since.
+spec fn is_pausable(run: Run, rules: Policy) -> Bool {
+  run.state is :running
+    and run.grew_at is some(grew_at)
+    and run.worked - grew_at < rules.interval * 5
+    and run.idle_for < rules.stall_after
+    and run.job.evictions < 2
+    and run.paused_for < rules.patience
+}
+
+spec fn is_cheapest_to_pause(run: Run, rivals: [Run], rules: Policy) -> Bool {
+  is_pausable(run, rules) and every rival in rivals {
+    if is_pausable(rival, rules) { loss(run) <= loss(rival) }
+  }
+}
+
 // A run that has been asked to stop is killed when its grace is over, or the budget is spent.
 pub fn must_kill(run: Run, held_by_all: Int, rules: Policy) -> Bool {
   run.is_stopping() and (run.stopping_for >= rules.grace or held_by_all > rules.budget)
@@ -86,6 +146,10 @@ fn find_victim(runs: [Run], rules: Policy) -> Size? {
   }
 
   claim if result is some(at) { is_cheapest_that_suffices(runs[at], runs, runs, rules) }
+
+  claim if result is none and staying(runs) > rules.evict_line() {
+    every run in runs { not suffices(run, runs, rules) }
+  }
 
   // Memory that's already on its way out mustn't cost a second job its work.
   excess = runs.sum(run => if run.is_stopping() { 0 } else { run.held }) - rules.evict_line()
@@ -121,11 +185,25 @@ fn is_better_victim(run: Run, other: Run) -> Bool {
 // A pause frees nothing. It only buys time for another run to end, so one is always left going,
 // and the one with the most to lose is the last to be paused.
 fn find_to_pause(runs: [Run], rules: Policy) -> Size? {
+  spec is_called_for = runs.sum(run => run.held) * 100 > rules.budget * 90
+    and runs.count(run => run.state is not :paused) >= 2
+  claim if result is some(at) {
+    is_called_for and at < runs.size and is_cheapest_to_pause(runs[at], runs, rules)
+  } else {
+    not is_called_for or every run in runs { not is_pausable(run, rules) }
+  }
+
   if total_held(runs) <= rules.pause_line() { return none }
   if runs.count(run => run.state is not :paused) < 2 { return none }
 
   var cheapest: Size? = none
   for at, run in runs {
+    invariant if cheapest is some(best) {
+      best < at and is_cheapest_to_pause(runs[best], runs[..at], rules)
+    } else {
+      every other in runs[..at] { not is_pausable(other, rules) }
+    }
+
     if run.state is not :running or not run.is_growing(rules) { continue }
     if run.job.is_protected() or run.paused_for >= rules.patience { continue }
     if cheapest is some(best) and runs[best].unsaved_work() <= run.unsaved_work() { continue }

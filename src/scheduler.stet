@@ -47,6 +47,8 @@ pub type Scheduler {
   claim every run in @runs {
     run.job.evictions <= if run.state is :stopping(:evicted) { 1 } else { 2 }
   }
+  // Only one run at a time can't be evicted, so evicting the others always makes enough room.
+  claim @runs.count(run => run.job.evictions >= 2) <= 1
 
 pub Scheduler is Json
 
@@ -171,6 +173,12 @@ pub fn Scheduler.relieve(edit self, rules: Policy) -> (JobId, RunState)? {
       and result == (@runs[step.at].job.id, step.state)
   } else {
     result is none and identical(self, old self)
+  }
+
+  // When it's through, the runs that aren't being stopped hold at most 95% of the budget.
+  claim if result is none {
+    @runs.sum(run => if run.state is :running | :paused { run.held } else { 0 }) * 100
+      <= rules.budget * 95
   }
 
   step = try pressure.next_step(@runs, rules)
