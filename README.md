@@ -69,6 +69,9 @@ and keep the daemon's folder off the scratch disk.
 
 ## What's proved
 These are about the decisions, given the samples and the predictions.
+- Each sample is counted: a run holds what it was seen to, in any state, and growth of a megabyte is
+  noticed. The time since the last one counts toward every waiting job's patience, and as a run's
+  work, pause or idleness.
 - A job is cleared to join others only if all that they hold, paused or not, and its own predicted
   need at its start are within 85% of the budget.
 - No job is cleared ahead of one whose patience has run out, unless that one is protected and is

@@ -134,12 +134,49 @@ pub data Sample { held: Memory, checkpoint_age: Duration? = none, activity: Acti
 pub fn Scheduler.observe(edit self, elapsed: Duration, samples: [Sample]) {
   require samples.size == @runs.size
 
+  claim @runs.size == samples.size
+
   // No run comes nearer to a stall by working or by being paused.
-  claim @runs.size == samples.size and every at, run in old @runs {
+  claim every at, run in old @runs {
     if samples[at].activity is :working {
       @runs[at].idle_for == 0s
     } else if run.state is :paused {
       @runs[at].idle_for == run.idle_for
+    }
+  }
+
+  // Every waiting job comes that much nearer to the end of its patience, and keeps its place.
+  claim @waiting == (old @waiting).map(job => Job { ..job, waited: job.waited + elapsed })
+
+  // Every run is counted with what it was just seen to hold, even if it's paused or stopping. The
+  // time counts as work only if it was running, and against its patience only if it was paused.
+  claim every at, run in old @runs {
+    @runs[at].held == samples[at].held
+      and @runs[at].state == run.state
+      and @runs[at].job == Job { ..run.job, peak: max(run.job.peak, samples[at].held) }
+      and @runs[at].worked == if run.state is :running { run.worked + elapsed } else { run.worked }
+      and @runs[at].paused_for
+        == if run.state is :paused { run.paused_for + elapsed } else { run.paused_for }
+  }
+
+  // A run that does nothing comes that much nearer to a stall.
+  claim every at, run in old @runs {
+    if run.state is :running and samples[at].activity is :idle {
+      @runs[at].idle_for == run.idle_for + elapsed
+    }
+  }
+
+  // Work only counts as saved if a checkpoint was seen.
+  claim every at, run in old @runs {
+    if samples[at].checkpoint_age is none { @runs[at].checkpointed_at == run.checkpointed_at }
+  }
+
+  // A run has grown if it's a megabyte above the least that it has held since it last grew.
+  claim every at, run in old @runs {
+    if samples[at].held >= run.low_mark + (1 << 20) {
+      @runs[at].grew_at == @runs[at].worked and @runs[at].low_mark == samples[at].held
+    } else {
+      @runs[at].grew_at == run.grew_at and @runs[at].low_mark == min(run.low_mark, samples[at].held)
     }
   }
 
