@@ -73,7 +73,11 @@ These are about the decisions, given the samples and the predictions.
   noticed. The time since the last one counts toward every waiting job's patience, and as a run's
   work, pause or idleness.
 - A job is cleared to join others only if all that they hold, paused or not, and its own predicted
-  need at its start are within 85% of the budget.
+  need at its start are within 85% of the budget. If the predictions come true, the total stays within
+  85% at every moment of its run, up to three years ahead.
+- A job is cleared whenever it's its turn and it fits in each period of its run, allowing for runs
+  that go a quarter faster or slower. So the first job is never kept waiting if everyone's peaks fit
+  together, unless it's protected and another protected job is running.
 - No job is cleared ahead of one whose patience has run out, unless that one is protected and is
   waiting for another protected job that hasn't stalled. On an empty machine the first job is always
   cleared.
@@ -106,7 +110,7 @@ These are about the decisions, given the samples and the predictions.
 - Canceling can't remove or stop a colleague's job, unless the caller is marked as an operator.
 
 ## What's only tested
-- The predictions, and the fit later in a run. Generated workloads also check
+- The predictions. Generated workloads also check
   that every job that can fit finishes, whichever others hang.
 - That just enough stalled runs are stopped, and that their stops survive crashes and disk errors.
 - That each accepted job runs exactly once through crashes and disk errors, both in simulation and by

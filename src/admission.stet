@@ -2,6 +2,8 @@
 //
 // The future is cut into periods that get longer with distance. A job fits if, in every period that
 // it's expected to be running, its memory and everyone else's stay under the start line.
+part fit, proofs/admission
+
 import ./curve { Curve, Memory }
 import ./history { Forecast, History }
 import ./jobs { Job, JobId, Run, total_held }
@@ -35,6 +37,9 @@ fn need_if_started(forecast: Forecast, period: Int) -> Memory {
 
 // Returns what a run is expected to hold in each period.
 fn expected_memory(run: Run, forecast: Forecast) -> List<Memory> {
+  claim result.size == period_count
+  claim every period, expected in result { expected == room_for_run(run, forecast, period) }
+
   if forecast is :learned(shape) and run.state is :running {
     expected_now = need_on_curve(shape, run.worked, 0)
     if expected_now > 0 and run.held <= expected_now {
@@ -58,10 +63,21 @@ pub type Verdict =
 // Returns what all the runs together are expected to hold in each period.
 fn expected_totals(runs: [Run], past: History, rules: Policy) -> List<Int> {
   claim result.size == period_count
+  claim every period, total in result { total == room_for_runs(runs, past, rules, period) }
 
   var totals = List.filled(period_count, 0)
-  for run in runs {
+  for at, run in runs {
+    invariant totals.size == period_count
+    invariant every period, total in totals {
+      total == room_for_runs(runs[..at], past, rules, period)
+    }
+
     for period, expected in expected_memory(run, run.job.forecast(past, rules)) {
+      invariant totals.size == period_count
+      invariant every each, total in totals {
+        total == room_for_runs(runs[..if each < period { at + 1 } else { at }], past, rules, each)
+      }
+
       totals[period] += expected
     }
   }
@@ -71,7 +87,14 @@ fn expected_totals(runs: [Run], past: History, rules: Policy) -> List<Int> {
 
 // Returns the first period in which a job wouldn't fit. `held` is what the runs have right now.
 fn find_shortage(forecast: Forecast, held: Int, totals: [Int], limit: Memory) -> Shortage? {
-  claim if result is none and totals.size > 0 { held + need_if_started(forecast, 0) <= limit }
+  proved require totals.size == period_count
+  claim if result is none and totals.size > 0 { held + room_for_job(forecast, 0) <= limit }
+  claim if held <= totals[0] {
+    (result is none) == every period, total in totals {
+      needed = room_for_job(forecast, period)
+      (period > 0 and needed == 0) or total + needed <= limit
+    }
+  }
 
   for period, total in totals {
     needed = need_if_started(forecast, period)
@@ -97,6 +120,12 @@ spec fn may_be_overtaken(job: Job, runs: [Run], rules: Policy) -> Bool {
       and runs.any(run => run.job.evictions >= 2 and not has_stalled(run, rules)))
 }
 
+spec fn has_its_turn(at: Int, waiting: [Job], runs: [Run], rules: Policy) -> Bool {
+  waiting.get(at) is some(job)
+    and (job.evictions < 2 or runs.all(run => run.job.evictions < 2))
+    and every earlier in 0..at { may_be_overtaken(waiting[earlier], runs, rules) }
+}
+
 // Returns a verdict for each waiting job, as if it were the only one to start. `waiting` is in the
 // order of submission.
 pub fn review(waiting: [Job], runs: [Run], past: History, rules: Policy) -> List<Verdict> {
@@ -112,9 +141,17 @@ pub fn review(waiting: [Job], runs: [Run], past: History, rules: Policy) -> List
   // Nor does a job whose own predicted need at its start would take them over that.
   claim every at in 0..waiting.size {
     if result[at] is :ready and not runs.is_empty() {
-      (runs.sum(run => run.held) + need_if_started(waiting[at].forecast(past, rules), 0)) * 100
+      (runs.sum(run => run.held) + room_for_job(waiting[at].forecast(past, rules), 0)) * 100
         <= rules.budget * 85
     }
+  }
+
+  // A job is cleared if it fits for its whole run, and only then, unless it's alone or has to wait
+  // for its turn.
+  claim every at, job in waiting {
+    (result[at] is :ready)
+      == (has_its_turn(at, waiting, runs, rules)
+        and (runs.is_empty() or fits(job.forecast(past, rules), runs, past, rules)))
   }
 
   // Nothing overtakes a job that has waited too long.
@@ -136,12 +173,21 @@ pub fn review(waiting: [Job], runs: [Run], past: History, rules: Policy) -> List
 
   held = total_held(runs)
   totals = expected_totals(runs, past, rules)
+  prove held <= room_for_runs(runs, past, rules, 0)
   protected_run = runs.first_where(run => run.job.is_protected())?.job.id
   is_protected_run_going = runs.any(run => run.job.is_protected() and not run.has_stalled(rules))
   var verdicts = List<Verdict>(), overdue: JobId? = none
   for at, job in waiting {
     invariant if overdue is none {
       every earlier in 0..at { may_be_overtaken(waiting[earlier], runs, rules) }
+    } else {
+      any earlier in 0..at { not may_be_overtaken(waiting[earlier], runs, rules) }
+    }
+
+    invariant verdicts.size == at and every place in 0..at {
+      (verdicts[place] is :ready)
+        == (has_its_turn(place, waiting, runs, rules)
+          and (runs.is_empty() or fits(waiting[place].forecast(past, rules), runs, past, rules)))
     }
 
     if overdue is some(earlier) {

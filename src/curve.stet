@@ -20,10 +20,28 @@ pub fn Curve.new() -> Curve { Curve {} }
 
 pub fn Curve.duration(self) -> Duration { @slice * @peaks.size }
 
-pub fn Curve.peak(self) -> Memory { @peaks.max() else 0 }
+// The memory at one moment. There's none before the curve's start or after its end.
+pub spec fn Curve.held_at(self, time: Duration) -> Int {
+  if time < 0s { 0 } else { @peaks.get(time / @slice) else 0 }
+}
+
+pub fn Curve.peak(self) -> Memory {
+  claim every time: Duration { @held_at(time) <= result }
+  claim result == 0 or @peaks.has(result)
+  claim every peak in @peaks { peak <= result }
+
+  @peaks.max() else 0
+}
 
 // Returns the most memory that's held between these two times. It's 0 after the curve's end.
 pub fn Curve.peak_between(self, from: Duration, to: Duration) -> Memory {
+  claim every time: Duration {
+    if from <= time <= to { @held_at(time) <= result }
+  }
+
+  claim result == 0
+    or any at, peak in @peaks { peak == result and from / @slice <= at <= to / @slice }
+
   first = max(from / @slice, 0)
   end = min(to / @slice + 1, @peaks.size)
   if first >= end { 0 } else { @peaks[first..end].max() else 0 }
