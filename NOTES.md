@@ -33,6 +33,8 @@ None.
   it hasn't mapped, don't count. Nor does anything that wasn't submitted.
 - A checkpoint counts once its date has changed during this run, it isn't empty, and it has been left
   alone for a second. Resuming from it is up to the command, which is run again unchanged.
+- A run's grace begins when its first process gets SIGTERM, and goes on while the daemon is down. If
+  the daemon dies before its next round has saved that, the next one asks again, with a new grace.
 - A job that's asked to stop hasn't finished, even if it then exits with 0. So an evicted job that
   ignores SIGTERM and completes within its grace is run again.
 - An evicted job keeps its place and its waiting time. It's expected to need a quarter more than it

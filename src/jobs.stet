@@ -65,9 +65,9 @@ pub data Run {
   shape: Curve = Curve.new(),
   worked: Milliseconds = 0s,
   paused_for: Milliseconds = 0s,
-  stopping_for: Milliseconds = 0s,
-  unwatched: Milliseconds = 0s,  // while the daemon was down
-  idle_for: Milliseconds = 0s,   // since it last used a processor, without pauses
+  stopping_for: Milliseconds = 0s,  // since its processes were first asked to stop
+  unwatched: Milliseconds = 0s,     // while the daemon was down
+  idle_for: Milliseconds = 0s,      // since it last used a processor, without pauses
   // These two are values that `worked` has had.
   checkpointed_at: Milliseconds = 0s,
   grew_at: Milliseconds? = none,
@@ -82,7 +82,7 @@ pub fn Run.observe(edit self, elapsed: Duration, held: Memory) {
   match @state {
     :running => @worked += elapsed
     :paused => @paused_for += elapsed
-    :stopping(_) => @stopping_for += elapsed
+    :stopping(_) => {}
   }
 
   if held >= @low_mark + least_growth {

@@ -127,8 +127,13 @@ pub fn Scheduler.start_next(edit self, rules: Policy) -> Job? {
 }
 
 // What was seen of one run. `checkpoint_age` is set if its checkpoint has been written since the
-// last sample.
-pub data Sample { held: Memory, checkpoint_age: Duration? = none, activity: Activity = :working }
+// last sample. `since_asked` is 0 until it has been asked to stop.
+pub data Sample {
+  held: Memory,
+  checkpoint_age: Duration? = none,
+  activity: Activity = :working,
+  since_asked: Duration = 0s,
+}
 
 // Moves time on by `elapsed`, with a sample for each run, in order.
 pub fn Scheduler.observe(edit self, elapsed: Duration, samples: [Sample]) {
@@ -184,6 +189,7 @@ pub fn Scheduler.observe(edit self, elapsed: Duration, samples: [Sample]) {
   for at, sample in samples {
     @runs[at].observe(elapsed, sample.held)
     @runs[at].note_activity(sample.activity, elapsed)
+    @runs[at].stopping_for = sample.since_asked
     if sample.checkpoint_age is some(age) { @runs[at].note_checkpoint(age, elapsed) }
   }
 }

@@ -75,7 +75,7 @@ pub fn Supervisor.submit(
 pub fn Supervisor.cancel(edit self, id: JobId, caller: Caller) {
   @state.queue.cancel(id, caller)
   @save()
-  @enforce()  // Its grace has begun, so it should hear now.
+  @enforce()  // Its grace doesn't begin until it hears.
 }
 
 // Samples every run, relieves any pressure, starts what fits, and has stalled runs make way.
@@ -135,7 +135,7 @@ fn Supervisor.try_round(edit self) {
     }
 
     log(id, report.state_text(state))
-    @enforce()  // Its grace has begun, so it should hear now.
+    @enforce()  // Its grace doesn't begin until it hears.
   }
 }
 
@@ -178,6 +178,7 @@ fn Supervisor.sample(edit self) {
       held: tracker.memory(),
       checkpoint_age: tracker.new_checkpoint(job.checkpoint),
       activity: tracker.activity(),
+      since_asked: tracker.since_asked(now),
     })
   }
 
@@ -190,7 +191,11 @@ fn Supervisor.enforce(edit self) {
   held = total_held(@state.queue.runs)
   for run in @state.queue.runs {
     edit tracker = @state.trackers.get(run.job.id) else panic("every run has a tracker")
-    tracker.enforce(run.state, pressure.must_kill(run, held, @rules))
+    had_asked = tracker.asked_at is not none
+    tracker.enforce(run.state, pressure.must_kill(run, held, @rules), uptime())
+
+    // Otherwise the next daemon would ask again, and give it a second grace.
+    if not had_asked and tracker.asked_at is not none { @has_unsaved_change = true }
   }
 }
 

@@ -126,6 +126,62 @@ test "a canceled job is asked to stop at once, and stays canceled through a cras
   expect outcomes(daemon) == [:canceled] and starts_of(1) == 1
 }
 
+// The signals that job 1's command has had.
+fn signals_to_first() -> List<Text> {
+  ProcessControl.signal_exact.calls
+    .filter(call => call.args.pid == 101)
+    .map(call => "{call.args.what}")
+}
+
+// Job 1 has just been asked to stop, and ignores it.
+fn expect_kill_after_full_grace(edit daemon: Supervisor) {
+  _ = tasks.sleep(28s)
+  next_round(edit daemon)
+  expect signals_to_first() == ["term"]
+  next_round(edit daemon)
+  expect signals_to_first() == ["term", "kill"]
+  expect ProcessControl.signal_exact(pid: 103) never called
+}
+
+test "a grace begins when a run is asked to stop, however long ago the last sample was" {
+  var daemon = with_two_running()
+  next_round(edit daemon)
+  _ = tasks.sleep(each(0s, 10s, 1h))
+  daemon.cancel(1, Caller { user: 1000 })
+  expect_kill_after_full_grace(edit daemon)
+}
+
+test "a run whose stop was saved just before a crash is still asked before it's killed" {
+  var daemon = with_two_running()
+  next_round(edit daemon)
+  daemon.state.queue.cancel(1, Caller { user: 1000 })
+  daemon.save()  // The daemon got no further.
+  _ = tasks.sleep(1h)
+  daemon = Supervisor.open(folders, standard)
+  next_round(edit daemon)
+  expect_kill_after_full_grace(edit daemon)
+}
+
+test "a run that's canceled before its command has been seen gets all of its grace" {
+  var daemon = with_two_running()
+  daemon.cancel(1, Caller { user: 1000 })
+  _ = tasks.sleep(1m)
+  next_round(edit daemon)
+  expect_kill_after_full_grace(edit daemon)
+}
+
+test "neither a second cancel nor a restart begins a grace again" {
+  var daemon = with_two_running()
+  next_round(edit daemon)
+  daemon.cancel(1, Caller { user: 1000 })
+  next_round(edit daemon)
+  _ = tasks.sleep(1m)
+  daemon = Supervisor.open(folders, standard)
+  daemon.cancel(1, Caller { user: 1000 })
+  next_round(edit daemon)
+  expect signals_to_first() == ["term", "kill"]
+}
+
 test "after a reboot, a process with a job's number and start time is left alone" {
   _ = with_two_running()
   Fs.files["/proc/sys/kernel/random/boot_id"] = copy "second".bytes

@@ -2,6 +2,7 @@
 import io
 import json { Json }
 import system { FileTime }
+import time { Milliseconds }
 import unix { SignalKind }
 import ./jobs { Activity, RunState }
 import ./keeper
@@ -18,6 +19,7 @@ pub type Tracker {
   has_keeper: Bool = true,
   members: List<Seen> = [],  // as of the last scan, without the keeper
   asked_to_stop: List<ProcessId> = [],
+  pub readonly asked_at: Milliseconds? = none,  // the uptime when the first of those was asked
   checkpoint_date: FileTime? = none,
   // These two cover every scan since the last sample, as a round can fail between the two.
   has_worked: Bool = false,
@@ -102,7 +104,7 @@ fn date_of(checkpoint: Str?) -> FileTime? {
 // Sends the signals that bring the processes into this state. It's called after every scan, so it
 // catches a process that was forked just before its parent's signal, and whatever a crash left
 // half done.
-pub fn Tracker.enforce(edit self, state: RunState, must_kill: Bool) {
+pub fn Tracker.enforce(edit self, state: RunState, must_kill: Bool, now: Duration) {
   claim before ProcessControl.signal_exact(pid, started, _) {
     target = ProcessId { pid, started }
     target == old @keeper or (old @members).any(member => member.id == target)
@@ -124,7 +126,12 @@ pub fn Tracker.enforce(edit self, state: RunState, must_kill: Bool) {
       if member.is_stopped { send(member.id, :cont) }
     }
   }
+
+  if @asked_at is none and not @asked_to_stop.is_empty() { @asked_at = now }
 }
+
+// A grace runs from the first SIGTERM. A slow disk or a crash can put that long after the decision.
+pub fn Tracker.since_asked(self, now: Duration) -> Duration { now - (@asked_at else now) }
 
 // The kernel delivers it only if the process with that number still has that start time. If it
 // fails for another reason, the next scan shows that nothing changed.

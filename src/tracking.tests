@@ -24,23 +24,23 @@ fn sent() -> Text {
 test "pausing and resuming reach the processes that need it, and leave the keeper alone" {
   (state, signals) = each((RunState.paused, "stop 11"), (RunState.running, "cont 12"))
   var tracker = tracker_of([seen(10, 1), seen(11, 10), seen(12, 11, is_stopped: true), seen(13, 1)])
-  tracker.enforce(state, must_kill: false)
+  tracker.enforce(state, must_kill: false, now: 1h)
   expect sent() == signals
 }
 
 test "a paused process is woken to hear that it should stop, and is asked just once" {
   var tracker = tracker_of([seen(10, 1), seen(11, 10, is_stopped: true)])
-  tracker.enforce(:stopping(:evicted), must_kill: false)
+  tracker.enforce(:stopping(:evicted), must_kill: false, now: 1h)
   tracker.refresh([seen(10, 1), seen(11, 10)])
-  tracker.enforce(:stopping(:evicted), must_kill: false)
-  tracker.enforce(:stopping(:evicted), must_kill: true)
+  tracker.enforce(:stopping(:evicted), must_kill: false, now: 1h)
+  tracker.enforce(:stopping(:evicted), must_kill: true, now: 1h)
   expect sent() == "usr1 10, term 11, cont 11, usr1 10, usr1 10, kill 11"
 }
 
 test "strangers that have inherited a run's numbers get no signal" {
   var tracker = tracker_of([seen(10, 1), seen(11, 10)])
   tracker.refresh([seen(10, 1, started: 900), seen(11, 10, started: 901)])
-  tracker.enforce(:stopping(:canceled), must_kill: true)
+  tracker.enforce(:stopping(:canceled), must_kill: true, now: 1h)
   expect tracker.is_over() and sent() == ""
 }
 

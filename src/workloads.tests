@@ -109,6 +109,7 @@ fn Workstation.sample_runs(edit self) {
       held: progress.plan.held_gb(progress.minute) * gb,
       checkpoint_age: if saves { 0s } else { none },
       activity: if works { :working } else { :idle },
+      since_asked: if run.is_stopping() { run.stopping_for + 1m } else { 0s },
     })
   }
 
