@@ -105,6 +105,10 @@ These are about the decisions, given the samples and the predictions.
 - A run is passed on to be learned from if its command exited with 0 by itself and the daemon watched
   nearly all of it. No other teaches anything: not one that failed, was lost, or was stopped.
 - A keeper is told to start only after its run has been saved.
+- In every round that can sample the runs, even if it can't save, SIGKILL is sent to each known process
+  of a run that's being stopped, if its grace is over or the jobs hold over 100%. No other run gets it.
+  The grace runs from the run's first SIGTERM. Pausing, resuming and asking to stop likewise reach
+  each process that needs it, and no other.
 - Signals go only to the exact number and start time of a run's keeper or of a process in its tree.
   A tree has only processes that were known to be the run's, and their descendants.
 - Canceling can't remove or stop a colleague's job, unless the caller is marked as an operator.

@@ -8,11 +8,13 @@ import ./keeper
 import ./layout { Layout }
 import ./policy { Policy }
 import ./pretend { Pretend }
+import ./supervisor
 import ./tracking
 import ./units { Amount }
 
 // There's no other way to signal a process by its number.
 claim never uses ProcessControl.signal except [tracking.Tracker.enforce]
+claim never uses tracking.Tracker.enforce except [supervisor.Supervisor.enforce]
 
 // Shares a workstation's memory among calculations.
 data Memsched {

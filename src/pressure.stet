@@ -124,6 +124,11 @@ spec fn is_cheapest_to_pause(run: Run, rivals: [Run], rules: Policy) -> Bool {
   }
 }
 
+pub spec fn is_due_to_be_killed(run: Run, runs: [Run], rules: Policy) -> Bool {
+  run.state is :stopping(_)
+    and (run.stopping_for >= rules.grace or runs.sum(each => each.held) > rules.budget)
+}
+
 // A run that has been asked to stop is killed when its grace is over, or the budget is spent.
 pub fn must_kill(run: Run, held_by_all: Int, rules: Policy) -> Bool {
   run.is_stopping() and (run.stopping_for >= rules.grace or held_by_all > rules.budget)

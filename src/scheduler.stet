@@ -171,6 +171,9 @@ pub fn Scheduler.observe(edit self, elapsed: Duration, samples: [Sample]) {
     }
   }
 
+  // Its grace has run for as long as the sample says.
+  claim every at, run in @runs { run.stopping_for == samples[at].since_asked }
+
   // Work only counts as saved if a checkpoint was seen.
   claim every at, run in old @runs {
     if samples[at].checkpoint_age is none { @runs[at].checkpointed_at == run.checkpointed_at }

@@ -91,6 +91,12 @@ pub fn Supervisor.round(edit self) {
 
   claim before Scheduler.start_next(_, _) { last Scheduler.relieve(_, _) returned none }
 
+  // Once the runs have been sampled, the pressure is dealt with and they're sent their signals,
+  // even if nothing can be saved.
+  claim if @trouble is none { Supervisor.sample returned _ }
+  claim after Supervisor.sample(_) returned _ { last Scheduler.relieve(_, _) returned none }
+  claim after Scheduler.relieve(_, _) returned _ { Supervisor.enforce called }
+
   // Stalled runs make way until none has to. A stop is only taken back if it couldn't be saved.
   claim if @trouble is none { last Scheduler.make_way(_, _) returned none }
   claim before Scheduler.spare(_, spared) {
@@ -168,6 +174,13 @@ fn Supervisor.finish(edit self, at: Size, ending: Ending) {
 }
 
 fn Supervisor.sample(edit self) {
+  // Each run's grace is measured from its own first SIGTERM, and doesn't run before that.
+  claim fails or every run in @state.queue.runs {
+    if (old @state).trackers.get(run.job.id) is some(tracker) {
+      run.stopping_for == if tracker.asked_at is some(then) { @state.uptime - then } else { 0s }
+    }
+  }
+
   // The reads below can be slow, and the scan says nothing of what the runs do meanwhile.
   now = uptime()
   var samples = List<Sample>()
@@ -188,6 +201,25 @@ fn Supervisor.sample(edit self) {
 }
 
 fn Supervisor.enforce(edit self) {
+  // A run is killed only if it's being stopped, and its grace is over or the budget is spent. Any
+  // other signal is for the state that the run is in.
+  claim before Tracker.enforce(tracker, state, must_kill, _) {
+    any run in (old @state).queue.runs {
+      (old @state).trackers.get(run.job.id) is some(own)
+        and tracker.members == own.members
+        and state == run.state
+        and must_kill == pressure.is_due_to_be_killed(run, (old @state).queue.runs, old @rules)
+    }
+  }
+
+  // Every process of such a run is killed.
+  claim every run in (old @state).queue.runs {
+    if pressure.is_due_to_be_killed(run, (old @state).queue.runs, @rules)
+        and (old @state).trackers.get(run.job.id) is some(tracker) {
+      every member in tracker.members { tracking.was_sent(member.id, :kill) }
+    }
+  }
+
   held = total_held(@state.queue.runs)
   for run in @state.queue.runs {
     edit tracker = @state.trackers.get(run.job.id) else panic("every run has a tracker")

@@ -17,7 +17,7 @@ pub type Tracker {
   pub readonly token: Text,
   keeper: ProcessId,
   has_keeper: Bool = true,
-  members: List<Seen> = [],  // as of the last scan, without the keeper
+  pub readonly members: List<Seen> = [],  // as of the last scan, without the keeper
   asked_to_stop: List<ProcessId> = [],
   pub readonly asked_at: Milliseconds? = none,  // the uptime when the first of those was asked
   checkpoint_date: FileTime? = none,
@@ -101,6 +101,10 @@ fn date_of(checkpoint: Str?) -> FileTime? {
   if found.size > 0 { found.modified } else { none }
 }
 
+pub spec fn was_sent(process: ProcessId, signal: SignalKind) -> Bool {
+  ProcessControl.signal_exact(process.pid, process.started, signal) called
+}
+
 // Sends the signals that bring the processes into this state. It's called after every scan, so it
 // catches a process that was forked just before its parent's signal, and whatever a crash left
 // half done.
@@ -109,6 +113,37 @@ pub fn Tracker.enforce(edit self, state: RunState, must_kill: Bool, now: Duratio
     target = ProcessId { pid, started }
     target == old @keeper or (old @members).any(member => member.id == target)
   }
+
+  // No process gets a signal that its run's state doesn't call for, and the keeper only gets
+  // notice.
+  claim before ProcessControl.signal_exact(pid, started, signal) {
+    is_member = (old @members).any(member => member.id == ProcessId { pid, started })
+    match signal {
+      :kill => is_member and must_kill
+      :stop => is_member and state is :paused
+      :term => is_member and state is :stopping(_)
+      :cont => is_member and state is not :paused
+      else => signal == keeper.stop_notice and state is :stopping(_)
+    }
+  }
+
+  // Every process gets the signals that it does call for.
+  claim every member in old @members {
+    if must_kill {
+      was_sent(member.id, :kill)
+    } else if state is :paused {
+      member.is_stopped or was_sent(member.id, :stop)
+    } else {
+      (not member.is_stopped or was_sent(member.id, :cont))
+        and (state is :running or (old @asked_to_stop).has(member.id) or was_sent(member.id, :term))
+    }
+  }
+
+  // The grace begins once a process has been asked to stop, and never begins again.
+  claim every id in @asked_to_stop { (old @asked_to_stop).has(id) or was_sent(id, :term) }
+  claim @asked_at
+    == if old @asked_at is none and not @asked_to_stop.is_empty() { now } else { old @asked_at }
+  claim identical(self, Tracker { ..old self, asked_to_stop: @asked_to_stop, asked_at: @asked_at })
 
   if state is :stopping(_) and @has_keeper { send(@keeper, keeper.stop_notice) }
   for member in @members {
