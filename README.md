@@ -111,7 +111,13 @@ These are about the decisions, given the samples and the predictions.
   each process that needs it, and no other.
 - Signals go only to the exact number and start time of a run's keeper or of a process in its tree.
   A tree has only processes that were known to be the run's, and their descendants.
-- Canceling can't remove or stop a colleague's job, unless the caller is marked as an operator.
+- A request is answered in the name that the kernel gave for its connection. A job gets that user and
+  group, and the calling process's other groups, whatever the request says. A daemon that isn't root
+  takes no other user's job. The job is saved before its number is given out.
+- A keeper is sent the order that was read for its job. It starts one command at most, and asks Linux
+  for exactly that order's user and groups, unless it already is that user.
+- A cancel is allowed for the job's owner, root and the daemon's own user, and nobody else. It touches
+  no other job.
 
 ## What's only tested
 - The predictions. Generated workloads also check

@@ -80,12 +80,27 @@ fn Daemon.handle(edit self, take event: conns.Event<Int>) {
 }
 
 fn Daemon.welcome(edit self, take connection: net.Conn) {
+  // A client is whoever the kernel says has connected, and no other client is changed.
+  claim every key, client in @clients {
+    (old @clients).get(key) == client
+      or (key == old @next_key + 1
+        and client.received.is_empty()
+        and Sockets.peer_credentials(_) returned :known(client.peer))
+  }
+
   :known(peer) = Sockets.peer_credentials(connection) else return
   @next_key += 1
   if @connections.add(@next_key, connection) { @clients[@next_key] = Client { peer } }
 }
 
 fn Daemon.receive(edit self, key: Int, bytes: [u8]) {
+  // A request is answered in the name of the client that sent all of it.
+  claim before requests.answer(_, peer, line) {
+    (old @clients).get(key) is some(client)
+      and peer == client.peer
+      and line == client.received + bytes.cut('\n').0
+  }
+
   edit client = @clients.get(key) else return
   (part, after_line) = bytes.cut('\n')
   client.received.extend(part)

@@ -38,7 +38,27 @@ pub Invocation is Json
 pub Order is Json { is_saved = true }
 pub Launch is Json
 
+spec fn is_same_account(user: exec.User, account: Account) -> Bool {
+  user.id == account.user
+    and user.group == account.group
+    and user.groups == account.groups.map(id => Int(id))
+}
+
 pub fn keep(folders: Layout, token: Str) {
+  // The command runs with exactly the user and groups in the order that arrived, unless that user
+  // is already this process's own. It starts at most once, and nothing else is run.
+  claim before exec.start_detached(_, options) {
+    last json.try_decode<Launch>(_) returned some(launch)
+      and if options.user is some(user) {
+        is_same_account(user, launch.order.account)
+      } else {
+        Process.user() returned Int(launch.order.account.user)
+      }
+  }
+
+  claim exec.start_detached.calls.size <= 1
+  claim never uses programs except [exec.start_detached, Exec.adopt_orphans, wait_for_all]
+
   // Catching the polite signals keeps one that's meant for the daemon from losing an exit code.
   sockets.receive_signals([:chld, stop_notice, :term, :int, :hup], signals => {
     if json.try_decode<Launch>(io.read_stdin().utf8_lossy()) is some(launch) {

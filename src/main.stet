@@ -8,6 +8,8 @@ import ./keeper
 import ./layout { Layout }
 import ./policy { Policy }
 import ./pretend { Pretend }
+import ./requests
+import ./store
 import ./supervisor
 import ./tracking
 import ./units { Amount }
@@ -15,6 +17,11 @@ import ./units { Amount }
 // There's no other way to signal a process by its number.
 claim never uses ProcessControl.signal except [tracking.Tracker.enforce]
 claim never uses tracking.Tracker.enforce except [supervisor.Supervisor.enforce]
+
+// Jobs are only submitted and canceled by way of the checks on who is asking.
+claim never uses store.save_order except [supervisor.Supervisor.submit]
+claim never uses supervisor.Supervisor.submit except [requests.answer]
+claim never uses supervisor.Supervisor.cancel except [requests.answer]
 
 // Shares a workstation's memory among calculations.
 data Memsched {

@@ -12,6 +12,31 @@ import ./scheduler { Caller, CancelError }
 import ./supervisor { Supervisor }
 
 pub fn answer(edit daemon: Supervisor, peer: Credentials, line: [u8]) -> Reply {
+  // Whatever the request says, a job gets the caller's own user and group.
+  claim before Supervisor.submit(_, _, _, _, order) {
+    order.account.user == peer.user and order.account.group == peer.group
+  }
+
+  // Its other groups and its umask are those of the calling process, which is still that user's.
+  claim before Supervisor.submit(_, _, _, _, order) {
+    last procfs.rights_of(pid) returned some(rights)
+      and pid == peer.process
+      and rights.user == peer.user
+      and order.account.groups == rights.groups
+      and order.account.umask == rights.umask
+  }
+
+  // A daemon that isn't root doesn't lend its account to anyone.
+  claim before Supervisor.submit(_, _, _, _, _) {
+    Process.user() returned 0 or Process.user() returned peer.user
+  }
+
+  // A cancel is made in the caller's name, and only root and the daemon's own user are operators.
+  claim before Supervisor.cancel(_, _, caller) {
+    caller.user == peer.user
+      and caller.is_operator == (peer.user == 0 or Process.user() returned peer.user)
+  }
+
   request = json.decode<Request>(line) catch e { return :refused("the request is malformed: {e}") }
   match request {
     :submit(submission) => submit(edit daemon, peer, submission)

@@ -61,6 +61,12 @@ pub fn Scheduler.submit(
   size: ProblemSize,
   take checkpoint: Text?,
 ) -> JobId {
+  // The job goes to the back of the queue, under a new number.
+  claim result == old @next_id and @next_id == result + 1
+  claim @waiting
+    == old @waiting + [Job { id: result, owner, method, size, checkpoint: old checkpoint }]
+  claim identical(self, Scheduler { ..old self, next_id: @next_id, waiting: @waiting })
+
   id = @next_id
   @next_id += 1
   @waiting.push(Job { id, owner, method, size, checkpoint })
@@ -81,6 +87,15 @@ pub fn Scheduler.cancel(edit self, id: JobId, caller: Caller) {
 
   claim @runs.size == (old @runs).size and every at, run in old @runs {
     caller.is_operator or run.job.owner == caller.user or @runs[at] == run
+  }
+
+  // No other job is touched, and a job's owner or an operator is never refused.
+  claim every job in old @waiting { job.id == id or @waiting.has(job) }
+  claim every at, run in old @runs { run.job.id == id or @runs[at] == run }
+  claim {
+    found = (old @waiting).first_where(job => job.id == id)
+      else (old @runs).first_where(run => run.job.id == id)?.job
+    succeeds == (found is some(job) and (caller.is_operator or caller.user == job.owner))
   }
 
   if @waiting.find_where(job => job.id == id) is some(at) {

@@ -60,6 +60,19 @@ pub fn Supervisor.submit(
   take checkpoint: Text?,
   order: Order,
 ) -> JobId {
+  // The order is saved under the new job's number, and the job belongs to the order's account.
+  claim before store.save_order(_, id, saved) {
+    id == (old @state).queue.next_id and saved == order
+  }
+
+  claim if succeeds {
+    store.save_order(_, result, _) returned _
+      and last store.save_state(_, saved) returned _
+      and saved.queue.waiting.last() is some(job)
+      and job.id == result
+      and job.owner == order.account.user
+  }
+
   owner = Int(order.account.user)
   store.save_order(@folders, @state.queue.next_id, order)
   id = @state.queue.submit(owner, method, size, checkpoint)
@@ -73,6 +86,9 @@ pub fn Supervisor.submit(
 }
 
 pub fn Supervisor.cancel(edit self, id: JobId, caller: Caller) {
+  claim before Scheduler.cancel(_, which, who) { which == id and who == caller }
+  claim if succeeds { Scheduler.cancel returned _ and store.save_state returned _ }
+
   @state.queue.cancel(id, caller)
   @save()
   @enforce()  // Its grace doesn't begin until it hears.
@@ -239,6 +255,11 @@ fn Supervisor.launch(edit self, job: Job) {
       and saved.trackers.get(launch.id) is some(tracker)
       and tracker.token == token
       and saved.queue.runs.any(run => run.job.id == launch.id)
+  }
+
+  // It gets the command and the account that were saved for this job.
+  claim before Keepers.release(_, launch) {
+    last store.load_order(_, id) returned some(order) and id == launch.id and order == launch.order
   }
 
   at = @state.queue.find_run(job.id) else panic("it has just become a run")
