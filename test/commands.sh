@@ -15,6 +15,14 @@ wait_for says "$job" 'ended: done'
 test "$(cat "state/logs/$job.log")" = cc-pvdz
 test "$(cat work/argument)" = "$odd"
 
+# The real kernel says who is asking. The umask is the client's, and not the daemon's.
+job=$(umask 027 && submit me -- sh -c 'cp "state/private/orders/$0.json" order; id -u; umask' $((job + 1)))
+wait_for says "$job" 'ended: done'
+test "$(cat "state/logs/$job.log")" = "$(id -u; echo 0027)"
+"$PROGRAM" status | grep -q "^$job  *$(id -u)  *me "
+groups=$(echo $(sed -n 's/^Groups://p' /proc/self/status) | tr ' ' ,)
+grep -qF "\"account\":{\"user\":$(id -u),\"group\":$(id -g),\"groups\":[$groups],\"umask\":23}" order
+
 wait_for says "$(submit broken -- sh -c 'exit 3')" 'exit code 3'
 wait_for says "$(submit broken -- no-such-program)" 'exit code 127'
 fails says 99 .
