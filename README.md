@@ -96,6 +96,8 @@ These are about the decisions, given the samples and the predictions.
   that are protected, have used up their patience or are the last one going.
 - A paused job resumes at 85%, when it has used up its patience or when all jobs are paused, and not
   otherwise.
+- The queue stays in the order of submission, and no job is in it twice, runs twice at once, or waits
+  while it runs. A saved state is checked for that when it's read.
 - The queue starts the first job that's cleared, and makes each pause, eviction and stop that's
   chosen, and changes nothing else. A round starts a command only for the job that the queue has just
   started, and only once no more pauses or evictions are called for.

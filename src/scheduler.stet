@@ -49,6 +49,18 @@ pub type Scheduler {
   }
   // Only one run at a time can't be evicted, so evicting the others always makes enough room.
   claim @runs.count(run => run.job.evictions >= 2) <= 1
+  // The queue is in the order of submission, even after an eviction, so "earlier" means earlier.
+  claim every at in 1..@waiting.size { @waiting[at - 1].id < @waiting[at].id }
+  // No job waits while it runs.
+  // allow(slow-guard): a state is read once, at the start, and few jobs run at a time.
+  claim every run in @runs { @waiting.all(job => job.id != run.job.id) }
+  // Nor does one run twice at once.
+  // allow(slow-guard): few jobs run at a time.
+  claim every later in 0..@runs.size {
+    every earlier in 0..later { @runs[earlier].job.id != @runs[later].job.id }
+  }
+  // No new job can get the number of one that's waiting or running.
+  claim @waiting.all(job => job.id < @next_id) and @runs.all(run => run.job.id < @next_id)
 
 pub Scheduler is Json
 
@@ -366,7 +378,9 @@ fn outcome_of(state: RunState, ending: Ending) -> Outcome? {
 
 // The job goes back to its old place, and keeps the time that it has waited.
 fn Scheduler.requeue(edit self, take job: Job) {
-  proved require job.evictions <= 2
+  proved require job.evictions <= 2 and job.id < @next_id
+  proved require @waiting.all(other => other.id != job.id)
+    and @runs.all(run => run.job.id != job.id)
 
   at = @waiting.find_where(other => other.id > job.id) else @waiting.size
   @waiting.insert(at, job)
