@@ -112,7 +112,9 @@ These are about the decisions, given the samples and the predictions.
   The grace runs from the run's first SIGTERM. Pausing, resuming and asking to stop likewise reach
   each process that needs it, and no other.
 - Signals go only to the exact number and start time of a run's keeper or of a process in its tree.
-  A tree has only processes that were known to be the run's, and their descendants.
+  A tree has the keeper's and its earlier members' descendants, with none left out of those that a
+  scan saw. It takes in another process only if the keeper is gone and that process has the run's
+  token. After a reboot, no old run is kept.
 - A request is answered in the name that the kernel gave for its connection. A job gets that user and
   group, and the calling process's other groups, whatever the request says. A daemon that isn't root
   takes no other user's job. The job is saved before its number is given out.

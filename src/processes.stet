@@ -17,11 +17,22 @@ pub data Seen {
   ticks: Int = 0,             // the processor time of its threads and of the children it has reaped
 }
 
+pub spec fn has_children_of(members: [Seen], parent: ProcessId, alive: [Seen]) -> Bool {
+  every process in alive {
+    if process.parent == parent.pid and process.id.started >= parent.started {
+      members.has(process)
+    }
+  }
+}
+
 // Returns those of `known` that are still alive, and all of their descendants.
 pub fn family(alive: [Seen], known: [ProcessId]) -> List<Seen> {
   claim every process in alive {
     if known.has(process.id) { result.has(process) }
   }
+
+  // No descendant is left out, or its memory wouldn't be counted and no signal would reach it.
+  claim every member in result { has_children_of(result, member.id, alive) }
 
   // No stranger gets in: each member is known, or is the child of an earlier member.
   claim every at, member in result {
@@ -33,8 +44,14 @@ pub fn family(alive: [Seen], known: [ProcessId]) -> List<Seen> {
 
   var members = alive.filter(process => known.has(process.id)), next = 0
   while next < members.size {
+    invariant every at in 0..next { has_children_of(members, members[at].id, alive) }
+
     parent = members[next].id
-    for process in alive {
+    for seen, process in alive {
+      invariant next < members.size and members[next].id == parent
+      invariant every at in 0..next { has_children_of(members, members[at].id, alive) }
+      invariant has_children_of(members, parent, alive[..seen])
+
       if is_child(process, parent) and not members.has(process) { members.push(process) }
     }
 

@@ -38,12 +38,24 @@ fn uptime() -> Duration {
 
 // Picks up where the last daemon left off. The caller has to hold the folder's lock.
 pub fn Supervisor.open(take folders: Layout, rules: Policy) -> Supervisor {
+  // After a reboot no run is left, so nothing is signaled for having an old run's numbers.
+  claim if succeeds and any store.load_state(_) returned some(saved) {
+    not procfs.boot_id() returned saved.boot
+  } {
+    result.state.queue.runs.is_empty()
+  }
+
   boot = procfs.boot_id()
   state = store.load_state(folders) else State { boot, uptime: uptime() }
   var opened = Supervisor { folders, rules, state }
   if opened.state.boot != boot {
     // Nothing outlives a reboot, and a new process may match an old one in number and start time.
-    for at in reverse 0..opened.state.queue.runs.size { opened.collect(at) }
+    for at in reverse 0..opened.state.queue.runs.size {
+      invariant opened.state.queue.runs.size == at
+
+      opened.collect(at)
+    }
+
     opened.state.boot = boot
     opened.state.uptime = uptime()
   }

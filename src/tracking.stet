@@ -35,6 +35,25 @@ pub fn Tracker.new(token: Str, keeper_id: ProcessId, checkpoint: Str?) -> Tracke
 
 // Finds the run's processes among those that are alive.
 pub fn Tracker.refresh(edit self, alive: [Seen]) {
+  // The members are the family of the keeper and of the last scan's members. Only if the keeper is
+  // gone are any others taken in, by their token.
+  claim if succeeds {
+    last processes.family(among, known) returned found
+      and among == alive
+      and @members == found.filter(process => process.id != @keeper)
+      and known.has(@keeper)
+      and (old @members).all(member => known.has(member.id))
+      and every id in known {
+        id == @keeper
+          or (old @members).any(member => member.id == id)
+          or (not @has_keeper
+            and procfs.has_variable(id.pid, "MEMSCHED_RUN={@token}") returned true)
+      }
+  }
+
+  claim @keeper == old @keeper and @has_keeper == alive.any(process => process.id == @keeper)
+  claim @asked_at == old @asked_at and @asked_to_stop == old @asked_to_stop
+
   var known = @members.map(member => member.id)
   known.push(@keeper)
   @has_keeper = alive.any(process => process.id == @keeper)
