@@ -90,6 +90,10 @@ pub fn Tracker.forget_activity(edit self) {
 
 // Without a keeper, orphans go to init, and only their environment shows whose they are.
 fn Tracker.marked(self, alive: [Seen]) -> List<ProcessId> {
+  claim fails or every id in result {
+    procfs.has_variable(id.pid, "MEMSCHED_RUN={@token}") returned true
+  }
+
   var found = List<ProcessId>()
   for process in alive {
     if process.id.started < @keeper.started { continue }
