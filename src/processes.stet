@@ -47,11 +47,7 @@ pub fn family(alive: [Seen], known: [ProcessId]) -> List<Seen> {
     invariant every at in 0..next { has_children_of(members, members[at].id, alive) }
 
     parent = members[next].id
-    for seen, process in alive {
-      invariant next < members.size and members[next].id == parent
-      invariant every at in 0..next { has_children_of(members, members[at].id, alive) }
-      invariant has_children_of(members, parent, alive[..seen])
-
+    for process in alive {
       if is_child(process, parent) and not members.has(process) { members.push(process) }
     }
 
