@@ -101,6 +101,13 @@ fn Daemon.receive(edit self, key: Int, bytes: [u8]) {
       and line == client.received + bytes.cut('\n').0
   }
 
+  // No client's name changes, and nobody else gets these bytes.
+  claim every other, client in @clients {
+    (old @clients).get(other) is some(before)
+      and client.peer == before.peer
+      and (other == key or client == before)
+  }
+
   edit client = @clients.get(key) else return
   (part, after_line) = bytes.cut('\n')
   client.received.extend(part)

@@ -97,5 +97,10 @@ fn without_stalled(runs: [Run], rules: Policy) -> List<Run> {
 
 // Room that's already being made mustn't cost a second run its work.
 fn needs_more_room(job: Job, runs: [Run], past: History, rules: Policy) -> Bool {
+  claim {
+    staying = runs.filter(run => run.state is :running | :paused)
+    result == (admission.review([job], staying, past, rules)[0] is not :ready)
+  }
+
   admission.review([job], runs.filter(run => not run.is_stopping()), past, rules)[0] is not :ready
 }

@@ -240,7 +240,15 @@ fn Supervisor.enforce(edit self) {
     }
   }
 
-  // Every process of such a run is killed.
+  // No run is passed over, and every process of one that's due to be killed is.
+  claim every run in (old @state).queue.runs {
+    if (old @state).trackers.get(run.job.id) is some(own) {
+      any Tracker.enforce(tracker, state, _, _) returned _ {
+        tracker.members == own.members and state == run.state
+      }
+    }
+  }
+
   claim every run in (old @state).queue.runs {
     if pressure.is_due_to_be_killed(run, (old @state).queue.runs, @rules)
         and (old @state).trackers.get(run.job.id) is some(tracker) {
