@@ -68,69 +68,87 @@ while the daemon is down, or while the daemon waits for a slow disk. So leave th
 and keep the daemon's folder off the scratch disk.
 
 ## What's proved
-These are about the decisions, given the samples and the predictions.
-- Each sample is counted: a run holds what it was seen to, in any state, and growth of a megabyte is
-  noticed. The time since the last one counts toward every waiting job's patience, and as a run's
-  work, pause or idleness.
+These take the samples, the predictions and the clock as given. Each is about one step of the daemon.
+
+**Starting**
 - A job is cleared to join others only if all that they hold, paused or not, and its own predicted
-  need at its start are within 85% of the budget. If the predictions come true, the total stays within
-  85% at every moment of its run, up to three years ahead.
+  need at its start are within 85% of the budget. If the predictions come true, it and they stay
+  within 85% at every moment of its run, up to three years ahead.
 - A job is cleared whenever it's its turn and it fits in each period of its run, allowing for runs
   that go a quarter faster or slower. So the first job is never kept waiting if everyone's peaks fit
   together, unless it's protected and another protected job is running.
 - No job is cleared ahead of one whose patience has run out, unless that one is protected and is
   waiting for another protected job that hasn't stalled. On an empty machine the first job is always
   cleared.
-- A run is chosen to make way only if it isn't paused, has been idle for `--stall-after` and is the
-  longest stalled, and only for a job that's out of patience and would be cleared without the stalled
-  runs. A sample that shows work resets a run's idle time, and a pause adds nothing to it.
-- If only stalled runs are left and the first job is out of patience, either it would be cleared
-  beside them or one is chosen. Unless that run is seen to end by itself first, or is canceled, it
-  ends as stalled and teaches nothing.
+- The queue starts the first job that's cleared. A round starts no other job's command, and none while
+  a pause or an eviction is called for. A keeper is told to start only after its run has been saved.
+
+**Pausing and evicting**
 - A job is chosen for eviction only above 95%, and only if the evictable jobs that would lose less
   work can't free enough. Its count of evictions never passes two.
-- Enough is evicted: once the pressure has been dealt with, the runs that aren't being stopped hold at
-  most 95%. Two protected jobs never run together. A job is only stopped as too large if it's over 95%
-  by itself.
+- Enough is evicted: the runs that aren't being stopped are left with at most 95%. Two protected jobs
+  never run together. A job is only stopped as too large if it's over 95% by itself.
 - Over 90%, and only then, growing jobs are paused, cheapest first. The only ones that go on are those
   that are protected, have used up their patience or are the last one going.
 - A paused job resumes at 85%, when it has used up its patience or when all jobs are paused, and not
   otherwise.
-- The queue stays in the order of submission, and no job is in it twice, runs twice at once, or waits
-  while it runs. A saved state is checked for that when it's read.
-- The queue starts the first job that's cleared, and makes each pause, eviction and stop that's
-  chosen, and changes nothing else. A round starts a command only for the job that the queue has just
-  started, and only once no more pauses or evictions are called for.
+
+**Stalls**
+- A run is chosen to make way only if it isn't paused, has been idle for `--stall-after` and is the
+  longest stalled. That's only for a job that's out of patience, would be cleared without the stalled
+  runs, and wouldn't be by the room that's already being made. While there's such a job, one is chosen.
+- If only stalled runs are left and the first job is out of patience, either it would be cleared
+  beside them or one is chosen. Unless that run is seen to end by itself first, or is canceled, it
+  ends as stalled.
+
+**The queue**
+- It makes each pause, eviction and stop that's chosen, and changes nothing else.
+- It stays in the order of submission. No job is in it twice, runs twice at once, or waits while it
+  runs. A saved state is checked for these rules when it's read, and for those on protection.
+- A run holds what its sample says, in any state, and growth of a megabyte is noticed. The time since
+  the last sample counts toward every waiting job's patience, and as a run's work or pause. A sample
+  that shows work resets a run's idle time, an idle one adds to it, and a pause adds nothing.
 - A run goes back in the queue only if it never started, or was being evicted and wasn't seen to end
   by itself first. It keeps its waiting time. Any other run that ends goes on record, with its own
   exit code, or why it was stopped, or as lost.
 - A run is passed on to be learned from if its command exited with 0 by itself and the daemon watched
-  nearly all of it. No other teaches anything: not one that failed, was lost, or was stopped.
-- A keeper is told to start only after its run has been saved.
+  nearly all of it. No other teaches anything: not one that failed, was lost, or was cut short by a
+  cancel, an eviction or a stall.
+
+**Signals**
 - In every round that can sample the runs, even if it can't save, SIGKILL is sent to each known process
   of a run that's being stopped, if its grace is over or the jobs hold over 100%. No other run gets it.
-  The grace runs from the run's first SIGTERM. Pausing, resuming and asking to stop likewise reach
-  each process that needs it, and no other.
+  A grace doesn't run until one of the run's processes has been sent SIGTERM.
+- The signals to pause, resume and stop are likewise sent to each process that needs one, and only if
+  its run's state calls for it.
 - Signals go only to the exact number and start time of a run's keeper or of a process in its tree.
-  A tree has the keeper's and its earlier members' descendants, with none left out of those that a
-  scan saw. It takes in another process only if the keeper is gone and that process has the run's
-  token. After a reboot, no old run is kept.
-- A request is answered in the name that the kernel gave for its connection. A job gets that user and
-  group, and the calling process's other groups, whatever the request says. A daemon that isn't root
-  takes no other user's job. The job is saved before its number is given out.
-- A keeper is sent the order that was read for its job. It starts one command at most, and asks Linux
-  for exactly that order's user and groups, unless it already is that user.
-- A cancel is allowed for the job's owner, root and the daemon's own user, and nobody else. It touches
-  no other job.
+  A tree has its earlier members that are still alive, and every descendant of theirs or the keeper's
+  that the scan saw. It takes in another process only if the keeper is gone and that process has the
+  run's token. Once the boot has changed, no old run is kept.
+
+**Accounts**
+- A client has the name that the kernel gave when it connected, and its request is answered in that
+  name. A job gets that user and group, and the calling process's other groups, whatever the request
+  says. A daemon that isn't root takes no other user's job.
+- A job is saved, as its account's, before its number is given out. A keeper is sent the order that
+  was read for its job. It starts one command at most, and asks Linux for exactly that order's user
+  and groups, unless it already is that user.
+- The queue lets a job be canceled by its owner, root and the daemon's own user, and nobody else. A
+  cancel touches no other job.
 
 ## What's only tested
-- The predictions. Generated workloads also check
-  that every job that can fit finishes, whichever others hang.
-- That just enough stalled runs are stopped, and that their stops survive crashes and disk errors.
+- The predictions, and what's learned from a run.
+- That the steps add up: generated workloads check that every job that can fit finishes, whichever
+  others hang.
 - That each accepted job runs exactly once through crashes and disk errors, both in simulation and by
-  killing the real daemon.
-- Reading /proc, telling whether a run has worked, noticing checkpoints and reboots, finding a run
-  whose keeper was killed, and that the signals carry out the decisions. The scripts in test/ use
-  real processes and memory.
-- Who a caller is, and which account their job gets. That's tested with fakes alone: no test really
-  switches to a second user.
+  killing the real daemon. Simulation also checks that a stalled run's stop survives them.
+- Reading /proc and the clock, telling whether a run has worked, and noticing checkpoints and reboots.
+- That a signal that's sent takes effect, that a keeper reports the right ending, and that a grace
+  goes on through a restart. The scripts in test/ use real processes and memory.
+- That each connection's bytes are credited to its own client, that a valid request is accepted, and
+  that a command gets its order's words, folder, variables and umask.
+- What `status` and `why` say.
+
+## What isn't tested
+No test really switches to a second user. Several users are tested together on fake sockets, and the
+scripts check what the real kernel says of the one user that runs them.
