@@ -13,6 +13,7 @@ None.
 7. Nobody runs a command as someone else, or cancels a colleague's job.
 8. A stalled run never keeps a job that is out of patience from its turn.
 9. A run that is working, or is idle only because it was paused, is never stopped for a waiting job.
+10. A run that's asked to stop is killed once its grace is over or the budget is spent. No other is.
 
 ## Other rules
 - A job lasts until its last process has exited, and has its command's exit code. So a script may
