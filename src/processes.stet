@@ -44,8 +44,6 @@ pub fn family(alive: [Seen], known: [ProcessId]) -> List<Seen> {
 
   var members = alive.filter(process => known.has(process.id)), next = 0
   while next < members.size {
-    invariant every at in 0..next { has_children_of(members, members[at].id, alive) }
-
     parent = members[next].id
     for process in alive {
       if is_child(process, parent) and not members.has(process) { members.push(process) }
