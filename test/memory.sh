@@ -1,0 +1,28 @@
+#!/bin/sh
+# Each of these calculations holds 200M, however it arranges its processes, and is seen to.
+set -eu
+. "$(dirname "$0")/helpers.sh"
+interval=10ms
+start_daemon --budget 400M
+
+# holds_200M METHOD PYTHON: the code runs once the memory has been filled.
+holds_200M() {
+  job=$(submit "$1" -- python3 -c "import os, time
+block = b'x' * (200 << 20)
+$2")
+  wait_for says "$job" 'has ended'
+  "$PROGRAM" why "$job"
+  says "$job" 'ended: done'
+  says "$job" 'held at most 2[0-4][0-9]M'
+}
+
+# Workers share their parent's pages, and some exit while they're being measured.
+holds_200M workers '
+end = time.monotonic() + 3
+while time.monotonic() < end:
+    for _ in range(4):
+        if os.fork() == 0:
+            time.sleep(0.02)
+            os._exit(0)
+    for _ in range(4):
+        os.wait()'
