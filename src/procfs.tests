@@ -57,6 +57,41 @@ test "memory that workers share is counted once" {
   expect memory_of(workers) == 1700 * 1024
 }
 
+// Measures these processes as if the first reads had had these results, and returns every result.
+fn measure_after(members: [ProcessId], earlier: [Fs.read]) -> (Int, List<Fs.read>) {
+  for answer in earlier { Fs.read.answer_next(answer) }
+  first = Fs.read.calls.size
+  held = memory_of(members)
+  (held, Fs.read.calls[first..].filter_map(call => call.result))
+}
+
+// After so many more reads of /proc, a worker exits or turns into a tiny program.
+data Departure { after_reads: FewReads, runs_another: Bool }
+type FewReads = Int where 0 <= it <= 12
+type Departures = List<Departure> where it.size <= 4
+
+test "whenever workers leave, their parent's memory counts once" (departures: Departures) {
+  members = List.filled_by(
+    departures.size + 1,
+    at => put_memory(Pid(10 + at), 0, 120_000, departures.size + 1),
+  )
+  var earlier = List<Fs.read>()
+  for gone, departure in departures {
+    earlier =
+      copy measure_after(members, earlier).1.first_items(earlier.size + departure.after_reads)
+    staying = departures.size - gone
+    for member in members[..staying] { _ = put_memory(member.pid, 0, 120_000, staying) }
+    if departure.runs_another {
+      _ = put_memory(members[staying].pid, 0, 0, 1)
+    } else {
+      Fs.files.retain((path, _) => not path.starts_with("/proc/{members[staying].pid}/"))
+    }
+  }
+
+  // Each process also has a kilobyte in swap.
+  expect 120_000 <= measure_after(members, earlier).0 / 1024 <= 120_000 + members.size
+}
+
 test "a figure that can't be an amount of memory is as good as missing" {
   put("40/status", "RssAnon:{each(-1, 23_372_036_854_775_807)}")
   expect counted(40, "status", ["RssAnon"]) is none
