@@ -59,23 +59,32 @@ fn parse_stat(pid: Pid, stat: [u8]) -> Seen? {
 // Returns the memory that these processes hold, in RAM or swap. Pages of ordinary files are left
 // out, since the kernel can take those back.
 pub fn memory_of(members: [ProcessId]) -> Int {
-  var sizes = List<Int>()
-  for member in members {
-    sizes.push(counted(member.pid, "status", ["RssAnon", "RssShmem", "VmSwap"]) else 0)
-  }
-
-  // Those figures count a shared page once for each process. Dividing it among them makes the
+  // These figures count a shared page once for each process. Dividing it among them makes the
   // kernel walk every page, which is only worth it if more than one process is large.
+  sizes = members.map(member => size_of(member.pid))
   total = sizes.sum()
   if (total - (sizes.max() else 0)) * 16 <= total { return total }
 
-  var shares = 0
+  // That walk is slow. A process that lets go of its pages meanwhile passes its share on to those
+  // that are read later, so each counts for no more than it still has afterward.
+  shares = members.map(member => share_of(member.pid))
+  var held = 0, largest = 0
   for at, member in members {
-    shares += counted(member.pid, "smaps_rollup", ["Pss_Anon", "Pss_Shmem", "SwapPss"])
-      else sizes[at]
+    size = size_of(member.pid)
+    held += min(shares[at] else size, size)
+    largest = max(largest, size)
   }
 
-  shares
+  // Those that were read earlier didn't get that share, but one process's pages are all distinct.
+  max(held, largest)
+}
+
+fn size_of(pid: Pid) -> Int {
+  counted(pid, "status", ["RssAnon", "RssShmem", "VmSwap"]) else 0
+}
+
+fn share_of(pid: Pid) -> Int? {
+  counted(pid, "smaps_rollup", ["Pss_Anon", "Pss_Shmem", "SwapPss"])
 }
 
 // Up to a petabyte, the most that a budget can be.
