@@ -26,3 +26,12 @@ while time.monotonic() < end:
             os._exit(0)
     for _ in range(4):
         os.wait()'
+
+# Until it has loaded its program, a spawned child borrows its parent's memory. Here it's held up
+# for a second by its input, as it might be by a slow disk or a pause.
+holds_200M spawner '
+os.mkfifo("input")
+os.system("(sleep 1; : > input) &")
+os.posix_spawnp("true", ["true"], os.environ,
+    file_actions=[(os.POSIX_SPAWN_OPEN, 0, "input", os.O_RDONLY, 0)])
+os.wait()'
