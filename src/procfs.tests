@@ -92,6 +92,53 @@ test "whenever workers leave, their parent's memory counts once" (departures: De
   expect 120_000 <= measure_after(members, earlier).0 / 1024 <= 120_000 + members.size
 }
 
+type Child =
+  | forked     // shares its parent's pages, but has touched less of the program's file
+  | borrowing  // has its parent's very address space, until it runs a program
+  | twin       // ran the same program again, and has the same figures
+
+type Children = List<Child> where it.size <= 5
+
+// Process 10, or a child of it, with 120,000 kB that so many address spaces map.
+fn put_relative(pid: Pid, has_run_program: Bool, file_kb: Int, sharers: Int) -> ProcessId {
+  flags = if has_run_program { 4_194_304 } else { 4_194_368 }
+  put("{pid}/stat", "{pid} (g16) S {if pid == 10 { 9 } else { 10 }} 9 9 0 -1 {flags} 0 0\n")
+  put(
+    "{pid}/status",
+    "VmSize: 200000 kB\nRssAnon: 120000 kB\nRssFile: {file_kb} kB\nRssShmem: 0 kB\nVmSwap: 0 kB\n",
+  )
+  put("{pid}/smaps_rollup", "Pss_Anon: {120_000 / sharers} kB\nPss_Shmem: 0 kB\nSwapPss: 0 kB\n")
+  ProcessId { pid, started: 1 }
+}
+
+test "each page counts once, however a process's children came to be" (
+  children: Children,
+  waits_for_disk: Bool,
+) {
+  sharers = 1 + children.count(child => child is :forked)
+  var members: List<ProcessId> = [put_relative(10, true, 900, sharers)]
+  put("10/task/10/stat", stat("g16", "R"))
+  put(
+    "10/task/99/stat",
+    stat("g16", if waits_for_disk or children.has(:borrowing) { "D" } else { "S" }),
+  )
+  for at, child in children {
+    members.push(match child {
+      :forked => put_relative(Pid(11 + at), false, 300, sharers)
+      :borrowing => put_relative(Pid(11 + at), false, 900, sharers)
+      :twin => put_relative(Pid(11 + at), true, 900, 1)
+    })
+  }
+
+  expect memory_of(members) == (1 + children.count(child => child is :twin)) * 120_000 * 1024
+}
+
+test "a forked child with its parent's figures counts, as its parent isn't waiting for it" {
+  put("10/task/10/stat", stat("g16", "S"))
+  members = [put_relative(10, true, 900, 1), put_relative(11, false, 900, 1)]
+  expect memory_of(members) == 240_000 * 1024
+}
+
 test "a figure that can't be an amount of memory is as good as missing" {
   put("40/status", "RssAnon:{each(-1, 23_372_036_854_775_807)}")
   expect counted(40, "status", ["RssAnon"]) is none
