@@ -21,9 +21,13 @@ pub fn look_up(pid: Pid) -> Seen? { parse_stat(pid, try read_entry(pid, "stat"))
 // Returns none if the process is gone, or hidden from this user.
 fn read_entry(pid: Pid, name: Str) -> List<u8>? {
   io.read("/proc/{pid}/{name}") catch e {
-    if e.reason is :missing | :denied or not io.exists("/proc/{pid}") { return none }
+    if is_out_of_sight(pid, e) { return none }
     fail e
   }
+}
+
+fn is_out_of_sight(pid: Pid, failure: io.Error) -> Bool {
+  failure.reason is :missing | :denied or not io.exists("/proc/{pid}")
 }
 
 // Like `read_entry`, for a file that describes the process's memory. A kernel thread has none, nor
@@ -32,11 +36,35 @@ fn read_memory_entry(pid: Pid, name: Str) -> List<u8>? {
   read_entry(pid, name) catch io.Error { reason: :other, .. } { none }
 }
 
-// Returns none for a process that has exited and is waiting to be reaped.
-fn parse_stat(pid: Pid, stat: [u8]) -> Seen? {
+// Returns the fields of a stat file, from the state on.
+fn stat_fields(stat: [u8]) -> List<[u8]> {
   // A process chooses its own name, which may have spaces and parentheses, so count from its end.
   (_, after_name) = stat.cut_last(')')
-  fields = (try after_name).words().list()
+  (after_name else return []).words().list()
+}
+
+// A thread's number works in /proc just as a process's does, though it isn't listed there.
+data Thread { id: Pid, state: Text }
+
+fn threads_of(pid: Pid) -> List<Thread> {
+  names = io.list_names("/proc/{pid}/task") catch e {
+    if is_out_of_sight(pid, e) { return [] }
+    fail e
+  }
+
+  var threads = List<Thread>()
+  for name in names {
+    id = Pid.of(name.to_int() else continue) else continue
+    stat = read_entry(id, "stat") else continue
+    threads.push(Thread { id, state: (stat_fields(stat).first() else continue).utf8_lossy() })
+  }
+
+  threads
+}
+
+// Returns none for a process that has exited and is waiting to be reaped.
+fn parse_stat(pid: Pid, stat: [u8]) -> Seen? {
+  fields = stat_fields(stat)
   state = try fields.get(0)
   threads = try fields.get(17)?.to_int()
 
@@ -84,7 +112,26 @@ fn size_of(pid: Pid) -> Int {
 }
 
 fn share_of(pid: Pid) -> Int? {
+  if is_borrowing(pid) { return 0 }
   counted(pid, "smaps_rollup", ["Pss_Anon", "Pss_Shmem", "SwapPss"])
+}
+
+// The flag that a process has from its fork until it runs a program.
+const forked_without_exec = 0x40
+
+// A child of vfork, as in system() and posix_spawn, has its parent's address space until it runs
+// its program, and Linux credits both with all of it. Nothing in /proc says so, but the two have
+// the same figures, and the thread that started it is in an uninterruptible wait.
+fn is_borrowing(pid: Pid) -> Bool {
+  stat = read_entry(pid, "stat") else return false
+  [_, parent_field, _, _, _, _, flags, ..] = stat_fields(stat) else return false
+  parent = Pid.of(parent_field.to_int() else return false) else return false
+
+  // The parent's other threads may be filling its memory, which changes neither of these.
+  figures = ["VmSize", "RssFile"]
+  ((flags.to_int() else return false) & forked_without_exec) != 0
+    and figures.all(name => counted(pid, "status", [name]) == counted(parent, "status", [name]))
+    and threads_of(parent).any(thread => thread.state == "D")
 }
 
 // Up to a petabyte, the most that a budget can be.

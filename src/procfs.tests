@@ -8,6 +8,10 @@ fn stat(name: Str, state: Str, threads: Int = 1) -> Text {
   "40 ({name}) {state} 7 40 40 0 -1 4194304 114 0 0 0 0 0 0 0 20 0 {threads} 0 22829 519741440 415\n"
 }
 
+fn put_thread(pid: Pid, id: Pid, state: Str) {
+  for folder in ["{pid}/task/{id}", "{id}"] { put("{folder}/stat", stat("g16", state)) }
+}
+
 const forty = ProcessId { pid: 40, started: 22_829 }
 
 test "a process can't pose as another by its name" {
@@ -117,11 +121,8 @@ test "each page counts once, however a process's children came to be" (
 ) {
   sharers = 1 + children.count(child => child is :forked)
   var members: List<ProcessId> = [put_relative(10, true, 900, sharers)]
-  put("10/task/10/stat", stat("g16", "R"))
-  put(
-    "10/task/99/stat",
-    stat("g16", if waits_for_disk or children.has(:borrowing) { "D" } else { "S" }),
-  )
+  put_thread(10, 98, "R")
+  put_thread(10, 99, if waits_for_disk or children.has(:borrowing) { "D" } else { "S" })
   for at, child in children {
     members.push(match child {
       :forked => put_relative(Pid(11 + at), false, 300, sharers)
@@ -134,7 +135,7 @@ test "each page counts once, however a process's children came to be" (
 }
 
 test "a forked child with its parent's figures counts, as its parent isn't waiting for it" {
-  put("10/task/10/stat", stat("g16", "S"))
+  put_thread(10, 98, "S")
   members = [put_relative(10, true, 900, 1), put_relative(11, false, 900, 1)]
   expect memory_of(members) == 240_000 * 1024
 }
