@@ -5,10 +5,10 @@ set -eu
 interval=10ms
 start_daemon --budget 400M
 
-# holds_200M METHOD PYTHON: the code runs once the memory has been filled.
+# holds_200M METHOD PYTHON: the code calls `fill` to take its memory.
 holds_200M() {
   job=$(submit "$1" -- python3 -c "import os, time
-block = b'x' * (200 << 20)
+def fill(): return b'x' * (200 << 20)
 $2")
   wait_for says "$job" 'has ended'
   "$PROGRAM" why "$job"
@@ -18,6 +18,7 @@ $2")
 
 # Workers share their parent's pages, and some exit while they're being measured.
 holds_200M workers '
+block = fill()
 end = time.monotonic() + 3
 while time.monotonic() < end:
     for _ in range(4):
@@ -30,8 +31,22 @@ while time.monotonic() < end:
 # Until it has loaded its program, a spawned child borrows its parent's memory. Here it's held up
 # for a second by its input, as it might be by a slow disk or a pause.
 holds_200M spawner '
+block = fill()
 os.mkfifo("input")
 os.system("(sleep 1; : > input) &")
 os.posix_spawnp("true", ["true"], os.environ,
     file_actions=[(os.POSIX_SPAWN_OPEN, 0, "input", os.O_RDONLY, 0)])
 os.wait()'
+
+# A process lasts as long as any of its threads, though Linux shows it as a zombie after the first.
+# It stops itself too, and has to be continued like one that was paused.
+holds_200M threads '
+import ctypes, signal, threading
+def work():
+    time.sleep(0.5)
+    block = fill()
+    os.kill(os.getpid(), signal.SIGSTOP)
+    time.sleep(1)
+    os._exit(0)
+threading.Thread(target=work).start()
+ctypes.CDLL(None).pthread_exit(None)'
