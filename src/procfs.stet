@@ -16,7 +16,15 @@ pub fn scan() -> List<Seen> {
   alive
 }
 
-pub fn look_up(pid: Pid) -> Seen? { parse_stat(pid, try read_entry(pid, "stat")) }
+pub fn look_up(pid: Pid) -> Seen? {
+  stat = try read_entry(pid, "stat")
+  process = try parse_stat(pid, stat)
+  if stat_fields(stat).first() == "Z" and other_thread(pid) is some(thread) {
+    return Seen { ..process, is_stopped: thread.state == "T", is_runnable: thread.state == "R" }
+  }
+
+  process
+}
 
 // Returns none if the process is gone, or hidden from this user.
 fn read_entry(pid: Pid, name: Str) -> List<u8>? {
@@ -60,6 +68,13 @@ fn threads_of(pid: Pid) -> List<Thread> {
   }
 
   threads
+}
+
+// /proc describes a process by its first thread. If that has exited, it shows no memory and no
+// variables, and only the other threads do.
+fn other_thread(pid: Pid) -> Thread? {
+  threads_of(pid)
+    .first_where(thread => thread.id != pid and thread.state != "Z" and thread.state != "X")
 }
 
 // Returns none for a process that has exited and is waiting to be reaped.
@@ -139,7 +154,11 @@ type Kilobytes = Int where 0 <= it <= 1 << 40
 
 // Adds up these lines of a file. Returns none if any is missing or isn't an amount of memory.
 fn counted(pid: Pid, file: Str, names: [Str]) -> Int? {
-  text = try read_memory_entry(pid, file)
+  counted_by_thread(pid, file, names) else counted_by_thread(try other_thread(pid)?.id, file, names)
+}
+
+fn counted_by_thread(thread: Pid, file: Str, names: [Str]) -> Int? {
+  text = try read_memory_entry(thread, file)
   var bytes = 0
   for name in names {
     kilobytes = try field(text, name)?.words().first()?.to_int()
@@ -161,7 +180,11 @@ fn field(text: [u8], name: Str) -> [u8]? {
 
 // Returns whether the process was started with this entry, NAME=VALUE, in its environment.
 pub fn has_variable(pid: Pid, entry: Str) -> Bool {
-  environment = read_memory_entry(pid, "environ") else return false
+  var environment = read_memory_entry(pid, "environ") else []
+  if environment.is_empty() and other_thread(pid) is some(thread) {
+    environment = read_memory_entry(thread.id, "environ") else []
+  }
+
   environment.split(0).any(each => each == entry)
 }
 
