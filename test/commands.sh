@@ -23,6 +23,14 @@ test "$(cat "state/logs/$job.log")" = "$(id -u; echo 0027)"
 groups=$(echo $(sed -n 's/^Groups://p' /proc/self/status) | tr ' ' ,)
 grep -qF "\"account\":{\"user\":$(id -u),\"group\":$(id -g),\"groups\":[$groups],\"umask\":23}" order
 
+# A program's path may have = in it.
+mkdir basis=tz
+printf '#!/bin/sh\necho "calculated $*"\n' > basis=tz/run
+chmod +x basis=tz/run
+job=$(submit odd -- ./basis=tz/run echo water)
+wait_for says "$job" 'ended: done'
+test "$(cat "state/logs/$job.log")" = 'calculated echo water'
+
 wait_for says "$(submit broken -- sh -c 'exit 3')" 'exit code 3'
 wait_for says "$(submit broken -- no-such-program)" 'exit code 127'
 fails says 99 .
