@@ -18,6 +18,7 @@ None.
 ## Other rules
 - A job lasts until its last process has exited, and has its command's exit code. So a script may
   leave its calculation in the background, and a helper that it leaves behind keeps the job running.
+- A command is run without a shell, but may begin with NAME=VALUE words, as it could in one.
 - Work is measured as time spent running, without pauses, and not as processor time.
 - A run's processor time includes its finished children's, and not its keeper's. A process that
   starts, ends or is waiting for a core counts as working.

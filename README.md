@@ -3,7 +3,7 @@ A Linux daemon that shares one workstation's memory among calculations. It learn
 grows, starts the jobs that will fit, and pauses or evicts the cheapest when the budget gets tight.
 
 ## Try it
-Build it with `stet build`, which writes tmp/main. It needs Linux 5.3 and GNU `env` 8.28, or later.
+Build it with `stet build`, which writes tmp/main. It needs Linux 5.3 and GNU coreutils 8.28, or later.
 
     cp tmp/main tmp/memsched && PATH=$PWD/tmp:$PATH
     cd "$(mktemp -d)" && export MEMSCHED_DIR=$PWD/state

@@ -86,7 +86,7 @@ fn run(folders: Layout, token: Str, launch: Launch, signals: SignalQueue) -> End
 fn start(order: Order, log: Path, token: Str) -> exec.ChildId {
   // env enters the folder and looks for the program, so that both are done with the owner's rights.
   arguments: List<Text> = ["-C", order.invocation.folder, "--"]
-  command = exec.any_program("/usr/bin/env", arguments + order.invocation.words)
+  command = exec.any_program("/usr/bin/env", arguments + words_for_env(order.invocation.words))
   options = exec.Start {
     output: :file(log, :append),
     error: :file(log, :append),
@@ -105,6 +105,25 @@ fn start(order: Order, log: Path, token: Str) -> exec.ChildId {
     :not_runnable => fail error.other("the command can't be passed to /usr/bin/env")
     :failed(cause) => fail error.other("{cause}")
   }
+}
+
+// As in a shell, a command may begin with NAME=VALUE. But env takes any word with = in it for one
+// of those, and - for an option, so such a program is started by way of nice, which adds nothing.
+fn words_for_env(words: [Text]) -> List<Text> {
+  if words.find_where(word => not is_assignment(word)) is some(at)
+      and (words[at].contains("=") or words[at] == "-") {
+    go_between: List<Text> = ["/usr/bin/nice", "-n", "0", "--"]
+    return words[..at] + go_between + words[at..]
+  }
+
+  copy words
+}
+
+fn is_assignment(word: Str) -> Bool {
+  (name, some(_)) = word.cut('=') else return false
+  name.bytes.first() is some(first)
+    and not first.is_digit()
+    and name.bytes.all(byte => byte.is_letter() or byte.is_digit() or byte == '_')
 }
 
 fn user_to_become(account: Account, current: Int) -> exec.User? {
