@@ -150,6 +150,11 @@ pub fn Tracker.enforce(edit self, state: RunState, must_kill: Bool, now: Duratio
     }
   }
 
+  // What a run starts once it has been asked to stop may be saving its work, and isn't interrupted.
+  claim before ProcessControl.signal_exact(_, started, signal) {
+    if signal is :term and old @asked_at is some(then) { started < then.ms() / 10 }
+  }
+
   // Every process gets the signals that it does call for.
   claim every member in old @members {
     if must_kill {
