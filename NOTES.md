@@ -37,6 +37,8 @@ None.
   alone for a second. Resuming from it is up to the command, which is run again unchanged.
 - A run's grace begins when its first process gets SIGTERM, and goes on while the daemon is down. If
   the daemon dies before its next round has saved that, the next one asks again, with a new grace.
+- A process that starts in a run's grace, or up to 10 ms before it, gets no SIGTERM, since it may be
+  saving the run's work. It's killed with the rest.
 - A job that's asked to stop hasn't finished, even if it then exits with 0. So an evicted job that
   ignores SIGTERM and completes within its grace is run again.
 - An evicted job keeps its place and its waiting time. It's expected to need a quarter more than it

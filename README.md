@@ -120,7 +120,7 @@ These take the samples, the predictions and the clock as given. Each is about on
   of a run that's being stopped, if its grace is over or the jobs hold over 100%. No other run gets it.
   A grace doesn't run until one of the run's processes has been sent SIGTERM.
 - The signals to pause, resume and stop are likewise sent to each process that needs one, and only if
-  its run's state calls for it.
+  its run's state calls for it. A process that starts in its run's grace gets no SIGTERM.
 - Signals go only to the exact number and start time of a run's keeper or of a process in its tree.
   A tree has its earlier members that are still alive, and every descendant of theirs or the keeper's
   that the scan saw. It takes in another process only if the keeper is gone and that process has the

@@ -13,6 +13,9 @@ import ./procfs
 // job the cheapest to evict at the very moment when that would ruin the file.
 const checkpoint_settling = 1s
 
+// A process's start time is the uptime in these units.
+const ms_per_tick = 10
+
 pub type Tracker {
   pub readonly token: Text,
   keeper: ProcessId,
@@ -163,7 +166,10 @@ pub fn Tracker.enforce(edit self, state: RunState, must_kill: Bool, now: Duratio
       member.is_stopped or was_sent(member.id, :stop)
     } else {
       (not member.is_stopped or was_sent(member.id, :cont))
-        and (state is :running or (old @asked_to_stop).has(member.id) or was_sent(member.id, :term))
+        and (state is :running
+          or (old @asked_to_stop).has(member.id)
+          or (old @asked_at is some(then) and member.id.started >= then.ms() / 10)
+          or was_sent(member.id, :term))
     }
   }
 
@@ -180,8 +186,7 @@ pub fn Tracker.enforce(edit self, state: RunState, must_kill: Bool, now: Duratio
     } else if state is :paused {
       if not member.is_stopped { send(member.id, :stop) }
     } else {
-      // Many programs take a second SIGTERM as an order to quit without saving.
-      if state is :stopping(_) and not @asked_to_stop.has(member.id) {
+      if state is :stopping(_) and @has_yet_to_ask(member.id) {
         send(member.id, :term)
         @asked_to_stop.push(member.id)
       }
@@ -191,6 +196,13 @@ pub fn Tracker.enforce(edit self, state: RunState, must_kill: Bool, now: Duratio
   }
 
   if @asked_at is none and not @asked_to_stop.is_empty() { @asked_at = now }
+}
+
+// Many programs take a second SIGTERM as an order to quit without saving, and a process that's
+// younger than the first one may be doing the saving.
+fn Tracker.has_yet_to_ask(self, process: ProcessId) -> Bool {
+  not @asked_to_stop.has(process)
+    and if @asked_at is some(then) { process.started < then.ms() / ms_per_tick } else { true }
 }
 
 // A grace runs from the first SIGTERM. A slow disk or a crash can put that long after the decision.

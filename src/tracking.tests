@@ -37,6 +37,15 @@ test "a paused process is woken to hear that it should stop, and is asked just o
   expect sent() == "usr1 10, term 11, cont 11, usr1 10, usr1 10, kill 11"
 }
 
+test "a process that the first ask missed is asked too, but not one that started after it" {
+  var tracker = tracker_of([seen(10, 1), seen(11, 10)])
+  tracker.enforce(:stopping(:evicted), must_kill: false, now: 5005ms)
+  tracker.refresh([seen(11, 1), seen(12, 11, started: 499), seen(13, 11, started: 500)])
+  tracker.enforce(:stopping(:evicted), must_kill: false, now: 6s)
+  tracker.enforce(:stopping(:evicted), must_kill: true, now: 1m)
+  expect sent() == "usr1 10, term 11, term 12, kill 11, kill 12, kill 13"
+}
+
 test "strangers that have inherited a run's numbers get no signal" {
   var tracker = tracker_of([seen(10, 1), seen(11, 10)])
   tracker.refresh([seen(10, 1, started: 900), seen(11, 10, started: 901)])
