@@ -16,7 +16,8 @@ import ./jobs { JobId }
 import ./layout { Layout }
 import ./scheduler { Ending, Exit }
 
-// Holds the run's token in its processes, so that they can be found even if the keeper is killed.
+// Holds the run's token in its keeper, and in its processes, so that they can be found even if the
+// keeper is killed.
 pub const token_variable = "MEMSCHED_RUN"
 
 // Tells a keeper that its run is about to be asked to stop.
@@ -44,7 +45,7 @@ spec fn is_same_account(user: exec.User, account: Account) -> Bool {
     and user.groups == account.groups.map(id => Int(id))
 }
 
-pub fn keep(folders: Layout, token: Str) {
+pub fn keep(folders: Layout) {
   // The command runs with exactly the user and groups in the order that arrived, unless that user
   // is already this process's own. It starts at most once, and nothing else is run.
   claim before exec.start_detached(_, options) {
@@ -58,6 +59,8 @@ pub fn keep(folders: Layout, token: Str) {
 
   claim exec.start_detached.calls.size <= 1
   claim never uses programs except [exec.start_detached, Exec.adopt_orphans, wait_for_all]
+
+  token = Env.get(token_variable) else fail error.other("only the daemon starts a keeper")
 
   // Catching the polite signals keeps one that's meant for the daemon from losing an exit code.
   sockets.receive_signals([:chld, stop_notice, :term, :int, :hup], signals => {

@@ -35,10 +35,11 @@ pub Launcher is Keepers {
       error: :file(@folders.keepers_log(), :append),
       group: :new_session,
       argv0: "memsched",
+      // Anyone can read a command line, and whoever has the token can pass for part of the run.
+      settings: [exec.any_env(keeper.token_variable, token)],
     }
 
-    command: Command =
-      "/proc/self/exe --dir={exec.any_argument(@folders.top)} keep {exec.any_argument(token)}"
+    command: Command = "/proc/self/exe --dir={exec.any_argument(@folders.top)} keep"
     child = match exec.start_detached(command, options) {
       :started(started) => started
       :not_runnable => return :failed("this program can't be run again")

@@ -36,7 +36,7 @@ type Action =
   | why(job: JobId)     // explain why a job is waiting, paused, stalled or over
   | cancel(job: JobId)  // stop a job for good
   | pretend(Pretend)    // act like a calculation, to try the scheduler with
-  | keep(token: Text)   // watch over one run (only for the daemon to use)
+  | keep                // watch over one run (only for the daemon to use)
 
 data Serve {
   budget: Amount,              // the memory that all jobs together may use, such as 120G
@@ -76,7 +76,7 @@ fn main() -> u8 {
     :why(job) => return client.ask(folders.socket(), :why(job))
     :cancel(job) => return client.ask(folders.socket(), :cancel(job))
     :pretend(calculation) => pretend.run(calculation)
-    :keep(token) => keeper.keep(folders, token)
+    :keep => keeper.keep(folders)
   }
 
   0

@@ -13,20 +13,20 @@ ended() { test "$(cat "state/private/endings/$1.json")" = "$2"; }
 
 # The command gets its owner's folder, variables and umask, and leads a process group.
 launch 1 'echo $A$B $(umask) $(($(cut -d\\  -f5 /proc/$$/stat) - $$)); touch here; exit 3' |
-  B=secret "$PROGRAM" --dir state keep one
+  B=secret MEMSCHED_RUN=one "$PROGRAM" --dir state keep
 ended one '{"by_itself":{"exited":3}}'
 test "$(cat state/logs/1.log)" = 'b 0077 0'
 test -e work/here
 
 # The run isn't over until a process that escaped to a session of its own has ended.
-launch 2 "setsid sh -c 'sleep 0.5; touch late' &" | "$PROGRAM" --dir state keep two
+launch 2 "setsid sh -c 'sleep 0.5; touch late' &" | MEMSCHED_RUN=two "$PROGRAM" --dir state keep
 test -e work/late
 
 # A daemon that dies partway through giving the word starts nothing.
-launch 3 'touch never' | head -c -1 | "$PROGRAM" --dir state keep three
+launch 3 'touch never' | head -c -1 | MEMSCHED_RUN=three "$PROGRAM" --dir state keep
 ended three '"never_started"'
 test ! -e work/never
 
 # A command that exits with 0 once it has been asked to stop hasn't finished its work.
-launch 4 'kill -USR1 $PPID' | "$PROGRAM" --dir state keep four
+launch 4 'kill -USR1 $PPID' | MEMSCHED_RUN=four "$PROGRAM" --dir state keep
 ended four '"interrupted"'

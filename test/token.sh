@@ -2,6 +2,7 @@
 # A run's token lets a process into it, so a colleague mustn't be able to find it out.
 set -eu
 . "$(dirname "$0")/helpers.sh"
+export MEMSCHED_RUN=outer  # The daemon might itself have been started by a job.
 start_daemon --budget 400M
 
 job=$(submit new -- sh -c 'echo $MEMSCHED_RUN > token; echo $PPID > keeper; exec ./after finish true')
