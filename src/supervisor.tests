@@ -219,6 +219,19 @@ test "a state with a run that nothing tracks is refused" {
   expect Supervisor.open(folders, standard) fails error.Error { .. }
 }
 
+fn has_learned(daemon: Supervisor) -> Bool {
+  daemon.state.queue.past.forecast("ccsd", 10, gb) is :learned(_)
+}
+
+test "a run that ends while the daemon is suspended teaches nothing" {
+  var daemon = with_two_running()
+  next_round(edit daemon)
+  _ = tasks.sleep(8h)
+  finish_commands()
+  next_round(edit daemon)
+  expect outcomes(daemon).size == 2 and not has_learned(daemon)
+}
+
 fn stalled_jobs(daemon: Supervisor) -> List<JobId> {
   daemon.state.queue.runs.filter(run => run.is_stalled(standard)).map(run => run.job.id)
 }
