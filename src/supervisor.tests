@@ -232,6 +232,38 @@ test "a run that ends while the daemon is suspended teaches nothing" {
   expect outcomes(daemon).size == 2 and not has_learned(daemon)
 }
 
+type Absence = crashed | suspended | unable_to_scan
+
+fn miss_ten_minutes(edit daemon: Supervisor, absence: Absence) {
+  daemon.save()
+  for _ in 0..20 {
+    _ = tasks.sleep(30s)
+    if absence is :unable_to_scan {
+      Fs.read.answer_next(:failed(:other))
+      daemon.round()
+      expect daemon.trouble is not none
+    }
+  }
+
+  if absence is :crashed { daemon = Supervisor.open(folders, standard) }
+}
+
+test "a run teaches just if it was watched for nearly all of its time, whatever kept the daemon away" {
+  (absence, ends_meanwhile) = (each(Absence.all), each(false, true))
+  (watched, teaches) = each((2h, false), (4h, true))
+  var daemon = with_two_running()
+  for _ in 0..watched / 1m {
+    _ = tasks.sleep(55s)
+    next_round(edit daemon)
+  }
+
+  miss_ten_minutes(edit daemon, absence)
+  if not ends_meanwhile { next_round(edit daemon) }
+  finish_commands()
+  next_round(edit daemon)
+  expect outcomes(daemon).size == 2 and has_learned(daemon) == teaches
+}
+
 fn stalled_jobs(daemon: Supervisor) -> List<JobId> {
   daemon.state.queue.runs.filter(run => run.is_stalled(standard)).map(run => run.job.id)
 }
