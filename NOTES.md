@@ -45,7 +45,8 @@ None.
   had reached, from the moment that it restarts.
 - A failed job isn't retried. Nor is a lost one, whose keeper was killed or whose machine restarted.
 - A run teaches nothing if it failed, ended before its first sample, or went unwatched for over a
-  twentieth of its time. A method keeps 60 runs, and at most three of one size.
+  twentieth of its time. It's unwatched while the daemon is down, or over a minute late with a sample.
+  A method keeps 60 runs, and at most three of one size.
 - The daemon continues a job that someone stopped by hand. A paused job stays paused while the daemon
   is down.
 - If the daemon can't save, it accepts and starts nothing and has no stalled run make way, but still

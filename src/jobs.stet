@@ -66,7 +66,7 @@ pub data Run {
   worked: Milliseconds = 0s,
   paused_for: Milliseconds = 0s,
   stopping_for: Milliseconds = 0s,  // since its processes were first asked to stop
-  unwatched: Milliseconds = 0s,     // while the daemon was down
+  unwatched: Milliseconds = 0s,     // while the daemon was down or held up
   idle_for: Milliseconds = 0s,      // since it last used a processor, without pauses
   // These two are values that `worked` has had.
   checkpointed_at: Milliseconds = 0s,

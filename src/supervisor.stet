@@ -23,6 +23,9 @@ const max_starts_per_round = 8
 // Samples alone are saved this often. Any other change is saved at once.
 const save_interval = 30s
 
+// A round that's later than this has left the runs unwatched. A large machine's take some seconds.
+const longest_delay = 1m
+
 pub type Supervisor {
   folders: Layout,
   pub readonly rules: Policy,
@@ -30,6 +33,7 @@ pub type Supervisor {
   pub readonly trouble: Text? = none,  // why the last round failed
   has_unsaved_change: Bool = true,
   saved_at: Duration = 0s,
+  accounted_until: Duration = 0s,  // the uptime until which the runs count as watched or unwatched
 }
 
 fn uptime() -> Duration {
@@ -60,7 +64,8 @@ pub fn Supervisor.open(take folders: Layout, rules: Policy) -> Supervisor {
     opened.state.uptime = uptime()
   }
 
-  opened.state.queue.note_downtime(uptime() - opened.state.uptime)
+  opened.accounted_until = opened.state.uptime
+  opened.note_absence(uptime())
   opened
 }
 
@@ -144,8 +149,14 @@ pub fn Supervisor.round(edit self) {
 
 fn Supervisor.try_round(edit self) {
   Keepers.reap()
-  @follow(procfs.scan())
+  alive = procfs.scan()
+  scanned_at = uptime()
+
+  // The daemon may have been suspended or stuck, or its last rounds may have failed.
+  if scanned_at - @accounted_until > @rules.interval + longest_delay { @note_absence(scanned_at) }
+  @follow(alive)
   @sample()
+  @accounted_until = scanned_at
   while @state.queue.relieve(@rules) is some((id, state)) {
     @has_unsaved_change = true
     log(id, report.state_text(state))
@@ -171,6 +182,11 @@ fn Supervisor.try_round(edit self) {
     log(id, report.state_text(state))
     @enforce()  // Its grace doesn't begin until it hears.
   }
+}
+
+fn Supervisor.note_absence(edit self, until: Duration) {
+  @state.queue.note_downtime(until - @accounted_until)
+  @accounted_until = until
 }
 
 fn Supervisor.tracker(self, id: JobId) -> edit Tracker {
