@@ -75,3 +75,13 @@ test "a bad submission is refused" {
   expect answer(edit daemon, ann, submission.replace(good, bad)) is :refused(_)
   expect daemon.state.queue.waiting.is_empty()
 }
+
+fn with_checkpoint(path: Str) -> Text {
+  submission.replace(`"size"`, "\"checkpoint\":\"{path}\",\"size\"")
+}
+
+test "a checkpoint's path may be as long as Linux allows, and no longer" {
+  (size, is_accepted) = each((4095, true), (4096, false), (1_000_000, false))
+  var daemon = new_daemon()
+  expect (answer(edit daemon, ann, with_checkpoint("/".repeat(size))) is :ok(_)) == is_accepted
+}
