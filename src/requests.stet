@@ -31,6 +31,11 @@ pub fn answer(edit daemon: Supervisor, peer: Credentials, line: [u8]) -> Reply {
     Process.user() returned 0 or Process.user() returned peer.user
   }
 
+  // All that goes into the state, which is saved whole and often, is small.
+  claim before Supervisor.submit(_, method, _, checkpoint, _) {
+    method.size + (checkpoint?.size else 0) <= 5000
+  }
+
   // A cancel is made in the caller's name, and only root and the daemon's own user are operators.
   claim before Supervisor.cancel(_, _, caller) {
     caller.user == peer.user
