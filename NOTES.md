@@ -55,5 +55,5 @@ None.
 - Anyone may see each job's owner, method, size and memory, but not its command or its output.
 - `why` remembers the last 1,000 jobs that ended, and `status` lists ten of them. Logs are never
   removed.
-- A request is at most 4 MiB. 64 clients are served at a time, and one that's silent for 10 seconds
-  is dropped.
+- A request is at most 4 MiB, and a checkpoint's path 4,095 bytes. 64 clients are served at a time,
+  and one that's silent for 10 seconds is dropped.

@@ -11,6 +11,8 @@ import ./report
 import ./scheduler { Caller, CancelError }
 import ./supervisor { Supervisor }
 
+const max_path_bytes = 4095
+
 pub fn answer(edit daemon: Supervisor, peer: Credentials, line: [u8]) -> Reply {
   // Whatever the request says, a job gets the caller's own user and group.
   claim before Supervisor.submit(_, _, _, _, order) {
@@ -63,6 +65,10 @@ fn submit(edit daemon: Supervisor, peer: Credentials, submission: Submission) ->
   // Only root can run a command as its owner. Anyone else would be lending out their own account.
   if Process.user() != 0 and peer.user != Process.user() {
     return :refused("this daemon isn't running as root, so it only takes its own user's jobs")
+  }
+
+  if (submission.checkpoint?.size else 0) > max_path_bytes {
+    return :refused("the checkpoint's path is longer than Linux allows")
   }
 
   account = account_of(peer) else return :refused("your groups can't be read from /proc")
