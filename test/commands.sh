@@ -35,6 +35,9 @@ wait_for says "$(submit broken -- sh -c 'exit 3')" 'exit code 3'
 wait_for says "$(submit broken -- no-such-program)" 'exit code 127'
 fails says 99 .
 
+# An unset variable mustn't turn the job's whole folder into its checkpoint.
+fails submit broken --checkpoint '' -- true
+
 # Two unfamiliar jobs run at once. The memory of a process that has left its group still counts.
 first=$(submit new -- sh -c 'setsid "$0" pretend stall --peak 60M --time 100ms --stubborn & echo $! > escaped' "$PROGRAM")
 second=$(submit new -- sleep 600)
