@@ -12,11 +12,14 @@ import ./keeper { Invocation, Words }
 import ./protocol { Method, Reply, Request, Submission }
 
 pub data Submit {
-  method: Method,     // what kind of calculation it is, such as ccsd
-  size: ProblemSize,  // how big it is, in any unit that you always use for the method
-  checkpoint: Text?,  // the file that it saves its progress in
-  words: Words,       // the command, after --
+  method: Method,         // what kind of calculation it is, such as ccsd
+  size: ProblemSize,      // how big it is, in any unit that you always use for the method
+  checkpoint: FileName?,  // the file that it saves its progress in
+  words: Words,           // the command, after --
 }
+
+// An empty one would name the whole folder.
+pub type FileName = Text where not it.is_empty(), "can't be empty"
 
 pub Submit is cli.Cli {
   method as "--method NAME", checkpoint as "--checkpoint FILE", words as "WORD"
