@@ -1,7 +1,19 @@
 # Notes
 
 ## Open questions about the spec
-None.
+1. Should files in /dev/shm count as a job's memory? They don't, so a job can put more than the whole
+   budget there unseen. Counting them would take a control group for each job.
+2. Should an evicted job that exits with 0 in its grace be done? It's run again, even if it had really
+   finished, since many programs exit with 0 once they've only saved a checkpoint.
+3. Should a checkpoint stop counting when its file is removed? It still counts, so that job looks
+   cheap to evict, and loses all of its work.
+4. Should a stalled run be evicted before a working one? It isn't, and its idle time counts as work.
+   It only makes way once the evicted job is out of patience.
+5. Should a job be requeued if it was evicted while the daemon couldn't save, and the daemon then
+   crashed? It ends as lost, since the next daemon can't tell that from a cancel.
+6. Should a job get its submitter's limits, such as `ulimit -s unlimited`? It gets the daemon's.
+7. Should each user have a share of the 64 connections? One user who keeps them all busy shuts the
+   others out, though the jobs are still watched.
 
 ## Rules that must always hold
 1. A job starts beside others only if it fits with all the memory that they hold, paused or not.
@@ -32,7 +44,8 @@ None.
   may take it first.
 - Processor cores don't limit what starts.
 - A job's memory is its anonymous, shared and swapped pages. Cached files, and files in /dev/shm that
-  it hasn't mapped, don't count. Nor does anything that wasn't submitted.
+  it hasn't mapped, don't count. Nor does anything that wasn't submitted. A page that its processes
+  share counts once.
 - A checkpoint counts once its date has changed during this run, it isn't empty, and it has been left
   alone for a second. Resuming from it is up to the command, which is run again unchanged.
 - A run's grace begins when its first process gets SIGTERM, and goes on while the daemon is down. If

@@ -61,7 +61,8 @@ one that even SIGKILL can't end keeps its room.
 
 **Crashes.** Each run has a small *keeper* process, which adopts its orphans and saves its exit
 code. The keeper starts the command only after the daemon has saved who the keeper is. A process is
-known by its number, its start time and the boot, and never by its number alone.
+known by its number, its start time and the boot, and never by its number alone. Once the keeper is
+gone, a run's processes are found by a secret *token* in their variable `MEMSCHED_RUN`.
 
 The budget is kept by sampling, and not by the kernel. A job can overshoot it between two samples,
 while the daemon is down, or while the daemon waits for a slow disk. So leave the machine some room,
@@ -105,6 +106,7 @@ These take the samples, the predictions and the clock as given. Each is about on
 - It makes each pause, eviction and stop that's chosen, and changes nothing else.
 - It stays in the order of submission. No job is in it twice, runs twice at once, or waits while it
   runs. A saved state is checked for these rules when it's read, and for those on protection.
+- A new job's method and checkpoint path, which are saved with it, come to 5,000 bytes at most.
 - A run holds what its sample says, in any state, and growth of a megabyte is noticed. The time since
   the last sample counts toward every waiting job's patience, and as a run's work or pause. A sample
   that shows work resets a run's idle time, an idle one adds to it, and a pause adds nothing.
@@ -143,6 +145,9 @@ These take the samples, the predictions and the clock as given. Each is about on
 - That each accepted job runs exactly once through crashes and disk errors, both in simulation and by
   killing the real daemon. Simulation also checks that a stalled run's stop survives them.
 - Reading /proc and the clock, telling whether a run has worked, and noticing checkpoints and reboots.
+- How much a run holds, which every rule on memory rests on. /proc can't be read in an instant, so a
+  sample can be low while processes that share memory come and go.
+- Counting the time for which a run went unwatched, and that other users can't find out a run's token.
 - That a signal that's sent takes effect, that a keeper reports the right ending, and that a grace
   goes on through a restart. The scripts in test/ use real processes and memory.
 - That each connection's bytes are credited to its own client, that a valid request is accepted, and
