@@ -65,6 +65,7 @@
 - If the daemon can't save, it accepts and starts nothing and has no stalled run make way, but still
   pauses and evicts. It refuses to start with a damaged state, or in a folder that anyone else can
   write in.
+- The daemon's own log goes to standard error. Lines that aren't read in time are dropped.
 - Anyone may see each job's owner, method, size and memory, but not its command or its output.
 - `why` remembers the last 1,000 jobs that ended, and `status` lists ten of them. Logs are never
   removed.

@@ -6,6 +6,7 @@ import file_details
 import io
 import json
 import net
+import serving
 import sockets { Credentials }
 import tasks
 import unix
@@ -40,6 +41,8 @@ pub fn serve(folders: Layout, rules: Policy) {
     fail error.other("another daemon is using {folders.top.display()}")
   }
 
+  // Log lines that nobody reads are dropped, since waiting would leave the memory unguarded.
+  _serving = serving.begin()
   var daemon = Daemon {
     jobs: Supervisor.open(folders, rules),
     connections: Conns.new(client_limits),

@@ -35,6 +35,7 @@ pub Launcher is Keepers {
       error: :file(@folders.keepers_log(), :append),
       group: :new_session,
       argv0: "memsched",
+      privileges: exec.any_privileges(),  // A job may use set-id programs, as its owner can.
       // Anyone can read a command line, and whoever has the token can pass for part of the run.
       settings: [exec.any_env(keeper.token_variable, token)],
     }

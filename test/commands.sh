@@ -23,6 +23,11 @@ test "$(cat "state/logs/$job.log")" = "$(id -u; echo 0027)"
 groups=$(echo $(sed -n 's/^Groups://p' /proc/self/status) | tr ' ' ,)
 grep -qF "\"account\":{\"user\":$(id -u),\"group\":$(id -g),\"groups\":[$groups],\"umask\":23}" order
 
+# It can use set-id programs, such as a container's starter, if its submitter can.
+job=$(submit me -- grep NoNewPrivs /proc/self/status)
+wait_for says "$job" 'ended: done'
+test "$(cat "state/logs/$job.log")" = "$(grep NoNewPrivs /proc/self/status)"
+
 # A program's path may have = in it.
 mkdir basis=tz
 printf '#!/bin/sh\necho "calculated $*"\n' > basis=tz/run

@@ -16,3 +16,8 @@ timeout 20 sh -c 'until "$0" status; do sleep 0.05; done' "$PROGRAM"
 
 job=$(submit greedy -- "$PROGRAM" pretend stall --peak 150M --time 100ms)
 wait_for says "$job" 'ended: too large'
+
+# It can still be stopped politely.
+kill "$daemon"
+wait_for is_gone "$daemon"
+daemon=
