@@ -111,8 +111,9 @@ These take the samples, the predictions and the clock as given. Each is about on
   the last sample counts toward every waiting job's patience, and as a run's work or pause. A sample
   that shows work resets a run's idle time, an idle one adds to it, and a pause adds nothing.
 - A run goes back in the queue only if it never started, or was being evicted and wasn't seen to end
-  by itself first. It keeps its waiting time. Any other run that ends goes on record, with its own
-  exit code, or why it was stopped, or as lost.
+  by itself first. It keeps its waiting time, its checkpoint's path and its peak, and no eviction
+  is forgotten. Any other run that ends goes on record, with its own exit code, or why it was stopped,
+  or as lost.
 - A run is passed on to be learned from if its command exited with 0 by itself and the daemon watched
   nearly all of it. No other teaches anything: not one that failed, was lost, or was cut short by a
   cancel, an eviction or a stall.

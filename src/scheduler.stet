@@ -345,6 +345,15 @@ pub fn Scheduler.finish(edit self, at: Size, ending: Ending) -> Outcome? {
     }
   }
 
+  // It goes back as the job that it was, and never with less protection.
+  claim if result is none {
+    before = (old @runs)[at].job
+    any job in @waiting {
+      job == Job { ..before, evictions: job.evictions, worked_before: job.worked_before }
+        and job.evictions >= before.evictions
+    }
+  }
+
   run = @runs.remove(at)
   outcome = outcome_of(run.state, ending)
   if outcome is some(final) {
