@@ -110,6 +110,7 @@ These take the samples, the predictions and the clock as given. Each is about on
 - A run holds what its sample says, in any state, and growth of a megabyte is noticed. The time since
   the last sample counts toward every waiting job's patience, and as a run's work or pause. A sample
   that shows work resets a run's idle time, an idle one adds to it, and a pause adds nothing.
+- A scan ends a run only if its keeper is gone and its tree is empty.
 - A run goes back in the queue only if it never started, or was being evicted and wasn't seen to end
   by itself first. It keeps its waiting time, its checkpoint's path and its peak, and no eviction
   is forgotten. Any other run that ends goes on record, with its own exit code, or why it was stopped,

@@ -194,6 +194,13 @@ fn Supervisor.tracker(self, id: JobId) -> edit Tracker {
 }
 
 fn Supervisor.follow(edit self, alive: [Seen]) {
+  // A run keeps its room, and can't be started again, while any of its processes is known to live.
+  claim before Supervisor.finish(daemon, at, _) {
+    daemon.state.queue.runs.get(at) is some(run)
+      and daemon.state.trackers.get(run.job.id) is some(tracker)
+      and tracker.has_nobody_left(alive)
+  }
+
   for at in reverse 0..@state.queue.runs.size {
     edit tracker = @tracker(@state.queue.runs[at].job.id)
     tracker.refresh(alive)

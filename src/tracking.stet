@@ -108,6 +108,10 @@ fn Tracker.marked(self, alive: [Seen]) -> List<ProcessId> {
   found
 }
 
+pub spec fn Tracker.has_nobody_left(self, alive: [Seen]) -> Bool {
+  @members.is_empty() and alive.all(process => process.id != @keeper)
+}
+
 pub fn Tracker.is_over(self) -> Bool { not @has_keeper and @members.is_empty() }
 
 pub fn Tracker.memory(self) -> Int { procfs.memory_of(@members.map(member => member.id)) }
