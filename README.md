@@ -107,9 +107,9 @@ These take the samples, the predictions and the clock as given. Each is about on
 - It stays in the order of submission. No job is in it twice, runs twice at once, or waits while it
   runs. A saved state is checked for these rules when it's read, and for those on protection.
 - A new job's method and checkpoint path, which are saved with it, come to 5,000 bytes at most.
-- A run holds what its sample says, in any state, and growth of a megabyte is noticed. The time since
-  the last sample counts toward every waiting job's patience, and as a run's work or pause. A sample
-  that shows work resets a run's idle time, an idle one adds to it, and a pause adds nothing.
+- A run holds what was read of its whole tree, in any state, and growth of a megabyte is noticed. The
+  time since the last sample counts toward every waiting job's patience, and as a run's work or pause.
+  A sample that shows work resets a run's idle time, an idle one adds to it, and a pause adds nothing.
 - A scan ends a run only if its keeper is gone and its tree is empty.
 - A run goes back in the queue only if it never started, or was being evicted and wasn't seen to end
   by itself first. It keeps its waiting time, its checkpoint's path and its peak, and no eviction

@@ -232,6 +232,13 @@ fn Supervisor.sample(edit self) {
     }
   }
 
+  // Each run holds what was just read of all of its own processes, even if it's paused.
+  claim fails or every run in @state.queue.runs {
+    if (old @state).trackers.get(run.job.id) is some(tracker) {
+      procfs.memory_of(tracker.members.map(member => member.id)) returned run.held
+    }
+  }
+
   // The reads below can be slow, and the scan says nothing of what the runs do meanwhile.
   now = uptime()
   var samples = List<Sample>()
