@@ -201,6 +201,21 @@ test "on a full disk nothing is accepted or started, but memory is still guarded
   expect Keepers.all.size == 2 and daemon.state.queue.waiting.is_empty()
 }
 
+test "an evicted job's command is kept while it waits, even through a restart" {
+  var daemon = with_two_running()
+  next_round(edit daemon, held_gb: 48)
+  expect signals_to_first() == ["term"]
+
+  end_keeper(0, :interrupted)
+  next_round(edit daemon, held_gb: 48)
+  expect starts_of(1) == 1
+
+  if each(false, true) { daemon = Supervisor.open(folders, standard) }
+  finish_commands()
+  next_round(edit daemon)
+  expect starts_of(1) == 2 and outcomes(daemon) == [:finished(:exited(0))]
+}
+
 test "a job whose saved command is damaged fails, and doesn't block the queue" {
   var daemon = Supervisor.open(folders, standard)
   for _ in 0..2 { _ = submit_one(edit daemon) }
