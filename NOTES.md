@@ -14,6 +14,19 @@
 6. Should a job get its submitter's limits, such as `ulimit -s unlimited`? It gets the daemon's.
 7. Should each user have a share of the 64 connections? One user who keeps them all busy shuts the
    others out, though the jobs are still watched.
+8. Should a run have a time limit? A hang that spins, as deadlocked MPI ranks do, keeps a big job and
+   all those behind it waiting until someone cancels it. A limit would also stop slow, sound runs.
+9. Should a job be able to say that it may sit idle? One that only waits for another machine is
+   stopped for good as stalled. So is a finished one that left a helper behind, and its exit code is
+   lost. But a hung job that had said so would hold up the queue.
+10. Should the kernel enforce the budget? A job can take any amount while the daemon is down or held
+    up. A control group would stop that, but then the kernel would choose what to kill.
+11. Should a run that was too large, or failed, raise its method's prediction? It doesn't, so the same
+    job can be submitted again and start as a small one. But one bad input would then hold back others.
+12. Should a checkpoint that changes more than once a second count? It never does, as it may be half
+    written, so its job looks costlier to evict than it is.
+13. Should old logs be removed, or limited in size? They aren't, and no job starts once they've filled
+    the daemon's disk.
 
 ## Rules that must always hold
 1. A job starts beside others only if it fits with all the memory that they hold, paused or not.
