@@ -1,8 +1,9 @@
 // These run the supervisor on a fake disk. Fake keepers put their processes in its /proc.
+import file_details
 import io
 import json
 import sim
-import system { FakeDisk, FakeLog }
+import system { FakeDisk, FakeLog, FileTime }
 import tasks
 import unix { FakeProcess }
 import ./keeper { Account, Invocation }
@@ -85,9 +86,12 @@ fn finish_commands() {
   }
 }
 
-fn submit_one(edit daemon: Supervisor) -> JobId {
+fn submit_one(edit daemon: Supervisor, take checkpoint: Text? = none) -> JobId {
   invocation = Invocation { words: ["calc"], folder: "/" }
-  daemon.submit("ccsd", 10, none, Order { account: Account { user: 1000, group: 100 }, invocation })
+  daemon.submit("ccsd", 10, checkpoint, Order {
+    account: Account { user: 1000, group: 100 },
+    invocation,
+  })
 }
 
 fn with_two_running() -> Supervisor {
@@ -232,6 +236,35 @@ test "a damaged state is refused, and not replaced" {
 test "a state with a run that nothing tracks is refused" {
   store.save_state(folders, State { ..with_two_running().state, trackers: Map() })
   expect Supervisor.open(folders, standard) fails error.Error { .. }
+}
+
+fn write_checkpoint(date: Moment, text: Str = "saved") {
+  io.save("/chk", text)
+  file_details.set_times("/chk", FileTime.of(date), FileTime.of(date))
+}
+
+fn work_for(edit daemon: Supervisor, seconds: Int) {
+  for _ in 0..seconds { next_round(edit daemon) }
+}
+
+// Job 1 has worked for 10s and saved at 8s. Job 2 has worked for 5s, and has no checkpoint.
+fn with_first_saved() -> Supervisor {
+  var daemon = Supervisor.open(folders, standard)
+  _ = submit_one(edit daemon, "/chk")
+  work_for(edit daemon, 5)
+  _ = submit_one(edit daemon)
+  work_for(edit daemon, 4)
+  write_checkpoint(Clock.now())
+  work_for(edit daemon, 2)
+  daemon
+}
+
+test "a job whose checkpoint has been removed isn't the cheaper one to evict" {
+  (is_removed, victim) = each((false, 1), (true, 2))
+  var daemon = with_first_saved()
+  if is_removed { io.remove("/chk") }
+  next_round(edit daemon, held_gb: 48)
+  expect daemon.state.queue.runs.filter(run => run.is_stopping()).map(run => run.job.id) == [victim]
 }
 
 fn has_learned(daemon: Supervisor) -> Bool {

@@ -1,4 +1,4 @@
-# Shared by the scripts about stalls, whose cases mostly wait, and so run side by side.
+# Shared by the scripts whose cases mostly wait, and so run side by side.
 . "$(dirname "$0")/helpers.sh"
 interval=100ms
 cases=
@@ -15,16 +15,24 @@ serve() {
   start_daemon --budget 400M --stall-after 3s --patience "${patience:-2s}" --grace "${grace:-1s}"
 }
 
-# run_case FUNCTION: runs it in a folder of its own, on a daemon that has done jobs 1 and 2.
-run_case() {
+# run_fresh_case FUNCTION ARGUMENT...: runs it in a folder of its own, on a new daemon.
+run_fresh_case() {
+  name=$(echo "$*" | tr ' ' -)
   (
-    mkdir "$1" && cp after "$1" && cd "$1"
+    mkdir "$name" && cp after "$name" && cd "$name"
     serve
-    wait_for says "$(submit_big)" 'ended: done'
-    wait_for says "$(submit_small)" 'ended: done'
-    "$1"
-  ) > "$1.log" 2>&1 &
-  cases="$cases $1:$!"
+    "$@"
+  ) > "$name.log" 2>&1 &
+  cases="$cases $name:$!"
+}
+
+# run_case FUNCTION: the same, on a daemon that has done jobs 1 and 2.
+run_case() { run_fresh_case after_two_jobs "$1"; }
+
+after_two_jobs() {
+  wait_for says "$(submit_big)" 'ended: done'
+  wait_for says "$(submit_small)" 'ended: done'
+  "$1"
 }
 
 wait_for_cases() {
