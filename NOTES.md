@@ -5,8 +5,6 @@
    budget there unseen. Counting them would take a control group for each job.
 2. Should an evicted job that exits with 0 in its grace be done? It's run again, even if it had really
    finished, since many programs exit with 0 once they've only saved a checkpoint.
-3. Should a checkpoint stop counting when its file is removed? It still counts, so that job looks
-   cheap to evict, and loses all of its work.
 4. Should a stalled run be evicted before a working one? It isn't, and its idle time counts as work.
    It only makes way once the evicted job is out of patience.
 5. Should a job be requeued if it was evicted while the daemon couldn't save, and the daemon then
@@ -39,6 +37,7 @@
 8. A stalled run never keeps a job that is out of patience from its turn.
 9. A run that is working, or is idle only because it was paused, is never stopped for a waiting job.
 10. A run that's asked to stop is killed once its grace is over or the budget is spent. No other is.
+11. A job is never counted as cheap to evict because of a checkpoint that's been seen to be gone.
 
 ## Other rules
 - A job lasts until its last process has exited, and has its command's exit code. So a script may
@@ -61,6 +60,11 @@
   share counts once.
 - A checkpoint counts once its date has changed during this run, it isn't empty, and it has been left
   alone for a second. Resuming from it is up to the command, which is run again unchanged.
+- From the first sample that finds a checkpoint missing, empty or impossible to look at, all of its
+  run's work is unsaved. If the file that last counted comes back, it saves what it did before.
+- Any other file that appears where there was none, or in place of a newer or a leftover one, counts
+  by its date, with any pauses since then taken as work. So one from before this run saves nothing.
+  A checkpoint whose date just moves on is taken as newly written, even if its disk's clock is wrong.
 - A run's grace begins when its first process gets SIGTERM, and goes on while the daemon is down. If
   the daemon dies before its next round has saved that, the next one asks again, with a new grace.
 - A process that starts in a run's grace, or up to 10 ms before it, gets no SIGTERM, since it may be

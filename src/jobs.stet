@@ -58,6 +58,15 @@ pub type Activity =
   | idle
   | held_up  // They didn't work, but were stopped or hadn't started, so perhaps they couldn't.
 
+// What became of a run's checkpoint between two samples. A Duration is the age of the file's date.
+pub type CheckpointNews =
+  | no_news  // It has none, or the file may still be being written.
+  | gone     // It's missing, empty, out of sight or left over from before this run.
+  | same     // It's the file that last counted.
+  | written(Duration)
+  // Another file has appeared, and nothing shows that it has just been written.
+  | put_back(Duration)
+
 pub data Run {
   job: Job,
   state: RunState = :running,
@@ -71,6 +80,7 @@ pub data Run {
   // These two are values that `worked` has had.
   checkpointed_at: Milliseconds = 0s,
   grew_at: Milliseconds? = none,
+  is_checkpoint_gone: Bool = false,  // `checkpointed_at` is kept, since the file may come back.
   // The least that it has held since it last grew, so that slow growth adds up and is noticed.
   low_mark: Memory = 0,
 }
@@ -111,14 +121,23 @@ pub fn Run.note_activity(edit self, activity: Activity, elapsed: Duration) {
   }
 }
 
-// Notes a checkpoint that was written `age` ago. A file's date can be wrong, so it's only trusted
-// to place the write within the `elapsed` since the last sample.
-pub fn Run.note_checkpoint(edit self, age: Duration, elapsed: Duration) {
-  @checkpointed_at = max(@checkpointed_at, @worked - max(min(age, elapsed), 0s))
+// Notes what became of its checkpoint in the `elapsed` since the last sample.
+pub fn Run.note_checkpoint(edit self, news: CheckpointNews, elapsed: Duration) {
+  match news {
+    :no_news => return
+    :gone | :same => {}
+    // A file's date can be wrong, so it's only trusted to place a write within that time.
+    :written(age) => @checkpointed_at = max(@checkpointed_at, @worked - max(min(age, elapsed), 0s))
+    :put_back(age) => @checkpointed_at = max(@worked - max(age, 0s), 0s)
+  }
+
+  @is_checkpoint_gone = news is :gone
 }
 
 // The working time that an eviction would waste.
-pub fn Run.unsaved_work(self) -> Duration { @worked - @checkpointed_at }
+pub fn Run.unsaved_work(self) -> Duration {
+  if @is_checkpoint_gone { @worked } else { @worked - @checkpointed_at }
+}
 
 // A stalled run isn't growing, however lately it grew. Pausing it would only hide its stall.
 pub fn Run.is_growing(self, rules: Policy) -> Bool {

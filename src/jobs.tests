@@ -11,7 +11,7 @@ test "time that's spent paused isn't work" {
 test "a checkpoint saves the work before it, whatever date the file has" {
   (age, unsaved) = each((20s, 20s), (-24h, 0s), (24h, 1m))
   var run = run_of(job(1), 1, worked: 5h)
-  run.note_checkpoint(age, elapsed: 1m)
+  run.note_checkpoint(:written(age), elapsed: 1m)
   expect run.unsaved_work() == unsaved
 }
 

@@ -85,7 +85,9 @@ pub fn next_step(runs: [Run], rules: Policy) -> Step? {
   none
 }
 
-spec fn loss(run: Run) -> Duration { run.worked - run.checkpointed_at }
+spec fn loss(run: Run) -> Duration {
+  if run.is_checkpoint_gone { run.worked } else { run.worked - run.checkpointed_at }
+}
 
 spec fn is_evictable(run: Run) -> Bool {
   run.state is :running | :paused and run.job.evictions < 2 and run.held > 0

@@ -3,7 +3,7 @@ import json { Json }
 import ./admission { Verdict }
 import ./curve { Memory }
 import ./history { History, ProblemSize }
-import ./jobs { Activity, Job, JobId, Run, RunState, UserId }
+import ./jobs { Activity, CheckpointNews, Job, JobId, Run, RunState, UserId }
 import ./policy { Policy }
 import ./pressure
 import ./stalls
@@ -153,11 +153,10 @@ pub fn Scheduler.start_next(edit self, rules: Policy) -> Job? {
   job
 }
 
-// What was seen of one run. `checkpoint_age` is set if its checkpoint has been written since the
-// last sample. `since_asked` is 0 until it has been asked to stop.
+// What was seen of one run. `since_asked` is 0 until it has been asked to stop.
 pub data Sample {
   held: Memory,
-  checkpoint_age: Duration? = none,
+  checkpoint: CheckpointNews = :no_news,
   activity: Activity = :working,
   since_asked: Duration = 0s,
 }
@@ -203,7 +202,23 @@ pub fn Scheduler.observe(edit self, elapsed: Duration, samples: [Sample]) {
 
   // Work only counts as saved if a checkpoint was seen.
   claim every at, run in old @runs {
-    if samples[at].checkpoint_age is none { @runs[at].checkpointed_at == run.checkpointed_at }
+    if samples[at].checkpoint is :no_news | :gone | :same {
+      @runs[at].checkpointed_at == run.checkpointed_at
+    }
+  }
+
+  // A checkpoint that's gone saves nothing until a file is back. The same file then saves what it
+  // did before, and another saves nothing that was done after its date.
+  claim every at, run in old @runs {
+    now = @runs[at]
+    match samples[at].checkpoint {
+      :gone => now.unsaved_work() == now.worked and now.is_checkpoint_gone
+      :no_news => now.is_checkpoint_gone == run.is_checkpoint_gone
+      :same => now.unsaved_work() == now.worked - run.checkpointed_at
+      :written(_) => not now.is_checkpoint_gone
+      :put_back(age) => not now.is_checkpoint_gone
+        and (now.checkpointed_at == 0s or now.checkpointed_at <= now.worked - age)
+    }
   }
 
   // A run has grown if it's a megabyte above the least that it has held since it last grew.
@@ -220,7 +235,7 @@ pub fn Scheduler.observe(edit self, elapsed: Duration, samples: [Sample]) {
     @runs[at].observe(elapsed, sample.held)
     @runs[at].note_activity(sample.activity, elapsed)
     @runs[at].stopping_for = sample.since_asked
-    if sample.checkpoint_age is some(age) { @runs[at].note_checkpoint(age, elapsed) }
+    @runs[at].note_checkpoint(sample.checkpoint, elapsed)
   }
 }
 

@@ -13,7 +13,7 @@ fn with_two_running() -> Scheduler {
 // Job 2 has just written a checkpoint, so it's the cheaper one.
 fn with_second_evicted() -> Scheduler {
   var queue = with_two_running()
-  queue.observe(1h, [Sample { held: 48 * gb }, Sample { held: 48 * gb, checkpoint_age: 1m }])
+  queue.observe(1h, [Sample { held: 48 * gb }, Sample { held: 48 * gb, checkpoint: :written(1m) }])
   expect queue.relieve(standard) == (2, :stopping(:evicted))
   queue
 }

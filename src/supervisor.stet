@@ -243,14 +243,22 @@ fn Supervisor.sample(edit self) {
   now = uptime()
   var samples = List<Sample>()
   for at in 0..@state.queue.runs.size {
-    job = copy @state.queue.runs[at].job
-    edit tracker = @tracker(job.id)
+    tracker = @tracker(@state.queue.runs[at].job.id)
     samples.push(Sample {
       held: tracker.memory(),
-      checkpoint_age: tracker.new_checkpoint(job.checkpoint),
       activity: tracker.activity(),
       since_asked: tracker.since_asked(now),
     })
+  }
+
+  // This follows the reads that can fail, since news that's dropped isn't reported again.
+  for at, run in @state.queue.runs {
+    edit tracker = @state.trackers.get(run.job.id) else panic("every run has a tracker")
+    news = tracker.checkpoint_news(run.job.checkpoint)
+    samples[at].checkpoint = news
+
+    // Otherwise the next daemon would count the lost file, if it found a new one half written.
+    if news is :gone and not run.is_checkpoint_gone { @has_unsaved_change = true }
   }
 
   @state.queue.observe(now - @state.uptime, samples)

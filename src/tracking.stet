@@ -4,7 +4,7 @@ import json { Json }
 import system { FileTime }
 import time { Milliseconds }
 import unix { SignalKind }
-import ./jobs { Activity, RunState }
+import ./jobs { Activity, CheckpointNews, RunState }
 import ./keeper
 import ./processes { ProcessId, Seen }
 import ./procfs
@@ -23,7 +23,9 @@ pub type Tracker {
   pub readonly members: List<Seen> = [],  // as of the last scan, without the keeper
   asked_to_stop: List<ProcessId> = [],
   pub readonly asked_at: Milliseconds? = none,  // the uptime when the first of those was asked
-  checkpoint_date: FileTime? = none,
+  leftover_date: FileTime? = none,  // of the checkpoint that was there when the run started
+  checkpoint_date: FileTime? = none,  // of the one that last counted
+  sampled_date: FileTime? = none,  // of the one that the last sample found, unless it was left over
   // These two cover every scan since the last sample, as a round can fail between the two.
   has_worked: Bool = false,
   was_held_up: Bool = false,
@@ -33,7 +35,7 @@ pub Tracker is Json
 
 pub fn Tracker.new(token: Str, keeper_id: ProcessId, checkpoint: Str?) -> Tracker {
   // A checkpoint that's already there holds none of this run's work.
-  Tracker { token, keeper: keeper_id, checkpoint_date: date_of(checkpoint) }
+  Tracker { token, keeper: keeper_id, leftover_date: date_of(checkpoint) }
 }
 
 // Finds the run's processes among those that are alive.
@@ -116,13 +118,22 @@ pub fn Tracker.is_over(self) -> Bool { not @has_keeper and @members.is_empty() }
 
 pub fn Tracker.memory(self) -> Int { procfs.memory_of(@members.map(member => member.id)) }
 
-// Returns the checkpoint's age, if there's a finished one that hasn't been reported yet.
-pub fn Tracker.new_checkpoint(edit self, checkpoint: Str?) -> Duration? {
-  date = try date_of(checkpoint)
+// A new file is reported just once, when it's finished.
+pub fn Tracker.checkpoint_news(edit self, checkpoint: Str?) -> CheckpointNews {
+  if checkpoint is none { return :no_news }
+
+  previous = @sampled_date.take()
+  date = date_of(checkpoint) else return :gone
+  if @leftover_date == date { return :gone }
+
+  @sampled_date = date
+  if @checkpoint_date == date { return :same }
+
   age = Clock.now() - date.moment()
-  if @checkpoint_date == date or age.abs() < checkpoint_settling { return none }
+  if age.abs() < checkpoint_settling { return :no_news }
+
   @checkpoint_date = date
-  age
+  if previous is some(earlier) and earlier <= date { :written(age) } else { :put_back(age) }
 }
 
 // A checkpoint that's empty or can't be seen isn't counted on to have saved anything.

@@ -108,15 +108,27 @@ test "a checkpoint counts once, unless it's left over, empty or still being writ
   write_checkpoint("old")
   var tracker = tracker_of([])
   _ = tasks.sleep(1m)
-  expect tracker.new_checkpoint("/chk") is none
+  expect tracker.checkpoint_news("/chk") is :gone
 
   write_checkpoint("")
   _ = tasks.sleep(1m)
-  expect tracker.new_checkpoint("/chk") is none
+  expect tracker.checkpoint_news("/chk") is :gone
 
   write_checkpoint("new")
-  expect tracker.new_checkpoint("/chk") is none
+  expect tracker.checkpoint_news("/chk") is :no_news
   _ = tasks.sleep(2s)
-  expect tracker.new_checkpoint("/chk") is some(age) and age.seconds() == 2
-  expect tracker.new_checkpoint("/chk") is none
+  expect tracker.checkpoint_news("/chk") is :written(age) and age.seconds() == 2
+  expect tracker.checkpoint_news("/chk") is :same
+}
+
+test "a checkpoint whose date moves on has just been written, even if its disk's clock is behind" {
+  var tracker = tracker_of([])
+  for is_first in [true, false] {
+    write_checkpoint("new")
+    date = FileTime.of(Clock.now() - 1h)
+    file_details.set_times("/chk", date, date)
+    _ = tasks.sleep(2s)
+    expect tracker.checkpoint_news("/chk")
+      == if is_first { CheckpointNews.put_back(1h + 2s) } else { :written(1h + 2s) }
+  }
 }

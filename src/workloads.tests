@@ -107,7 +107,7 @@ fn Workstation.sample_runs(edit self) {
     if saves { progress.saved = progress.minute }
     samples.push(Sample {
       held: progress.plan.held_gb(progress.minute) * gb,
-      checkpoint_age: if saves { 0s } else { none },
+      checkpoint: if saves { :written(0s) } else { :no_news },
       activity: if works { :working } else { :idle },
       since_asked: if run.is_stopping() { run.stopping_for + 1m } else { 0s },
     })
