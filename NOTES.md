@@ -9,7 +9,6 @@
    It only makes way once the evicted job is out of patience.
 5. Should a job be requeued if it was evicted while the daemon couldn't save, and the daemon then
    crashed? It ends as lost, since the next daemon can't tell that from a cancel.
-6. Should a job get its submitter's limits, such as `ulimit -s unlimited`? It gets the daemon's.
 7. Should each user have a share of the 64 connections? One user who keeps them all busy shuts the
    others out, though the jobs are still watched.
 8. Should a run have a time limit? A hang that spins, as deadlocked MPI ranks do, keeps a big job and
@@ -38,11 +37,17 @@
 9. A run that is working, or is idle only because it was paused, is never stopped for a waiting job.
 10. A run that's asked to stop is killed once its grace is over or the budget is spent. No other is.
 11. A job is never counted as cheap to evict because of a checkpoint that's been seen to be gone.
+12. A job runs under its submitter's limits, as far as the daemon's allow, and never under higher ones.
 
 ## Other rules
 - A job lasts until its last process has exited, and has its command's exit code. So a script may
   leave its calculation in the background, and a helper that it leaves behind keeps the job running.
 - A command is run without a shell, but may begin with NAME=VALUE words, as it could in one.
+- A job's limits are those of the process that connected, when its request arrived. A request can
+  only lower the soft limit on open files. The hard limits that cap them are those of the daemon that
+  starts each run, even if it's root. A job that was queued with no limits gets the daemon's.
+- A submission is refused if its limits can't be found. `submit` starts a process for that, so it
+  fails if its own limits leave no room for one.
 - Work is measured as time spent running, without pauses, and not as processor time.
 - A run's processor time includes its finished children's, and not its keeper's. A process that
   starts, ends or is waiting for a core counts as working.

@@ -1,6 +1,7 @@
 // The commands that talk to the daemon.
 import cli
 import error
+import exec
 import io
 import json
 import net
@@ -9,7 +10,10 @@ import system
 import tasks
 import ./history { ProblemSize }
 import ./keeper { Invocation, Words }
+import ./processes { Pid }
+import ./procfs
 import ./protocol { Method, Reply, Request, Submission }
+import ./ulimits { Bound }
 
 pub data Submit {
   method: Method,         // what kind of calculation it is, such as ccsd
@@ -42,7 +46,18 @@ pub fn Submit.request(self) -> Request {
       "{folder}/{file}"
     }),
     invocation: Invocation { words: @words, folder, environment },
+    open_files: inherited_open_files()
+      else fail error.other("can't start a process to find your limit on open files"),
   })
+}
+
+// Stet raises this soft limit to the hard one before main begins, so the daemon can't see what it
+// was. But a child gets the old one back, and /proc shows that until the child is reaped.
+fn inherited_open_files() -> Bound? {
+  :started(child) = exec.start("/usr/bin/env --version") else return none
+  limits = try procfs.limits_of(try Pid.of(Exec.pid(child)))
+  _ = take child
+  ulimits.of(limits, :files).soft
 }
 
 // Prints the daemon's answer, and returns the exit code.

@@ -5,8 +5,9 @@ import system { FakeDisk }
 import unix { FakeProcess }
 import ./jobs { JobId }
 import ./keeper { Account, Invocation, Order }
-import ./samples { standard }
+import ./samples { limits_file, standard }
 import ./store
+import ./ulimits
 
 const folders = Layout { top: "/state" }
 
@@ -16,13 +17,15 @@ const colleagues = [
   Credentials { process: 70, user: 1002, group: 102 },
 ]
 
-// Each colleague has one more group, which has their process's number.
+// Each colleague has one more group, and a soft limit on open files, with their process's number.
 fn disk_with_clients() -> FakeDisk {
   var disk = FakeDisk.new()
   disk.files["/proc/sys/kernel/random/boot_id"] = copy "first".bytes
   for peer in colleagues {
     status = "Umask:\t0022\nUid:\t5\t{peer.user}\t5\t5\nGroups:\t{peer.process}\n"
     disk.files["/proc/{peer.process}/status"] = copy status.bytes
+    disk.files["/proc/{peer.process}/limits"] =
+      limits_file.replace("1024", "{peer.process}").into_bytes()
   }
 
   disk
@@ -77,9 +80,12 @@ fn submission(peer: Credentials) -> Text {
 }
 
 fn expect_belongs_to(server: Server, id: JobId, peer: Credentials) {
-  expect store.load_order(folders, id) == Order {
+  order = store.load_order(folders, id) else panic("it has no order")
+  expect ulimits.of(order.limits, :files).soft == peer.process
+  expect order == Order {
     account: Account { user: u32(peer.user), group: u32(peer.group), groups: [u32(peer.process)] },
     invocation: Invocation { words: ["{peer.user}"], folder: "/" },
+    limits: order.limits,
   }
 
   expect server.daemon.jobs.state.queue.waiting.first_where(job => job.id == id)?.owner == peer.user

@@ -14,7 +14,10 @@ import tasks
 import unix
 import ./jobs { JobId }
 import ./layout { Layout }
+import ./processes { Pid }
+import ./procfs
 import ./scheduler { Ending, Exit }
+import ./ulimits { Limit }
 
 // Holds the run's token in its keeper, and in its processes, so that they can be found even if the
 // keeper is killed.
@@ -31,7 +34,8 @@ pub data Account { user: u32, group: u32, groups: List<u32> = [], umask: Umask =
 
 pub data Invocation { words: Words, folder: Text, environment: Map<Text, Text> = Map() }
 
-pub data Order { account: Account, invocation: Invocation }
+// An order from an earlier release has no limits, so its command inherits the daemon's.
+pub data Order { account: Account, invocation: Invocation, limits: List<Limit> = [] }
 
 pub data Launch { id: JobId, order: Order }
 
@@ -59,6 +63,23 @@ pub fn keep(folders: Layout) {
 
   claim exec.start_detached.calls.size <= 1
   claim never uses programs except [exec.start_detached, Exec.adopt_orphans, wait_for_all]
+
+  // It has the order's limits, up to this process's hard ones, and they don't bind this process.
+  claim before exec.start_detached(_, options) {
+    last json.try_decode<Launch>(_) returned some(launch)
+      and last procfs.limits_of(pid) returned some(own)
+      and Process.pid() returned Int(pid)
+      and options.limits.size == launch.order.limits.size
+      and every at, wanted in launch.order.limits {
+        given = options.limits[at]
+        ceiling = ulimits.of(own, wanted.resource).hard
+        given.resource == wanted.resource
+          and given.soft == min(wanted.soft, ceiling)
+          and given.hard == min(wanted.hard, ceiling)
+      }
+  }
+
+  claim never uses ProcessControl.set_resource_limit
 
   token = Env.get(token_variable) else fail error.other("only the daemon starts a keeper")
 
@@ -95,6 +116,7 @@ fn start(order: Order, log: Path, token: Str) -> exec.ChildId {
     error: :file(log, :append),
     group: :new_group,
     user: user_to_become(order.account, Process.user()),
+    limits: allowed_limits(order.limits),
     settings: [exec.unset("*")],
     env: variables(order.invocation.environment, token),
   }
@@ -108,6 +130,21 @@ fn start(order: Order, log: Path, token: Str) -> exec.ChildId {
     :not_runnable => fail error.other("the command can't be passed to /usr/bin/env")
     :failed(cause) => fail error.other("{cause}")
   }
+}
+
+// A keeper's hard limits are its daemon's. They cap a job's even if it's root, which could raise
+// them.
+fn allowed_limits(wanted: [Limit]) -> List<exec.ResourceLimit> {
+  own = procfs.limits_of(Pid(Process.pid()))
+    else fail error.other("the daemon's limits can't be read")
+  wanted.map(limit => {
+    ceiling = ulimits.of(own, limit.resource).hard
+    exec.ResourceLimit {
+      resource: limit.resource,
+      soft: min(limit.soft, ceiling),
+      hard: min(limit.hard, ceiling),
+    }
+  })
 }
 
 // As in a shell, a command may begin with NAME=VALUE. But env takes any word with = in it for one

@@ -3,6 +3,7 @@ import json { Json }
 import ./history { ProblemSize }
 import ./jobs { JobId }
 import ./keeper { Invocation }
+import ./ulimits { Bound }
 
 // Twice what Linux usually allows for a command's arguments and environment together.
 pub const max_request_bytes = 4 << 20
@@ -19,6 +20,7 @@ pub data Submission {
   size: ProblemSize,
   checkpoint: Text? = none,
   invocation: Invocation,
+  open_files: Bound? = none,  // a soft limit, which only counts if it's below the sender's own
 }
   where invocation.folder.starts_with("/") and (checkpoint else "/").starts_with("/"),
     "paths have to be absolute"

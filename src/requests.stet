@@ -10,6 +10,7 @@ import ./protocol { Reply, Request, Submission }
 import ./report
 import ./scheduler { Caller, CancelError }
 import ./supervisor { Supervisor }
+import ./ulimits { Limit }
 
 const max_path_bytes = 4095
 
@@ -26,6 +27,19 @@ pub fn answer(edit daemon: Supervisor, peer: Credentials, line: [u8]) -> Reply {
       and rights.user == peer.user
       and order.account.groups == rights.groups
       and order.account.umask == rights.umask
+  }
+
+  // It has that process's limits. All that a request can do is lower the soft one on open files.
+  claim before Supervisor.submit(_, _, _, _, order) {
+    last procfs.limits_of(pid) returned some(limits)
+      and pid == peer.process
+      and order.limits.size == limits.size
+      and every at, own in limits {
+        given = order.limits[at]
+        given.resource == own.resource
+          and given.hard == own.hard
+          and (given.soft == own.soft or (own.resource is :files and given.soft < own.soft))
+      }
   }
 
   // A daemon that isn't root doesn't lend its account to anyone.
@@ -71,13 +85,24 @@ fn submit(edit daemon: Supervisor, peer: Credentials, submission: Submission) ->
     return :refused("the checkpoint's path is longer than Linux allows")
   }
 
+  // These are read first, so that the check on whose process it is covers them too.
+  limits = limits_of(peer) else return :refused("your limits can't be read from /proc")
   account = account_of(peer) else return :refused("your groups can't be read from /proc")
-  order = Order { account, invocation: submission.invocation }
+  order = Order {
+    account,
+    invocation: submission.invocation,
+    limits: ulimits.with_open_files(limits, submission.open_files else unix.unlimited),
+  }
+
   id = daemon.submit(submission.method, submission.size, submission.checkpoint, order) catch e {
     return :refused("the job couldn't be saved: {e}")
   }
 
   :ok("{id}\n")
+}
+
+fn limits_of(peer: Credentials) -> List<Limit>? {
+  procfs.limits_of(try Pid.of(peer.process)) catch _ { none }
 }
 
 fn account_of(peer: Credentials) -> Account? {

@@ -1,7 +1,7 @@
 import system { FakeDisk }
 import unix { FakeProcess }
 import ./layout { Layout }
-import ./samples { standard }
+import ./samples { limits_file, standard }
 import ./store
 
 const folders = Layout { top: "/state" }
@@ -16,6 +16,7 @@ fn disk_with_clients() -> FakeDisk {
   for peer in [ann, bo] {
     status = "Umask:\t0027\nUid:\t5\t{peer.user}\t5\t5\nGroups:\t20 30 \n"
     disk.files["/proc/{peer.process}/status"] = copy status.bytes
+    disk.files["/proc/{peer.process}/limits"] = copy limits_file.bytes
   }
 
   disk
@@ -45,6 +46,21 @@ test "a client's groups aren't taken from a stranger that has its number" {
     is :refused(_)
 }
 
+test "a request can lower its soft limit on open files, but not raise it" {
+  (asked, soft) = each(("null", 1024), ("0", 0), ("512", 512), ("2048", 1024), ("9999", 1024))
+  var daemon = new_daemon()
+  request = submission.replace(`"size"`, "\"open_files\":{asked},\"size\"")
+  expect answer(edit daemon, ann, request) == :ok("1\n")
+  expect store.load_order(folders, 1) is some(order)
+    and order.limits.has(Limit { resource: :files, soft, hard: 4096 })
+}
+
+test "a client whose limits can't be read doesn't get the daemon's" {
+  var daemon = new_daemon()
+  _ = Fs.files.swap_remove("/proc/50/limits")
+  expect answer(edit daemon, ann, submission) == :refused("your limits can't be read from /proc")
+}
+
 test "a daemon that isn't root runs only its own user's jobs, but answers anyone" {
   var daemon = new_daemon()
   Process.own_user = ann.user
@@ -70,6 +86,7 @@ test "a bad submission is refused" {
     (`["calc"]`, `[]`),
     (`"/"`, `"."`),
     ("}}}", ""),
+    (`"size"`, `"open_files":-1,"size"`),
   )
   var daemon = new_daemon()
   expect answer(edit daemon, ann, submission.replace(good, bad)) is :refused(_)

@@ -31,3 +31,19 @@ pub fn balloon(base_gb: Int, peak_gb: Int, length: Duration) -> Curve {
 
   shape
 }
+
+// A process's file of limits in /proc.
+pub const limits_file = """
+  Limit                     Soft Limit           Hard Limit           Units
+  Max cpu time              500                  unlimited            seconds
+  Max file size             unlimited            unlimited            bytes
+  Max data size             1000000              2000000              bytes
+  Max stack size            8388608              unlimited            bytes
+  Max core file size        0                    0                    bytes
+  Max resident set          7                    7                    bytes
+  Max processes             5000                 96520                processes
+  Max open files            1024                 4096                 files
+  Max locked memory         65536                8388608              bytes
+  Max address space         3000000              4000000              bytes
+  Max file locks            7                    7                    locks
+  """

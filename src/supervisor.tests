@@ -228,6 +228,17 @@ test "a job whose saved command is damaged fails, and doesn't block the queue" {
   expect outcomes(daemon) is [:finished(:cannot_start(_))] and starts_of(2) == 1
 }
 
+test "a job that was queued before orders had limits starts with none of its own" {
+  var daemon = Supervisor.open(folders, standard)
+  id = submit_one(edit daemon)
+  io.save(
+    folders.order(id),
+    `{"account":{"user":1000,"group":100},"invocation":{"words":["calc"],"folder":"/"}}`,
+  )
+  next_round(edit daemon)
+  expect Keepers.release.calls[0].args.launch.order.limits.is_empty()
+}
+
 test "a damaged state is refused, and not replaced" {
   io.save(folders.state(), "nonsense")
   expect Supervisor.open(folders, standard) fails json.Error { .. }

@@ -4,9 +4,10 @@ set -eu
 . "$(dirname "$0")/helpers.sh"
 mkdir -p state/logs state/private/endings work
 
-# launch ID SCRIPT
+# launch ID SCRIPT [LIMIT]
 launch() {
   printf '{"id":%s,"order":{"account":{"user":%s,"group":%s,"umask":63},' "$1" "$(id -u)" "$(id -g)"
+  printf '"limits":[%s],' "${3:-}"
   printf '"invocation":{"words":["sh","-c","%s"],"folder":"%s/work","environment":{"A":"b"}}}}' "$2" "$PWD"
 }
 ended() { test "$(cat "state/private/endings/$1.json")" = "$2"; }
@@ -30,3 +31,10 @@ test ! -e work/never
 # A command that exits with 0 once it has been asked to stop hasn't finished its work.
 launch 4 'kill -USR1 $PPID' | MEMSCHED_RUN=four "$PROGRAM" --dir state keep
 ended four '"interrupted"'
+
+# A command's ending is saved, however low its limits are.
+for resource in core cpu heap file_size files stack memory processes locked; do
+  launch 5 'exit 7' "{\"resource\":\"$resource\",\"soft\":0,\"hard\":0}" |
+    MEMSCHED_RUN=$resource "$PROGRAM" --dir state keep
+  grep -q by_itself "state/private/endings/$resource.json"
+done

@@ -18,8 +18,18 @@ printed() { test "$(echo $(cat "state/logs/$1.log"))" = "$2"; }
 # submit_limited COMMAND...: the job shows its limits, and then runs the command.
 submit_limited() (ulimit -Ss 4096 && ulimit -n 256 && submit limited -- bash -c "$show"'; exec "$@"' - "$@")
 
+# serve_under OPTION...: replaces the daemon with one that has this ulimit.
+serve_under() {
+  crash_daemon
+  (ulimit "$@" && exec "$PROGRAM" serve --budget 400M --interval 100ms 2>> daemon.log) &
+  daemon=$!
+  wait_for is_serving
+}
+
+# slow/deep_recursion.sh does this with eight times the stack and the depth.
 deep_recursion() {
-  (ulimit -Ss unlimited && submit deep -- bash -c 'f() { (($1)) && f $(($1-1)); }; f 20000; echo ok')
+  serve_under -Ss 1024
+  (ulimit -Ss unlimited && submit deep -- bash -c 'f() { (($1)) && f $(($1-1)); }; f 2500; echo ok')
   submit_limited true
   wait_for says 1 'has ended'
   says 1 'ended: done'
@@ -49,10 +59,7 @@ through_an_eviction() {
 }
 
 above_the_daemons() {
-  crash_daemon
-  (ulimit -n 1024 && exec "$PROGRAM" serve --budget 400M --interval 100ms 2>> daemon.log) &
-  daemon=$!
-  wait_for is_serving
+  serve_under -n 1024
   for soft in 512 2048; do
     job=$(ulimit -n 4096 && ulimit -Sn $soft && submit new -- bash -c "$show")
     wait_for says "$job" 'ended: done'
