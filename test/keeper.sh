@@ -38,3 +38,18 @@ for resource in core cpu heap file_size files stack memory processes locked; do
     MEMSCHED_RUN=$resource "$PROGRAM" --dir state keep
   grep -q by_itself "state/private/endings/$resource.json"
 done
+
+# Whichever way a command ends, that's saved unless the notice to stop came first. A helper's own
+# exit code is never taken for it.
+for end in 'exit 0/"exited":0' 'exit 7/"exited":7' 'exit 255/"exited":255' 'kill -9 $$/"killed":9' 'kill $$/"killed":15'; do
+  for notice in never before after; do
+    first=: last=: ending="{\"by_itself\":{${end#*/}}}"
+    case $notice in
+      before) first='kill -USR1 $PPID' ending='"interrupted"' ;;
+      after) last='kill -USR1 $PPID' ending="{\"leftovers_stopped\":{${end#*/}}}" ;;
+    esac
+    helper="while test -e /proc/\$\$; do sleep 0.05; done; sleep 0.5; $last; exit 9"
+    launch 6 "($helper) & $first; ${end%/*}" | MEMSCHED_RUN=six "$PROGRAM" --dir state keep
+    ended six "$ending" || { echo "wrong: ${end%/*}, with notice $notice"; exit 1; }
+  done
+done
