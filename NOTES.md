@@ -14,8 +14,8 @@
 8. Should a run have a time limit? A hang that spins, as deadlocked MPI ranks do, keeps a big job and
    all those behind it waiting until someone cancels it. A limit would also stop slow, sound runs.
 9. Should a job be able to say that it may sit idle? One that only waits for another machine is
-   stopped for good as stalled. So is a finished one that left a helper behind, and its exit code is
-   lost. But a hung job that had said so would hold up the queue.
+   stopped for good as stalled. So is a finished one that left a helper behind.
+   But a hung job that had said so would hold up the queue.
 10. Should the kernel enforce the budget? A job can take any amount while the daemon is down or held
     up. A control group would stop that, but then the kernel would choose what to kill.
 11. Should a run that was too large, or failed, raise its method's prediction? It doesn't, so the same
@@ -42,6 +42,9 @@
 ## Other rules
 - A job lasts until its last process has exited, and has its command's exit code. So a script may
   leave its calculation in the background, and a helper that it leaves behind keeps the job running.
+- If a command had ended by itself before its run was asked to stop, `why` on the ended job says how,
+  whether it ended as stalled, canceled or too large. An evicted one is run again all the same. A
+  command that ends within about 10 ms before the request counts as having been asked.
 - A command is run without a shell, but may begin with NAME=VALUE words, as it could in one.
 - A job's limits are those of the process that connected, when its request arrived. A request can
   only lower the soft limit on open files. The hard limits that cap them are those of the daemon that

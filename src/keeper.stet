@@ -179,24 +179,36 @@ fn variables(environment: Map<Text, Text>, token: Str) -> List<exec.Variable> {
 
 // A run lasts until its last process is gone, since a script may leave its calculation running.
 fn wait_for_all(child: exec.ChildId, signals: SignalQueue) -> Ending {
-  var is_interrupted = false
+  was_command_asked = watch_until(signals, () => Exec.has_ended(child))
+  were_leftovers_asked = not has_no_orphans() and watch_until(signals, () => has_no_orphans())
+  if was_command_asked { return :interrupted }
+
+  exit: Exit = match exec.wait_for_end(child) {
+    :exited(code) => :exited(code)
+    :killed(signal) => :killed(signal)
+    :gone | :timed_out => return :unknown
+  }
+
+  if were_leftovers_asked { :leftovers_stopped(exit) } else { :by_itself(exit) }
+}
+
+// Reaps processes until `is_over`, and returns whether a notice to stop came meanwhile.
+fn watch_until(signals: SignalQueue, is_over: fn() -> Bool) -> Bool {
+  var has_notice = false
   loop {
     while Exec.reap() is :exited(_, _) | :killed(_, _) {}
-    if Exec.has_ended(child) and has_no_orphans() { break }
-    if signals.next(1s) == stop_notice { is_interrupted = true }
+    if is_over() { break }
+    if signals.next(1s) == stop_notice { has_notice = true }
   }
 
-  // The notice is sent before the signal that ends the run, but may be further back in the queue.
-  while signals.next(10ms) is some(signal) {
-    if signal == stop_notice { is_interrupted = true }
+  // The notice is sent before the signal that ends a process, but may be further back in the queue.
+  // This doesn't wait for a lull, since orphans may go on exiting.
+  _ = tasks.sleep(10ms)
+  while signals.next(0s) is some(signal) {
+    if signal == stop_notice { has_notice = true }
   }
 
-  if is_interrupted { return :interrupted }
-  match exec.wait_for_end(child) {
-    :exited(code) => :by_itself(:exited(code))
-    :killed(signal) => :by_itself(:killed(signal))
-    :gone | :timed_out => :unknown
-  }
+  has_notice
 }
 
 // An orphan that has only just exited may have left another that wasn't listed yet.

@@ -4,7 +4,7 @@ import ./admission { Shortage, Verdict }
 import ./history { Forecast }
 import ./jobs { Job, JobId, Run, RunState, total_held }
 import ./policy { Policy }
-import ./scheduler { Outcome, Scheduler }
+import ./scheduler { Exit, Outcome, Scheduler }
 import ./units { memory_text, time_text }
 
 const ended_jobs_listed = 10
@@ -96,8 +96,17 @@ pub fn why(queue: Scheduler, id: JobId, rules: Policy) -> Text? {
 
   "Job {id} has ended: {outcome_text(ended.outcome)}.\n"
     + cause
+    + earlier_exit_text(ended.earlier_exit)
     + "It held at most {memory_text(ended.job.peak)}.\n"
     + evictions_text(ended.job)
+}
+
+fn earlier_exit_text(exit: Exit?) -> Text {
+  match exit {
+    some(:exited(code)) => "Its command had already exited with code {code}.\n"
+    some(:killed(signal)) => "Its command had already been killed by signal {signal}.\n"
+    some(:cannot_start(_)) | none => ""
+  }
 }
 
 fn verdict_text(verdict: Verdict, runs: [Run], rules: Policy) -> Text {

@@ -1,5 +1,5 @@
 import ./samples { gb, standard }
-import ./scheduler { Sample }
+import ./scheduler { Caller, Sample }
 
 // Job 1 is done, 2 is running, 3 is paused, and 4 and 5 wait.
 fn busy_machine() -> Scheduler {
@@ -81,4 +81,17 @@ test "a stalled run that's stopped names the job that it made way for" {
     It held at most 50.0G.
 
     """
+}
+
+test "a run that's stopped for good says how its command had already ended" {
+  (exit, words) = each(
+    (Exit.exited(7), "Its command had already exited with code 7.\n"),
+    (Exit.killed(11), "Its command had already been killed by signal 11.\n"),
+  )
+  outcome = each("stalled", "canceled")
+  var queue = hung_machine()
+  _ = queue.make_way(standard)
+  if outcome == "canceled" { queue.cancel(1, Caller { user: 1000 }) }
+  _ = queue.finish(0, :leftovers_stopped(exit))
+  expect says(queue, 1, "has ended: {outcome}") and says(queue, 1, words)
 }

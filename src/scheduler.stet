@@ -16,6 +16,7 @@ pub type Exit = exited(Int) | killed(Int) | cannot_start(Text)
 pub type Ending =
   | by_itself(Exit)
   | interrupted  // It ended after it was asked to, so its exit code doesn't show that it finished.
+  | leftovers_stopped(Exit)  // It ended by itself, and then what it had left was asked to stop.
   | never_started  // The daemon failed before it gave the word.
   | unknown  // The machine restarted, or the process that was watching it was killed.
 
@@ -28,7 +29,11 @@ pub type Outcome =
   | lost
   | stalled(JobId)  // It made way for that job.
 
-pub data EndedJob { job: Job, outcome: Outcome }
+pub data EndedJob {
+  job: Job,
+  outcome: Outcome,
+  earlier_exit: Exit? = none,  // how its command had ended, if it had before the run was stopped
+}
 
 // An operator is root, or the user that the daemon runs as.
 pub data Caller { user: UserId, is_operator: Bool = false }
@@ -113,7 +118,7 @@ pub fn Scheduler.cancel(edit self, id: JobId, caller: Caller) {
   if @waiting.find_where(job => job.id == id) is some(at) {
     if not may_cancel(caller, @waiting[at]) { fail CancelError.not_yours }
     job = @waiting.remove(at)
-    @close(job, :canceled)
+    @close(EndedJob { job, outcome: :canceled })
     return
   }
 
@@ -350,7 +355,8 @@ pub fn Scheduler.finish(edit self, at: Size, ending: Ending) -> Outcome? {
   // No job is forgotten: this one is on record or back in the queue, and the others stay.
   claim @runs == (old @runs).without(at)
   claim if result is some(outcome) {
-    @ended.last() == EndedJob { job: (old @runs)[at].job, outcome }
+    earlier_exit: Exit? = if ending is :leftovers_stopped(exit) { exit } else { none }
+    @ended.last() == EndedJob { job: (old @runs)[at].job, outcome, earlier_exit }
   } else {
     any place, job in @waiting {
       job.id == (old @runs)[at].job.id
@@ -373,7 +379,11 @@ pub fn Scheduler.finish(edit self, at: Size, ending: Ending) -> Outcome? {
   outcome = outcome_of(run.state, ending)
   if outcome is some(final) {
     if final is :finished(:exited(0)) { @learn(run) }
-    @close(run.job, final)
+    @close(EndedJob {
+      job: run.job,
+      outcome: final,
+      earlier_exit: if ending is :leftovers_stopped(exit) { exit } else { none },
+    })
   } else if ending is :never_started {
     @requeue(run.job)
   } else {
@@ -410,8 +420,8 @@ fn Scheduler.requeue(edit self, take job: Job) {
   @waiting.insert(at, job)
 }
 
-fn Scheduler.close(edit self, take job: Job, outcome: Outcome) {
-  @ended.push(EndedJob { job, outcome })
+fn Scheduler.close(edit self, take ended: EndedJob) {
+  @ended.push(ended)
   if @ended.size > ended_jobs_kept { @ended.remove(0) }
 }
 

@@ -20,7 +20,7 @@ fn with_second_evicted() -> Scheduler {
 
 test "an evicted job goes back to its place, and waits until it fits" {
   var queue = with_second_evicted()
-  expect queue.finish(1, :interrupted) is none
+  expect queue.finish(1, each(:interrupted, :leftovers_stopped(:exited(0)))) is none
   expect queue.waiting.map(job => (job.id, job.evictions)) == [(2, 1), (3, 0)]
   expect queue.verdicts(standard)[0] is :no_room(_)
 }
@@ -80,6 +80,7 @@ test "a run that's stopped as stalled isn't requeued and teaches nothing, unless
   (ending, outcome) = each(
     (Ending.interrupted, Outcome.stalled(3)),
     (Ending.unknown, Outcome.stalled(3)),
+    (Ending.leftovers_stopped(:exited(0)), Outcome.stalled(3)),
     (success, Outcome.finished(:exited(0))),
   )
   var queue = with_two_running()
