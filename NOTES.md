@@ -1,29 +1,7 @@
 # Notes
 
 ## Open questions about the spec
-1. Should files in /dev/shm count as a job's memory? They don't, so a job can put more than the whole
-   budget there unseen. Counting them would take a control group for each job.
-2. Should an evicted job that exits with 0 in its grace be done? It's run again, even if it had really
-   finished, since many programs exit with 0 once they've only saved a checkpoint.
-4. Should a stalled run be evicted before a working one? It isn't, and its idle time counts as work.
-   It only makes way once the evicted job is out of patience.
-5. Should a job be requeued if it was evicted while the daemon couldn't save, and the daemon then
-   crashed? It ends as lost, since the next daemon can't tell that from a cancel.
-7. Should each user have a share of the 64 connections? One user who keeps them all busy shuts the
-   others out, though the jobs are still watched.
-8. Should a run have a time limit? A hang that spins, as deadlocked MPI ranks do, keeps a big job and
-   all those behind it waiting until someone cancels it. A limit would also stop slow, sound runs.
-9. Should a job be able to say that it may sit idle? One that only waits for another machine is
-   stopped for good as stalled. So is a finished one that left a helper behind.
-   But a hung job that had said so would hold up the queue.
-10. Should the kernel enforce the budget? A job can take any amount while the daemon is down or held
-    up. A control group would stop that, but then the kernel would choose what to kill.
-11. Should a run that was too large, or failed, raise its method's prediction? It doesn't, so the same
-    job can be submitted again and start as a small one. But one bad input would then hold back others.
-12. Should a checkpoint that changes more than once a second count? It never does, as it may be half
-    written, so its job looks costlier to evict than it is.
-13. Should old logs be removed, or limited in size? They aren't, and no job starts once they've filled
-    the daemon's disk.
+None.
 
 ## Rules that must always hold
 1. A job starts beside others only if it fits with all the memory that they hold, paused or not.
@@ -62,6 +40,10 @@
   waits for is stalled, and not while that run works.
 - The room that a stalled run leaves goes to the queue in order, so an earlier job that was evicted
   may take it first.
+- A stalled run isn't evicted ahead of a working one, and its idle time counts as work.
+- A run has no time limit, so a hang that spins holds up a big job, and those behind it, until it's
+  canceled. Nor can a job ask to sit idle: one that only waits for another machine, or for a helper
+  that it left behind, can be stopped for good as stalled.
 - Processor cores don't limit what starts.
 - A job's memory is its anonymous, shared and swapped pages. Cached files, and files in /dev/shm that
   it hasn't mapped, don't count. Nor does anything that wasn't submitted. A page that its processes
@@ -82,9 +64,10 @@
 - An evicted job keeps its place and its waiting time. It's expected to need a quarter more than it
   had reached, from the moment that it restarts.
 - A failed job isn't retried. Nor is a lost one, whose keeper was killed or whose machine restarted.
-- A run teaches nothing if it failed, ended before its first sample, or went unwatched for over a
-  twentieth of its time. It's unwatched while the daemon is down, or over a minute late with a sample.
-  A method keeps 60 runs, and at most three of one size.
+  A job also ends as lost if it was evicted while the daemon couldn't save, and the daemon then crashed.
+- A run teaches nothing if it failed, was too large, ended before its first sample, or went unwatched
+  for over a twentieth of its time. It's unwatched while the daemon is down, or over a minute late
+  with a sample. A method keeps 60 runs, and at most three of one size.
 - The daemon continues a job that someone stopped by hand. A paused job stays paused while the daemon
   is down.
 - If the daemon can't save, it accepts and starts nothing and has no stalled run make way, but still
@@ -95,4 +78,5 @@
 - `why` remembers the last 1,000 jobs that ended, and `status` lists ten of them. Logs are never
   removed.
 - A request is at most 4 MiB, and a checkpoint's path 4,095 bytes. 64 clients are served at a time,
-  and one that's silent for 10 seconds is dropped.
+  and one that's silent for 10 seconds is dropped. Users have no shares of those, so one can shut the
+  others out, though the jobs are still watched.

@@ -11,16 +11,18 @@ Build it with `stet build`, which writes tmp/main. It needs Linux 5.3 and GNU co
     sleep 1
     memsched submit --method ccsd --size 40 -- memsched pretend balloon --peak 300M
     memsched submit --method mp2 --size 90 --checkpoint mp2.chk -- \
-      memsched pretend balloon --peak 300M --checkpoint mp2.chk --stubborn
+      memsched pretend balloon --peak 300M --time 20s --checkpoint mp2.chk --stubborn
     memsched submit --method hf --size 20 -- memsched pretend spike --peak 100M
     sleep 1; memsched why 3
     sleep 30; memsched status
     kill $!
 
+The mp2 job saves every two seconds, which leaves each save alone for long enough to count.
+
 | Command | What it does |
 |-|-|
 | `serve --budget 120G` | Runs the daemon. It also takes `--patience` (1h), `--stall-after` (1h), `--grace` (30s) and `--interval` (1s) |
-| `submit --method NAME --size N [--checkpoint FILE] -- COMMAND…` | Queues a job and prints its number. It runs as you, in your folder, with your variables and umask |
+| `submit --method NAME --size N [--checkpoint FILE] -- COMMAND…` | Queues a job and prints its number. It runs as you, in your folder, with your variables, umask and limits |
 | `status` | Lists the jobs. A `~` marks a predicted peak |
 | `why JOB` | Says why a job is waiting, paused, stalled or over. Anyone may ask |
 | `cancel JOB` | Stops a job of yours. Root may cancel any |
@@ -29,6 +31,10 @@ Build it with `stet build`, which writes tmp/main. It needs Linux 5.3 and GNU co
 The daemon's folder is `--dir`, `$MEMSCHED_DIR` or /var/lib/memsched, and a job's output is in its
 logs/JOB.log. Run the daemon as root to serve a group. Otherwise it takes only its own user's jobs.
 Killing it leaves the jobs running for the next one to find, so under systemd set `KillMode=process`.
+
+A job gets the soft and hard limits (`ulimit`) that you had when you submitted it, on stack, open
+files, core size, file size, data, address space, locked memory, processes and processor time. Any
+that's above the daemon's own hard limit is lowered to that, so give the daemon generous ones.
 
 ## How it decides
 **Prediction.** Each successful run leaves a curve of memory over working time. A new job gets the
@@ -57,16 +63,24 @@ A stalled run is left alone unless a job whose patience has run out could start 
 were gone. Then they get SIGTERM, and SIGKILL after the grace, longest stalled first, until that job
 can start. Protected ones do too. Such a run ends as `stalled`, isn't requeued and teaches nothing,
 and `why` names the job that it made way for. That job still waits for the processes to be gone, so
-one that even SIGKILL can't end keeps its room.
+one that even SIGKILL can't end keeps its room. A helper that a script leaves behind stalls its run
+too, and `why` then adds how the script itself had ended.
 
 **Crashes.** Each run has a small *keeper* process, which adopts its orphans and saves its exit
 code. The keeper starts the command only after the daemon has saved who the keeper is. A process is
 known by its number, its start time and the boot, and never by its number alone. Once the keeper is
 gone, a run's processes are found by a secret *token* in their variable `MEMSCHED_RUN`.
 
-The budget is kept by sampling, and not by the kernel. A job can overshoot it between two samples,
-while the daemon is down, or while the daemon waits for a slow disk. So leave the machine some room,
-and keep the daemon's folder off the scratch disk.
+## Limits
+- The budget is kept by sampling, and not by the kernel. A job can overshoot it between two samples,
+  while the daemon is down, or while the daemon waits for a slow disk. So leave the machine some room,
+  and keep the daemon's folder off the scratch disk.
+- Files in /dev/shm that a job hasn't mapped aren't counted, so the budget must leave room for scratch
+  files there.
+- A checkpoint that's never left alone for a second never counts, as it can't be told from one long
+  write. Nor does one count while it's missing or empty.
+- An evicted job that finishes within its grace is run again.
+- Old logs must be cleared by hand, and no job starts once they fill the disk.
 
 ## What's proved
 These take the samples, the predictions and the clock as given. Each is about one step of the daemon.
@@ -110,11 +124,13 @@ These take the samples, the predictions and the clock as given. Each is about on
 - A run holds what was read of its whole tree, in any state, and growth of a megabyte is noticed. The
   time since the last sample counts toward every waiting job's patience, and as a run's work or pause.
   A sample that shows work resets a run's idle time, an idle one adds to it, and a pause adds nothing.
-- A scan ends a run only if its keeper is gone and its tree is empty.
+- Once a sample says that a run's checkpoint is gone, all of its work is unsaved until one says that a
+  file is back. The same file then saves what it did before.
+ if its keeper is gone and its tree is empty.
 - A run goes back in the queue only if it never started, or was being evicted and wasn't seen to end
   by itself first. It keeps its waiting time, its checkpoint's path and its peak, and no eviction
   is forgotten. Any other run that ends goes on record, with its own exit code, or why it was stopped,
-  or as lost.
+  or as lost. If its keeper says that the command had ended before the stop, that's on record too.
 - A run is passed on to be learned from if its command exited with 0 by itself and the daemon watched
   nearly all of it. No other teaches anything: not one that failed, was lost, or was cut short by a
   cancel, an eviction or a stall.
@@ -137,6 +153,9 @@ These take the samples, the predictions and the clock as given. Each is about on
 - A job is saved, as its account's, before its number is given out. A keeper is sent the order that
   was read for its job. It starts one command at most, and asks Linux for exactly that order's user
   and groups, unless it already is that user.
+- An order has the limits that were read of the calling process. A request can only lower the soft one
+  on open files. A keeper asks Linux for exactly those, lowered to the hard limits that it read of
+  itself, and sets none on itself.
 - The queue lets a job be canceled by its owner, root and the daemon's own user, and nobody else. A
   cancel touches no other job.
 
@@ -154,6 +173,8 @@ These take the samples, the predictions and the clock as given. Each is about on
   goes on through a restart. The scripts in test/ use real processes and memory.
 - That each connection's bytes are credited to its own client, that a valid request is accepted, and
   that a command gets its order's words, folder, variables and umask.
+- That limits are read rightly and take effect, and that `submit` finds its soft one on open files.
+  slow/deep_recursion.sh tries a calculation that needs a large stack, and isn't part of the gate.
 - What `status` and `why` say.
 
 ## What isn't tested
