@@ -50,7 +50,7 @@ through_a_restart() {
 }
 
 through_an_eviction() {
-  submit swelling -- ./after swell "$PROGRAM" pretend steady --peak 280M --time 1s
+  submit swelling -- ./after swell "$PROGRAM" pretend steady --peak 280M --time 3s
   sleep 2
   submit_limited sh -c 'test -e swell || { touch swell; exec "$0" pretend steady --peak 120M --time 30s > /dev/null; }' "$PROGRAM"
   wait_for says 2 'ended: done'
