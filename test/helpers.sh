@@ -3,7 +3,7 @@
 # wait_for COMMAND...: waits up to 30 seconds for the command to succeed.
 wait_for() {
   for _ in $(seq 600); do
-    if "$@"; then return; fi
+    if "$@"; then return 0; fi
     sleep 0.05
   done
   echo "still not true: $*"
