@@ -16,13 +16,16 @@ None.
 10. A run that's asked to stop is killed once its grace is over or the budget is spent. No other is.
 11. A job is never counted as cheap to evict because of a checkpoint that's been seen to be gone.
 12. A job runs under its submitter's limits, as far as the daemon's allow, and never under higher ones.
+13. No job starts beside others if together they'd have more cores than the daemon was given.
+14. Whatever a job declares, all the memory that it really holds is counted.
+15. A run that reaches its time limit is stopped, and none is stopped as out of time before that.
 
 ## Other rules
 - A job lasts until its last process has exited, and has its command's exit code. So a script may
   leave its calculation in the background, and a helper that it leaves behind keeps the job running.
 - If a command had ended by itself before its run was asked to stop, `why` on the ended job says how,
-  whether it ended as stalled, canceled or too large. An evicted one is run again all the same. A
-  command that ends within about 10 ms before the request counts as having been asked.
+  whether it ended as stalled, out of time, canceled or too large. An evicted one is run again all the
+  same. A command that ends within about 10 ms before the request counts as having been asked.
 - A command is run without a shell, but may begin with NAME=VALUE words, as it could in one.
 - A job's limits are those of the process that connected, when its request arrived. A request can
   only lower the soft limit on open files. The hard limits that cap them are those of the daemon that
@@ -41,10 +44,19 @@ None.
 - The room that a stalled run leaves goes to the queue in order, so an earlier job that was evicted
   may take it first.
 - A stalled run isn't evicted ahead of a working one, and its idle time counts as work.
-- A run has no time limit, so a hang that spins holds up a big job, and those behind it, until it's
-  canceled. Nor can a job ask to sit idle: one that only waits for another machine, or for a helper
-  that it left behind, can be stopped for good as stalled.
-- Processor cores don't limit what starts.
+- A hang that spins and has no time limit holds up a big job, and those behind it, until it's
+  canceled. A job can't ask to sit idle: one that only waits for another machine, or for a helper
+  that it left behind, can be stopped for good as stalled, however much of its time limit is left.
+- Time limits are checked at each sample, and before memory is. So a run can go over by one
+  `--interval`, and one that's due for both ends as out of time and isn't evicted. If it's canceled
+  while it's being stopped, it ends as canceled, as a stalled one does.
+- `OMP_NUM_THREADS` counts as set by the submitter even if it's empty. A job that gives `--cores` gets
+  it whether or not the daemon has `--cores`.
+- `why` tells a waiting job that it's short of cores even if something else holds it back too.
+- `--memory` is written as `--budget` is, so under 1M it's refused as having lost its unit.
+- A learned curve whose peak is above the declared one stands whole, even where it's below that.
+- A job is only refused when it's submitted. After a restart with a smaller budget, a queued job that
+  declared too much for it starts once the machine is empty.
 - A job's memory is its anonymous, shared and swapped pages. Cached files, and files in /dev/shm that
   it hasn't mapped, don't count. Nor does anything that wasn't submitted. A page that its processes
   share counts once.
@@ -64,15 +76,16 @@ None.
 - An evicted job keeps its place and its waiting time. It's expected to need a quarter more than it
   had reached, from the moment that it restarts.
 - A failed job isn't retried. Nor is a lost one, whose keeper was killed or whose machine restarted.
-  A job also ends as lost if it was evicted while the daemon couldn't save, and the daemon then crashed.
+  A job also ends as lost if it was evicted or ran out of time while the daemon couldn't save, and the
+  daemon then crashed.
 - A run teaches nothing if it failed, was too large, ended before its first sample, or went unwatched
   for over a twentieth of its time. It's unwatched while the daemon is down, or over a minute late
   with a sample. A method keeps 60 runs, and at most three of one size.
 - The daemon continues a job that someone stopped by hand. A paused job stays paused while the daemon
   is down.
 - If the daemon can't save, it accepts and starts nothing and has no stalled run make way, but still
-  pauses and evicts. It refuses to start with a damaged state, or in a folder that anyone else can
-  write in.
+  pauses, evicts and stops runs that are out of time. It refuses to start with a damaged state, or in
+  a folder that anyone else can write in.
 - The daemon's own log goes to standard error. Lines that aren't read in time are dropped.
 - Anyone may see each job's owner, method, size and memory, but not its command or its output.
 - `why` remembers the last 1,000 jobs that ended, and `status` lists ten of them. Logs are never
