@@ -1,12 +1,13 @@
 // Decides which waiting job may start, and says why each of the others may not.
 //
 // The future is cut into periods that get longer with distance. A job fits if, in every period that
-// it's expected to be running, its memory and everyone else's stay under the start line.
+// it's expected to be running, its memory and everyone else's stay under the start line. Its cores
+// have to be free as well.
 part fit, proofs/admission
 
 import ./curve { Curve, Memory }
 import ./history { Forecast, History }
-import ./jobs { Job, JobId, Run, total_held }
+import ./jobs { Job, JobId, Run, booked_cores, total_held }
 import ./policy { Policy }
 
 const period_count = 90
@@ -59,6 +60,7 @@ pub type Verdict =
   | behind(JobId)           // That earlier job has waited too long to be overtaken.
   | after_protected(JobId)  // That run is protected, and so is this job.
   | no_room(Shortage)
+  | no_cores  // Its memory would fit.
 
 // Returns what all the runs together are expected to hold in each period.
 fn expected_totals(runs: [Run], past: History, rules: Policy) -> List<Int> {
@@ -107,6 +109,11 @@ fn find_shortage(forecast: Forecast, held: Int, totals: [Int], limit: Memory) ->
   none
 }
 
+// Whether a job's cores don't fit beside those that are `booked`.
+pub fn is_short_of_cores(job: Job, booked: i128, rules: Policy) -> Bool {
+  rules.cores is some(cores) and booked > cores - job.needs.cores
+}
+
 pub spec fn has_stalled(run: Run, rules: Policy) -> Bool {
   (run.state is :running and run.idle_for >= rules.stall_after)
     or run.state is :stopping(:stalled(_))
@@ -146,12 +153,19 @@ pub fn review(waiting: [Job], runs: [Run], past: History, rules: Policy) -> List
     }
   }
 
-  // A job is cleared if it fits for its whole run, and only then, unless it's alone or has to wait
-  // for its turn.
+  // Nor does one that would leave them with more cores than there are.
+  claim every at, job in waiting {
+    if result[at] is :ready and not runs.is_empty() and rules.cores is some(cores) {
+      runs.sum(run => run.job.needs.cores) + job.needs.cores <= cores
+    }
+  }
+
+  // A job is cleared if its cores fit, and its memory does for its whole run, and only then, unless
+  // it's alone or has to wait for its turn.
   claim every at, job in waiting {
     (result[at] is :ready)
       == (has_its_turn(at, waiting, runs, rules)
-        and (runs.is_empty() or fits(job.forecast(past, rules), runs, past, rules)))
+        and (runs.is_empty() or fits_beside(job, runs, past, rules)))
   }
 
   // Nothing overtakes a job that has waited too long.
@@ -172,6 +186,7 @@ pub fn review(waiting: [Job], runs: [Run], past: History, rules: Policy) -> List
   }
 
   held = total_held(runs)
+  booked = booked_cores(runs)
   totals = expected_totals(runs, past, rules)
   prove held <= room_for_runs(runs, past, rules, 0)
   protected_run = runs.first_where(run => run.job.is_protected())?.job.id
@@ -187,7 +202,7 @@ pub fn review(waiting: [Job], runs: [Run], past: History, rules: Policy) -> List
     invariant verdicts.size == at and every place in 0..at {
       (verdicts[place] is :ready)
         == (has_its_turn(place, waiting, runs, rules)
-          and (runs.is_empty() or fits(waiting[place].forecast(past, rules), runs, past, rules)))
+          and (runs.is_empty() or fits_beside(waiting[place], runs, past, rules)))
     }
 
     if overdue is some(earlier) {
@@ -201,13 +216,18 @@ pub fn review(waiting: [Job], runs: [Run], past: History, rules: Policy) -> List
       if job.waited >= rules.patience and not is_protected_run_going { overdue = job.id }
     } else {
       // Any job may try its luck on an empty machine, since the forecast may be too high.
-      shortage = if runs.is_empty() {
-        none
+      verdict: Verdict = if runs.is_empty() {
+        :ready
+      } else if find_shortage(job.forecast(past, rules), held, totals, rules.start_line())
+          is some(shortage) {
+        :no_room(shortage)
+      } else if is_short_of_cores(job, booked, rules) {
+        :no_cores
       } else {
-        find_shortage(job.forecast(past, rules), held, totals, rules.start_line())
+        :ready
       }
 
-      verdicts.push(if shortage is some(found) { :no_room(found) } else { :ready })
+      verdicts.push(verdict)
       if job.waited >= rules.patience { overdue = job.id }
     }
   }

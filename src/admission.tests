@@ -1,5 +1,6 @@
 import ./jobs { RunState }
-import ./samples { balloon, gb, job, run_of, standard }
+import ./policy { Cores }
+import ./samples { balloon, four_cores, gb, job, run_of, standard, with_cores }
 
 fn known_methods() -> History {
   var past = History.new()
@@ -67,4 +68,28 @@ test "a protected job that's out of patience isn't overtaken while it waits for 
   (waited, next) = each((59m, Verdict.ready), (1h, Verdict.behind(2)))
   expect verdicts([job(2, "tiny", waited, evictions: 2), job(3, "tiny")], [stalled])
     == [:after_protected(1), next]
+}
+
+fn tiny(id: JobId, cores: Cores, waited: Duration = 0s) -> Job {
+  with_cores(job(id, "tiny", waited), cores)
+}
+
+test "a run's cores count whatever its state, but only if the daemon was given a number" {
+  runs = [run_of(tiny(1, 3), 1, state: each(RunState.running, :paused, :stopping(:canceled)))]
+  waiting = [tiny(2, 2), tiny(3, 1)]
+  expect review(waiting, runs, known_methods(), four_cores) == [:no_cores, :ready]
+  expect verdicts(waiting, runs) == [:ready, :ready]
+}
+
+test "a job that's short of cores isn't overtaken once its patience has run out" {
+  waiting = [tiny(2, 2, waited: 1h), tiny(3, 1)]
+  expect review(waiting, [run_of(tiny(1, 3), 1)], known_methods(), four_cores)
+    == [:no_cores, :behind(2)]
+}
+
+test "a job that needs more cores than there are runs alone" {
+  wide = tiny(1, each(5, Int.max_value()))
+  expect review([wide], [], known_methods(), four_cores) == [:ready]
+  expect review([wide], [run_of(tiny(2, 1), 1)], known_methods(), four_cores) == [:no_cores]
+  expect review([tiny(2, 1)], [run_of(wide, 1)], known_methods(), four_cores) == [:no_cores]
 }

@@ -45,6 +45,15 @@ spec fn fits(forecast: Forecast, runs: [Run], past: History, rules: Policy) -> B
   }
 }
 
+spec fn cores_fit(job: Job, runs: [Run], rules: Policy) -> Bool {
+  cores = rules.cores else return true
+  runs.sum(run => run.job.needs.cores) + job.needs.cores <= cores
+}
+
+spec fn fits_beside(job: Job, runs: [Run], past: History, rules: Policy) -> Bool {
+  cores_fit(job, runs, rules) and fits(job.forecast(past, rules), runs, past, rules)
+}
+
 const year = 24h * 365
 
 // What a job is predicted to hold once it has worked this long.
@@ -102,14 +111,15 @@ pub proof fn no_moment_is_overbooked(
   prove others <= room_for_runs(runs, past, rules, period)
 }
 
-// Caution never keeps the first job waiting if everyone could be at their peak at once.
+// Caution never keeps the first job waiting if its cores are free, and everyone could be at their
+// peak at once.
 pub proof fn room_for_every_peak_is_enough(
   waiting: [Job],
   runs: [Run],
   past: History,
   rules: Policy,
 ) {
-  require waiting.size > 0
+  require waiting.size > 0 and cores_fit(waiting[0], runs, rules)
   require waiting[0].evictions < 2 or runs.all(run => run.job.evictions < 2)
 
   spec own = peak_of(waiting[0].forecast(past, rules))

@@ -4,7 +4,7 @@ import json { Json }
 import time { Milliseconds }
 import ./curve { Curve, Memory }
 import ./history { Forecast, History, ProblemSize }
-import ./policy { Policy }
+import ./policy { Cores, Policy }
 
 pub const max_evictions = 2
 
@@ -20,12 +20,16 @@ const outgrown_margin = 1.25
 pub type JobId = Int
 pub type UserId = Int
 
+// What a job was submitted as needing.
+pub data Needs { cores: Cores = 1 }
+
 pub data Job {
   id: JobId,
   owner: UserId,
   method: Text,
   size: ProblemSize,
   checkpoint: Text? = none,  // an absolute path
+  needs: Needs = Needs {},
   waited: Milliseconds = 0s,
   evictions: Size = 0,
   worked_before: Milliseconds = 0s,  // in the runs that were evicted
@@ -157,3 +161,6 @@ pub fn Run.is_stopping(self) -> Bool { @state is :stopping(_) }
 
 // Counts every run, since one that's paused or has been told to stop still has all of its memory.
 pub fn total_held(runs: [Run]) -> Int { runs.sum(run => run.held) }
+
+// Every run keeps its cores too. A job may ask for any number, so an Int can't hold the total.
+pub fn booked_cores(runs: [Run]) -> i128 { runs.sum(run => i128(run.job.needs.cores)) }

@@ -1,12 +1,15 @@
 // The operator's settings, and the lines that they draw across the budget.
 import ./curve { Memory }
 
+pub type Cores = Int where it >= 1, "has to be above zero"
+
 pub data Policy {
   budget: Memory,
   patience: Duration = 1h,  // how long a job may be overtaken, and how long one run may be paused
   grace: Duration = 30s,  // between asking a job to stop and killing it
   interval: Duration = 1s,  // between samples
   stall_after: Duration = 1h,  // how long a run may be idle before it counts as stalled
+  cores: Cores? = none,  // how many there are to share, if they limit what starts
 }
 
 // Jobs start only if they're predicted to stay under this together, and resume only under it.

@@ -2,7 +2,7 @@
 import unicode
 import ./admission { Shortage, Verdict }
 import ./history { Forecast }
-import ./jobs { Job, JobId, Run, RunState, total_held }
+import ./jobs { Job, JobId, Run, RunState, booked_cores, total_held }
 import ./policy { Policy }
 import ./scheduler { Exit, Outcome, Scheduler }
 import ./units { memory_text, time_text }
@@ -10,7 +10,9 @@ import ./units { memory_text, time_text }
 const ended_jobs_listed = 10
 
 pub fn status(queue: Scheduler, rules: Policy) -> Text {
-  var rows: List<List<Text>> = [["JOB", "USER", "METHOD", "SIZE", "HOLDS", "PEAK", "STATE"]]
+  var rows: List<List<Text>> = [
+    ["JOB", "USER", "METHOD", "SIZE", "HOLDS", "PEAK", "CORES", "STATE"],
+  ]
   for ended in queue.ended.last_items(ended_jobs_listed) {
     rows.push(row(ended.job, "-", memory_text(ended.job.peak), outcome_text(ended.outcome)))
   }
@@ -31,11 +33,21 @@ pub fn status(queue: Scheduler, rules: Policy) -> Text {
   }
 
   held = memory_text(total_held(queue.runs))
-  "Jobs hold {held} of {memory_text(rules.budget)}.\n" + unicode.format_table(rows, [])
+  "Jobs hold {held} of {memory_text(rules.budget)}. They have booked {booked_text(queue.runs, rules)}.\n"
+    + unicode.format_table(rows, [])
+}
+
+fn booked_text(runs: [Run], rules: Policy) -> Text {
+  booked = booked_cores(runs)
+  if rules.cores is some(cores) { "{booked} of {cores_text(cores)}" } else { cores_text(booked) }
+}
+
+fn cores_text(count: i128) -> Text {
+  if count == 1 { "1 core" } else { "{count} cores" }
 }
 
 fn row(job: Job, held: Str, peak: Str, state: Str) -> List<Text> {
-  ["{job.id}", "{job.owner}", job.method, "{job.size}", held, peak, state]
+  ["{job.id}", "{job.owner}", job.method, "{job.size}", held, peak, "{job.needs.cores}", state]
 }
 
 fn expected_peak(job: Job, queue: Scheduler, rules: Policy) -> Text {
@@ -76,6 +88,7 @@ pub fn why(queue: Scheduler, id: JobId, rules: Policy) -> Text? {
     job = queue.waiting[at]
     return "Job {id} has waited {time_text(job.waited)}. "
       + verdict_text(queue.verdicts(rules)[at], queue.runs, rules)
+      + core_shortage_text(job, queue.runs, rules)
       + forecast_text(job, job.forecast(queue.past, rules))
       + evictions_text(job)
   }
@@ -116,7 +129,29 @@ fn verdict_text(verdict: Verdict, runs: [Run], rules: Policy) -> Text {
     :after_protected(other) =>
       "Neither it nor job {other} can be evicted again, so they can't run together.\n"
     :no_room(shortage) => shortage_text(shortage, runs, rules)
+    :no_cores => "There aren't enough cores for it.\n"
   }
+}
+
+// A job may be short of cores whatever its verdict.
+fn core_shortage_text(job: Job, runs: [Run], rules: Policy) -> Text {
+  cores = rules.cores else return ""
+  booked = booked_cores(runs)
+  if runs.is_empty() or not admission.is_short_of_cores(job, booked, rules) { return "" }
+
+  // After a restart with fewer cores, more may be booked or needed than there are.
+  free = max(cores - booked, 0)
+  alone = if job.needs.cores > cores {
+    " The daemon has only {cores}, so it will run alone."
+  } else {
+    ""
+  }
+
+  holders = runs.map(
+    run => "  job {run.job.id} has {cores_text(run.job.needs.cores)} ({run_state_text(run, rules)})\n"
+  )
+  "It needs {cores_text(job.needs.cores)}, and {free} {if free == 1 { "is" } else { "are" }} free.{alone} Right now:\n"
+    + holders.join("")
 }
 
 fn shortage_text(shortage: Shortage, runs: [Run], rules: Policy) -> Text {

@@ -1,4 +1,6 @@
-import ./samples { gb, standard }
+import ./jobs { Needs }
+import ./policy { Cores }
+import ./samples { four_cores, gb, standard }
 import ./scheduler { Caller, Sample }
 
 // Job 1 is done, 2 is running, 3 is paused, and 4 and 5 wait.
@@ -17,13 +19,13 @@ fn busy_machine() -> Scheduler {
 
 test "the status lists every job" {
   expect status(busy_machine(), standard) == """
-    Jobs hold 91.0G of 100.0G.
-    JOB  USER  METHOD  SIZE  HOLDS  PEAK    STATE
-    1    1000  hf      10    -      20.0G   done
-    2    1000  ccsd    10    51.0G  ~51.0G  running
-    3    1000  mp2     10    40.0G  ~40.0G  paused
-    4    1000  hf      10    -      ~23.0G  waiting
-    5    1000  hf      10    -      ~23.0G  waiting
+    Jobs hold 91.0G of 100.0G. They have booked 2 cores.
+    JOB  USER  METHOD  SIZE  HOLDS  PEAK    CORES  STATE
+    1    1000  hf      10    -      20.0G   1      done
+    2    1000  ccsd    10    51.0G  ~51.0G  1      running
+    3    1000  mp2     10    40.0G  ~40.0G  1      paused
+    4    1000  hf      10    -      ~23.0G  1      waiting
+    5    1000  hf      10    -      ~23.0G  1      waiting
 
     """
 }
@@ -65,7 +67,7 @@ fn says(queue: Scheduler, id: JobId, words: Str) -> Bool {
 
 test "a stalled run is shown as one" {
   queue = hung_machine()
-  expect status(queue, standard).contains("50.0G  ~50.0G  stalled\n")
+  expect status(queue, standard).contains("50.0G  ~50.0G  1      stalled\n")
   expect says(queue, 1, "Job 1 is stalled") and says(queue, 1, "no processor time for 1h30m")
   expect says(queue, 2, "job 1 holds 50.0G (stalled)")
 }
@@ -94,4 +96,47 @@ test "a run that's stopped for good says how its command had already ended" {
   if outcome == "canceled" { queue.cancel(1, Caller { user: 1000 }) }
   _ = queue.finish(0, :leftovers_stopped(exit))
   expect says(queue, 1, "has ended: {outcome}") and says(queue, 1, words)
+}
+
+fn started_with_cores(counts: [Cores], rules: Policy) -> Scheduler {
+  var queue = Scheduler.new()
+  for cores in counts { _ = queue.submit(1000, "hf", 10, none, Needs { cores }) }
+  while queue.start_next(rules) is not none {}
+  queue
+}
+
+test "the status gives each job's cores, and how many are booked" {
+  expect status(started_with_cores([3, 2], four_cores), four_cores) == """
+    Jobs hold 0M of 100.0G. They have booked 3 of 4 cores.
+    JOB  USER  METHOD  SIZE  HOLDS  PEAK    CORES  STATE
+    1    1000  hf      10    0M     ~40.0G  3      running
+    2    1000  hf      10    -      ~40.0G  2      waiting
+
+    """
+}
+
+test "no number of cores is too large to add up" {
+  queue = started_with_cores([Int.max_value(), Int.max_value()], standard)
+  expect status(queue, standard).contains("booked 18446744073709551614 cores")
+}
+
+test "a job that's short of cores is told who has them" {
+  expect why(started_with_cores([3, 2], four_cores), 2, four_cores) == """
+    Job 2 has waited 0s. There aren't enough cores for it.
+    It needs 2 cores, and 1 is free. Right now:
+      job 1 has 3 cores (running)
+    Its expected peak is 40.0G: a cautious guess, as no hf run has been learned from yet.
+
+    """
+}
+
+test "a job that's short of both memory and cores is told of both" {
+  text = why(started_with_cores([1, 1, 3], four_cores), 3, four_cores) else panic("it's waiting")
+  expect text.contains("isn't room") and text.contains("It needs 3 cores, and 2 are free.")
+}
+
+test "a job that needs more cores than a restart has left is told that it will run alone" {
+  expect why(started_with_cores([3, 4], four_cores), 2, Policy { ..standard, cores: 2 })
+      is some(text)
+    and text.contains("and 0 are free. The daemon has only 2, so it will run alone.")
 }

@@ -1,16 +1,19 @@
 // Jobs for the other tests.
 import ./curve { Curve }
-import ./jobs { Job, JobId, Run, RunState }
-import ./policy { Policy }
+import ./jobs { Job, JobId, Needs, Run, RunState }
+import ./policy { Cores, Policy }
 
 pub const gb = 1 << 30
 
 // With this budget, a number of gigabytes is also a percentage.
 pub const standard = Policy { budget: 100 * gb }
+pub const four_cores = Policy { ..standard, cores: 4 }
 
 pub fn job(id: JobId, method: Str = "new", waited: Duration = 0s, evictions: Size = 0) -> Job {
   Job { id, owner: 1000, method, size: 10, waited, evictions }
 }
+
+pub fn with_cores(take plain: Job, cores: Cores) -> Job { Job { ..plain, needs: Needs { cores } } }
 
 pub fn run_of(
   take started: Job,

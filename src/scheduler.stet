@@ -3,7 +3,7 @@ import json { Json }
 import ./admission { Verdict }
 import ./curve { Memory }
 import ./history { History, ProblemSize }
-import ./jobs { Activity, CheckpointNews, Job, JobId, Run, RunState, UserId }
+import ./jobs { Activity, CheckpointNews, Job, JobId, Needs, Run, RunState, UserId }
 import ./policy { Policy }
 import ./pressure
 import ./stalls
@@ -77,16 +77,17 @@ pub fn Scheduler.submit(
   method: Str,
   size: ProblemSize,
   take checkpoint: Text?,
+  needs: Needs = Needs {},
 ) -> JobId {
   // The job goes to the back of the queue, under a new number.
   claim result == old @next_id and @next_id == result + 1
   claim @waiting
-    == old @waiting + [Job { id: result, owner, method, size, checkpoint: old checkpoint }]
+    == old @waiting + [Job { id: result, owner, method, size, checkpoint: old checkpoint, needs }]
   claim identical(self, Scheduler { ..old self, next_id: @next_id, waiting: @waiting })
 
   id = @next_id
   @next_id += 1
-  @waiting.push(Job { id, owner, method, size, checkpoint })
+  @waiting.push(Job { id, owner, method, size, checkpoint, needs })
   id
 }
 
@@ -151,6 +152,11 @@ pub fn Scheduler.start_next(edit self, rules: Policy) -> Job? {
   }
 
   claim identical(self, Scheduler { ..old self, waiting: @waiting, runs: @runs })
+
+  // A start never leaves several runs with more cores than there are.
+  claim if result is not none and @runs.size > 1 and rules.cores is some(cores) {
+    @runs.sum(run => run.job.needs.cores) <= cores
+  }
 
   at = try @verdicts(rules).find_where(verdict => verdict is :ready)
   job = @waiting.remove(at)

@@ -1,5 +1,5 @@
 import ./jobs { RunState }
-import ./samples { balloon, job, run_of, standard }
+import ./samples { balloon, four_cores, job, run_of, standard, with_cores }
 
 // A small run is expected to hold 11.5G, a medium one 57.5G and a big one 80.5G.
 fn known_methods() -> History {
@@ -58,4 +58,11 @@ test "room that's on its way spares a stalled run" {
 test "a protected run makes way too, even if only its protection is in the way" {
   waiting = each(job(8, "big", waited: 1h), job(8, "small", waited: 1h, evictions: 2))
   expect stopped([waiting], [idle(1, 1h, evictions: 2)]) == [(1, 8)]
+}
+
+test "a stalled run makes way for a job that's out of patience and needs its cores" {
+  (cores, waited, makes_way) = each((4, 1h, true), (4, 59m, false), (3, 1h, false))
+  stalled = Run { ..idle(1, 1h), job: with_cores(job(1, "small"), cores) }
+  stop = next_stop([job(2, "small", waited)], [stalled], known_methods(), four_cores)
+  expect (stop is not none) == makes_way
 }
