@@ -10,23 +10,28 @@ import system
 import tasks
 import ./history { ProblemSize }
 import ./keeper { Invocation, Words }
+import ./policy { Cores }
 import ./processes { Pid }
 import ./procfs
 import ./protocol { Method, Reply, Request, Submission }
 import ./ulimits { Bound }
 
 pub data Submit {
-  method: Method,         // what kind of calculation it is, such as ccsd
-  size: ProblemSize,      // how big it is, in any unit that you always use for the method
+  method: Method,  // what kind of calculation it is, such as ccsd
+  size: ProblemSize,  // how big it is, in any unit that you always use for the method
   checkpoint: FileName?,  // the file that it saves its progress in
-  words: Words,           // the command, after --
+  cores: Cores?,  // how many cores to book, if not 1. It's also the default for OMP_NUM_THREADS
+  words: Words,  // the command, after --
 }
 
 // An empty one would name the whole folder.
 pub type FileName = Text where not it.is_empty(), "can't be empty"
 
 pub Submit is cli.Cli {
-  method as "--method NAME", checkpoint as "--checkpoint FILE", words as "WORD"
+  method as "--method NAME",
+  checkpoint as "--checkpoint FILE",
+  cores as "--cores N",
+  words as "WORD"
 }
 
 // The command will run in this folder, with these environment variables.
@@ -45,6 +50,7 @@ pub fn Submit.request(self) -> Request {
     } else {
       "{folder}/{file}"
     }),
+    cores: @cores,
     invocation: Invocation { words: @words, folder, environment },
     open_files: inherited_open_files()
       else fail error.other("can't start a process to find your limit on open files"),

@@ -6,7 +6,7 @@ import ./daemon
 import ./jobs { JobId }
 import ./keeper
 import ./layout { Layout }
-import ./policy { Policy }
+import ./policy { Cores, Policy }
 import ./pretend { Pretend }
 import ./requests
 import ./store
@@ -40,6 +40,7 @@ type Action =
 
 data Serve {
   budget: Amount,              // the memory that all jobs together may use, such as 120G
+  cores: Cores?,               // the cores that all jobs together may book, if there's a limit
   patience: Wait = 1h,         // how long a job may be overtaken, and how long a run may be paused
   grace: Wait = 30s,           // how long a job gets between SIGTERM and SIGKILL
   interval: Interval = 1s,     // the time between samples
@@ -51,7 +52,7 @@ type Interval = Duration where it >= 10ms, "has to be at least 10ms"
 type IdleTime = Duration where it > 0s, "has to be above zero"
 
 Memsched is cli.Cli { dir as "--dir FOLDER", command as "COMMAND" }
-Serve is cli.Cli { budget as "--budget MEMORY" }
+Serve is cli.Cli { budget as "--budget MEMORY", cores as "--cores N" }
 
 fn Serve.policy(self) -> Policy {
   Policy {
@@ -60,6 +61,7 @@ fn Serve.policy(self) -> Policy {
     grace: @grace,
     interval: @interval,
     stall_after: @stall_after,
+    cores: @cores,
   }
 }
 

@@ -3,6 +3,7 @@ import json { Json }
 import ./history { ProblemSize }
 import ./jobs { JobId }
 import ./keeper { Invocation }
+import ./policy { Cores }
 import ./ulimits { Bound }
 
 // Twice what Linux usually allows for a command's arguments and environment together.
@@ -19,6 +20,7 @@ pub data Submission {
   method: Method,
   size: ProblemSize,
   checkpoint: Text? = none,
+  cores: Cores? = none,
   invocation: Invocation,
   open_files: Bound? = none,  // a soft limit, which only counts if it's below the sender's own
 }

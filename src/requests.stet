@@ -2,8 +2,8 @@
 import json
 import sockets { Credentials }
 import unix
-import ./jobs { JobId }
-import ./keeper { Account, Order }
+import ./jobs { JobId, Needs }
+import ./keeper { Account, Invocation, Order }
 import ./processes { Pid }
 import ./procfs
 import ./protocol { Reply, Request, Submission }
@@ -13,15 +13,16 @@ import ./supervisor { Supervisor }
 import ./ulimits { Limit }
 
 const max_path_bytes = 4095
+const threads_variable = "OMP_NUM_THREADS"
 
 pub fn answer(edit daemon: Supervisor, peer: Credentials, line: [u8]) -> Reply {
   // Whatever the request says, a job gets the caller's own user and group.
-  claim before Supervisor.submit(_, _, _, _, order) {
+  claim before Supervisor.submit(_, _, _, _, order, _) {
     order.account.user == peer.user and order.account.group == peer.group
   }
 
   // Its other groups and its umask are those of the calling process, which is still that user's.
-  claim before Supervisor.submit(_, _, _, _, order) {
+  claim before Supervisor.submit(_, _, _, _, order, _) {
     last procfs.rights_of(pid) returned some(rights)
       and pid == peer.process
       and rights.user == peer.user
@@ -30,7 +31,7 @@ pub fn answer(edit daemon: Supervisor, peer: Credentials, line: [u8]) -> Reply {
   }
 
   // It has that process's limits. All that a request can do is lower the soft one on open files.
-  claim before Supervisor.submit(_, _, _, _, order) {
+  claim before Supervisor.submit(_, _, _, _, order, _) {
     last procfs.limits_of(pid) returned some(limits)
       and pid == peer.process
       and order.limits.size == limits.size
@@ -43,13 +44,18 @@ pub fn answer(edit daemon: Supervisor, peer: Credentials, line: [u8]) -> Reply {
   }
 
   // A daemon that isn't root doesn't lend its account to anyone.
-  claim before Supervisor.submit(_, _, _, _, _) {
+  claim before Supervisor.submit(_, _, _, _, _, _) {
     Process.user() returned 0 or Process.user() returned peer.user
   }
 
   // All that goes into the state, which is saved whole and often, is small.
-  claim before Supervisor.submit(_, method, _, checkpoint, _) {
+  claim before Supervisor.submit(_, method, _, checkpoint, _, _) {
     method.size + (checkpoint?.size else 0) <= 5000
+  }
+
+  // No job is made that asks for more than there is.
+  claim before Supervisor.submit(jobs, _, _, _, _, needs) {
+    if jobs.rules.cores is some(cores) { needs.cores <= cores }
   }
 
   // A cancel is made in the caller's name, and only root and the daemon's own user are operators.
@@ -85,20 +91,36 @@ fn submit(edit daemon: Supervisor, peer: Credentials, submission: Submission) ->
     return :refused("the checkpoint's path is longer than Linux allows")
   }
 
+  needs = Needs { cores: submission.cores else 1 }
+  if daemon.rules.cores is some(cores) and needs.cores > cores {
+    return :refused("it asks for {needs.cores} cores, and the daemon has only {cores}")
+  }
+
   // These are read first, so that the check on whose process it is covers them too.
   limits = limits_of(peer) else return :refused("your limits can't be read from /proc")
   account = account_of(peer) else return :refused("your groups can't be read from /proc")
   order = Order {
     account,
-    invocation: submission.invocation,
+    invocation: invocation_of(submission),
     limits: ulimits.with_open_files(limits, submission.open_files else unix.unlimited),
   }
 
-  id = daemon.submit(submission.method, submission.size, submission.checkpoint, order) catch e {
+  id = daemon.submit(
+    submission.method, submission.size, submission.checkpoint, order, needs,
+  ) catch e {
     return :refused("the job couldn't be saved: {e}")
   }
 
   :ok("{id}\n")
+}
+
+fn invocation_of(submission: Submission) -> Invocation {
+  var invocation = copy submission.invocation
+  if submission.cores is some(cores) and not invocation.environment.has(threads_variable) {
+    invocation.environment[threads_variable] = "{cores}"
+  }
+
+  invocation
 }
 
 fn limits_of(peer: Credentials) -> List<Limit>? {

@@ -1,7 +1,8 @@
 import system { FakeDisk }
 import unix { FakeProcess }
 import ./layout { Layout }
-import ./samples { limits_file, standard }
+import ./policy { Policy }
+import ./samples { four_cores, limits_file, standard }
 import ./store
 
 const folders = Layout { top: "/state" }
@@ -27,9 +28,9 @@ with Fs, Disk, FileInfo, FileControl = disk_with_clients(), Process = FakeProces
 const submission =
   `{"submit":{"method":"hf","size":5,"invocation":{"words":["calc"],"folder":"/"}}}`
 
-fn new_daemon() -> Supervisor {
+fn new_daemon(rules: Policy = standard) -> Supervisor {
   folders.prepare(0)
-  Supervisor.open(folders, standard)
+  Supervisor.open(folders, rules)
 }
 
 test "a job gets the account of whoever connected, whatever the request says" {
@@ -101,4 +102,30 @@ test "a checkpoint's path may be as long as Linux allows, and no longer" {
   (size, is_accepted) = each((4095, true), (4096, false), (1_000_000, false))
   var daemon = new_daemon()
   expect (answer(edit daemon, ann, with_checkpoint("/".repeat(size))) is :ok(_)) == is_accepted
+}
+
+fn asking(field: Str, value: Str) -> Text {
+  submission.replace(`"size"`, "\"{field}\":{value},\"size\"")
+}
+
+test "a job may ask for any whole number of cores that the daemon has" {
+  (cores, is_accepted) = each(("1", true), ("4", true), ("5", false), ("0", false), ("1.5", false))
+  var daemon = new_daemon(four_cores)
+  expect (answer(edit daemon, ann, asking("cores", cores)) is :ok(_)) == is_accepted
+  expect daemon.state.queue.waiting.is_empty() != is_accepted
+}
+
+test "a job that gives its cores gets as many threads, unless its submitter chose a number" {
+  (cores, environment, threads) = each(
+    ("2", `{}`, "2"),
+    ("1", `{}`, "1"),
+    ("2", `{"OMP_NUM_THREADS":"1"}`, "1"),
+    ("2", `{"OMP_NUM_THREADS":""}`, ""),
+    ("null", `{}`, "unset"),
+  )
+  var daemon = new_daemon(each(standard, four_cores))
+  request = asking("cores", cores).replace(`"words"`, "\"environment\":{environment},\"words\"")
+  expect answer(edit daemon, ann, request) == :ok("1\n")
+  order = store.load_order(folders, 1) else panic("it has no order")
+  expect (order.invocation.environment.get("OMP_NUM_THREADS") else "unset") == threads
 }

@@ -4,7 +4,7 @@ import error
 import system
 import unix
 import ./history { ProblemSize }
-import ./jobs { Job, JobId, total_held }
+import ./jobs { Job, JobId, Needs, total_held }
 import ./keeper { Launch, Order }
 import ./launcher { Keepers }
 import ./layout { Layout }
@@ -76,6 +76,7 @@ pub fn Supervisor.submit(
   size: ProblemSize,
   take checkpoint: Text?,
   order: Order,
+  needs: Needs,
 ) -> JobId {
   // The order is saved under the new job's number, and the job belongs to the order's account.
   claim before store.save_order(_, id, saved) {
@@ -88,11 +89,12 @@ pub fn Supervisor.submit(
       and saved.queue.waiting.last() is some(job)
       and job.id == result
       and job.owner == order.account.user
+      and job.needs == needs
   }
 
   owner = Int(order.account.user)
   store.save_order(@folders, @state.queue.next_id, order)
-  id = @state.queue.submit(owner, method, size, checkpoint)
+  id = @state.queue.submit(owner, method, size, checkpoint, needs)
   @save() catch e {
     // Its owner is told that it failed, and will submit it again.
     @state.queue.cancel(id, Caller { user: owner }) catch _ { panic("it was just submitted") }

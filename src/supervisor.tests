@@ -86,12 +86,14 @@ fn finish_commands() {
   }
 }
 
-fn submit_one(edit daemon: Supervisor, take checkpoint: Text? = none) -> JobId {
+fn submit_one(
+  edit daemon: Supervisor,
+  take checkpoint: Text? = none,
+  needs: Needs = Needs {},
+) -> JobId {
   invocation = Invocation { words: ["calc"], folder: "/" }
-  daemon.submit("ccsd", 10, checkpoint, Order {
-    account: Account { user: 1000, group: 100 },
-    invocation,
-  })
+  order = Order { account: Account { user: 1000, group: 100 }, invocation }
+  daemon.submit("ccsd", 10, checkpoint, order, needs)
 }
 
 fn with_two_running() -> Supervisor {
