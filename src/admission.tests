@@ -1,6 +1,6 @@
 import ./jobs { RunState }
 import ./policy { Cores }
-import ./samples { balloon, four_cores, gb, job, run_of, standard, with_cores }
+import ./samples { balloon, declaring, four_cores, gb, job, run_of, standard, with_cores }
 
 fn known_methods() -> History {
   var past = History.new()
@@ -92,4 +92,11 @@ test "a job that needs more cores than there are runs alone" {
   expect review([wide], [], known_methods(), four_cores) == [:ready]
   expect review([wide], [run_of(tiny(2, 1), 1)], known_methods(), four_cores) == [:no_cores]
   expect review([tiny(2, 1)], [run_of(wide, 1)], known_methods(), four_cores) == [:no_cores]
+}
+
+test "a run counts at what it declared, or at what it holds if that's more" {
+  (declared_gb, held_gb, has_room) =
+    each((80, 1, true), (81, 1, false), (5, 80, true), (5, 81, false))
+  run = run_of(declaring(job(1), declared_gb), held_gb)
+  expect (verdicts([declaring(job(2), 5)], [run])[0] is :ready) == has_room
 }

@@ -15,12 +15,14 @@ import ./processes { Pid }
 import ./procfs
 import ./protocol { Method, Reply, Request, Submission }
 import ./ulimits { Bound }
+import ./units { Amount }
 
 pub data Submit {
   method: Method,  // what kind of calculation it is, such as ccsd
   size: ProblemSize,  // how big it is, in any unit that you always use for the method
   checkpoint: FileName?,  // the file that it saves its progress in
   cores: Cores?,  // how many cores to book, if not 1. It's also the default for OMP_NUM_THREADS
+  memory: Amount?,  // the peak that you expect, such as 12G
   words: Words,  // the command, after --
 }
 
@@ -31,6 +33,7 @@ pub Submit is cli.Cli {
   method as "--method NAME",
   checkpoint as "--checkpoint FILE",
   cores as "--cores N",
+  memory as "--memory MEMORY",
   words as "WORD"
 }
 
@@ -51,6 +54,7 @@ pub fn Submit.request(self) -> Request {
       "{folder}/{file}"
     }),
     cores: @cores,
+    memory: @memory?.bytes,
     invocation: Invocation { words: @words, folder, environment },
     open_files: inherited_open_files()
       else fail error.other("can't start a process to find your limit on open files"),

@@ -12,7 +12,7 @@ spec fn most_on_curve(shape: Curve, worked: Duration, period: Int) -> Int {
 
 spec fn peak_of(forecast: Forecast) -> Int {
   match forecast {
-    :unfamiliar(peak) | :extrapolated(peak) | :outgrown(peak) => peak
+    :unfamiliar(peak) | :extrapolated(peak) | :outgrown(peak) | :declared(peak) => peak
     :learned(shape) => shape.peak()
   }
 }

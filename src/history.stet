@@ -19,11 +19,12 @@ pub type Forecast =
   | unfamiliar(Memory)    // The method has never finished here.
   | extrapolated(Memory)  // It has, but only at sizes that are all smaller or all larger.
   | outgrown(Memory)      // This job was evicted, and may need its peak at once when it resumes.
+  | declared(Memory)      // This job's owner said what it needs.
   | learned(Curve)
 
 pub fn Forecast.peak(self) -> Memory {
   match self {
-    :unfamiliar(peak) | :extrapolated(peak) | :outgrown(peak) => peak
+    :unfamiliar(peak) | :extrapolated(peak) | :outgrown(peak) | :declared(peak) => peak
     :learned(shape) => shape.peak()
   }
 }

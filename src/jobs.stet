@@ -21,7 +21,10 @@ pub type JobId = Int
 pub type UserId = Int
 
 // What a job was submitted as needing.
-pub data Needs { cores: Cores = 1 }
+pub data Needs {
+  cores: Cores = 1,
+  memory: Memory? = none,  // the peak that its owner expects, which is no limit
+}
 
 pub data Job {
   id: JobId,
@@ -42,10 +45,26 @@ pub Job is Json
 pub fn Job.is_protected(self) -> Bool { @evictions >= max_evictions }
 
 pub fn Job.forecast(self, past: History, rules: Policy) -> Forecast {
-  usual = past.forecast(@method, @size, rules.guess())
+  // No job is expected to peak below what it declared, or below what an eviction has shown.
+  claim if @needs.memory is some(declared) { result.peak() >= declared }
+  claim if @evictions > 0 { result.peak() >= curve.scale(@peak, 1.25) }
+
+  // Until then, a declared peak gets no margin, and only gives way to a higher one that was
+  // learned.
+  claim if @needs.memory is some(declared) and @evictions == 0 {
+    result == :declared(declared) or (result is :learned(shape) and shape.peak() > declared)
+  }
+
+  var usual = past.forecast(@method, @size, rules.guess())
+  if @needs.memory is some(declared) and not (usual is :learned(_) and usual.peak() > declared) {
+    usual = :declared(declared)
+  }
+
   if @evictions == 0 { return usual }
 
-  :outgrown(max(usual.peak(), curve.scale(@peak, outgrown_margin)))
+  outgrown = curve.scale(@peak, outgrown_margin)
+  if usual is :declared(peak) and peak >= outgrown { return usual }
+  :outgrown(max(usual.peak(), outgrown))
 }
 
 pub type StopReason =

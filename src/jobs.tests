@@ -1,4 +1,4 @@
-import ./samples { gb, job, run_of, standard }
+import ./samples { balloon, declaring, gb, job, run_of, standard }
 
 test "time that's spent paused isn't work" {
   var run = Run { job: job(1) }
@@ -52,4 +52,39 @@ test "time that's spent paused or stopped doesn't count toward a stall" {
 test "an evicted job is expected to need more than it reached" {
   evicted = Job { ..job(1, evictions: 1), peak: 60 * gb }
   expect evicted.forecast(History.new(), standard) == :outgrown(75 * gb)
+}
+
+// At size 10, it's predicted to need 23G.
+fn with_ccsd_known() -> History {
+  var past = History.new()
+  past.learn("ccsd", 10, balloon(2, 20, 1h))
+  past
+}
+
+test "a declared peak replaces a guess, an extrapolation or a prediction that's no higher" {
+  (method, size, declared_gb) = each(
+    ("new", 10, 5),
+    ("new", 10, 50),
+    ("ccsd", 20, 25),
+    ("ccsd", 5, 5),
+    ("ccsd", 10, 23),
+    ("ccsd", 10, 30),
+  )
+  declared = Job { ..declaring(job(1, method), declared_gb), size }
+  expect declared.forecast(with_ccsd_known(), standard) == :declared(declared_gb * gb)
+}
+
+test "a prediction within the known sizes stands if its peak is above the declared one" {
+  expect declaring(job(1, "ccsd"), 5).forecast(with_ccsd_known(), standard)
+    == job(1, "ccsd").forecast(with_ccsd_known(), standard)
+}
+
+test "an evicted job is expected to need what it declared, and a quarter more than it reached" {
+  (method, declared_gb, reached_gb, expected) = each(
+    ("new", 5, 20, Forecast.outgrown(25 * gb)),
+    ("new", 28, 20, Forecast.declared(28 * gb)),
+    ("ccsd", 5, 8, Forecast.outgrown(23 * gb)),
+  )
+  evicted = Job { ..declaring(job(1, method, evictions: 1), declared_gb), peak: reached_gb * gb }
+  expect evicted.forecast(with_ccsd_known(), standard) == expected
 }

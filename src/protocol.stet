@@ -1,5 +1,6 @@
 // A client sends one line of JSON over the socket, and gets one back.
 import json { Json }
+import ./curve { Memory }
 import ./history { ProblemSize }
 import ./jobs { JobId }
 import ./keeper { Invocation }
@@ -21,6 +22,7 @@ pub data Submission {
   size: ProblemSize,
   checkpoint: Text? = none,
   cores: Cores? = none,
+  memory: Memory? = none,
   invocation: Invocation,
   open_files: Bound? = none,  // a soft limit, which only counts if it's below the sender's own
 }

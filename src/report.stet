@@ -190,6 +190,7 @@ fn forecast_text(job: Job, forecast: Forecast) -> Text {
     :unfamiliar(_) => "a cautious guess, as no {job.method} run has been learned from yet"
     :extrapolated(_) => "extrapolated from {job.method} runs of other sizes"
     :outgrown(_) => "allowing for the {memory_text(job.peak)} that it has reached"
+    :declared(_) => "as declared when it was submitted"
     :learned(shape) =>
       "from past {job.method} runs, which suggest {time_text(shape.duration())} of work"
   }

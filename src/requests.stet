@@ -11,6 +11,7 @@ import ./report
 import ./scheduler { Caller, CancelError }
 import ./supervisor { Supervisor }
 import ./ulimits { Limit }
+import ./units { memory_text }
 
 const max_path_bytes = 4095
 const threads_variable = "OMP_NUM_THREADS"
@@ -58,6 +59,10 @@ pub fn answer(edit daemon: Supervisor, peer: Credentials, line: [u8]) -> Reply {
     if jobs.rules.cores is some(cores) { needs.cores <= cores }
   }
 
+  claim before Supervisor.submit(jobs, _, _, _, _, needs) {
+    if needs.memory is some(declared) { declared * 100 <= jobs.rules.budget * 95 }
+  }
+
   // A cancel is made in the caller's name, and only root and the daemon's own user are operators.
   claim before Supervisor.cancel(_, _, caller) {
     caller.user == peer.user
@@ -91,9 +96,16 @@ fn submit(edit daemon: Supervisor, peer: Credentials, submission: Submission) ->
     return :refused("the checkpoint's path is longer than Linux allows")
   }
 
-  needs = Needs { cores: submission.cores else 1 }
+  needs = Needs { cores: submission.cores else 1, memory: submission.memory }
   if daemon.rules.cores is some(cores) and needs.cores > cores {
     return :refused("it asks for {needs.cores} cores, and the daemon has only {cores}")
+  }
+
+  if needs.memory is some(declared) and declared > daemon.rules.evict_line() {
+    budget = memory_text(daemon.rules.budget)
+    return :refused(
+      "it asks for {memory_text(declared)} of memory, which is over 95% of the {budget} budget"
+    )
   }
 
   // These are read first, so that the check on whose process it is covers them too.

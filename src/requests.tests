@@ -129,3 +129,10 @@ test "a job that gives its cores gets as many threads, unless its submitter chos
   order = store.load_order(folders, 1) else panic("it has no order")
   expect (order.invocation.environment.get("OMP_NUM_THREADS") else "unset") == threads
 }
+
+test "a job may declare up to 95% of the budget" {
+  (memory, is_accepted) = each((380 << 20, true), ((380 << 20) + 1, false), (-1, false))
+  var daemon = new_daemon(Policy { budget: 400 << 20 })
+  expect (answer(edit daemon, ann, asking("memory", "{memory}")) is :ok(_)) == is_accepted
+  expect daemon.state.queue.waiting.is_empty() != is_accepted
+}

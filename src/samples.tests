@@ -15,6 +15,10 @@ pub fn job(id: JobId, method: Str = "new", waited: Duration = 0s, evictions: Siz
 
 pub fn with_cores(take plain: Job, cores: Cores) -> Job { Job { ..plain, needs: Needs { cores } } }
 
+pub fn declaring(take plain: Job, memory_gb: Int) -> Job {
+  Job { ..plain, needs: Needs { memory: memory_gb * gb } }
+}
+
 pub fn run_of(
   take started: Job,
   held_gb: Int,

@@ -90,3 +90,12 @@ test "a run that's stopped as stalled isn't requeued and teaches nothing, unless
   expect queue.waiting.map(job => job.id) == [3]
   expect (queue.past.forecast("ccsd", 10, 5) is :learned(_)) == (ending == success)
 }
+
+test "as many jobs of a new method start as their declared peaks allow" {
+  (needs, started) =
+    each((Needs { memory: 30 << 20 }, 10), (Needs { memory: 40 << 20 }, 8), (Needs {}, 2))
+  var queue = Scheduler.new()
+  for _ in 0..10 { _ = queue.submit(ann.user, "new", 10, none, needs) }
+  while queue.start_next(Policy { budget: 400 << 20 }) is not none {}
+  expect queue.runs.size == started
+}

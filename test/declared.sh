@@ -1,0 +1,51 @@
+#!/bin/sh
+# Real jobs are planned by the peaks that they declare, and counted at what they hold.
+set -eu
+. "$(dirname "$0")/needs_helpers.sh"
+
+# together COUNT OPTION...: that many of ten such jobs run at once.
+together() {
+  count=$1
+  shift
+  for _ in $(seq 10); do submit new "$@" -- sh -c 'while sleep 1; do :; done'; done
+  wait_for says "$count" 'is running'
+  sleep 1
+  test "$("$PROGRAM" status | grep -c running)" = "$count"
+}
+
+outgrown() {
+  submit new --memory 50M -- sh -c '"$0" pretend stall --peak 300M --time 200ms & ./after end true; kill $!' "$PROGRAM"
+  wait_for says 1 'holds 3[0-9][0-9]M'
+  submit other --memory 50M -- true
+  sleep 1
+  says 2 "isn't room"
+  touch end
+  wait_for says 2 'ended: done'
+  logged_in_order 'job 1: done' 'job 2: started'
+}
+
+# expects SIZE MEMORY PATTERN
+expects() {
+  says "$("$PROGRAM" submit --method known --size "$1" --memory "$2" -- ./after end true)" "expected peak is $3"
+}
+
+learned() {
+  wait_for says "$(submit known -- "$PROGRAM" pretend steady --peak 200M --time 1s)" 'ended: done'
+  expects 10 50M '23[0-9]M: from past'
+  expects 10 300M '300M: as declared'
+  expects 20 250M '250M: as declared'
+}
+
+largest() {
+  is_refused 'over 95% of the 400M budget' --memory 381M
+  wait_for says "$(submit new --cores 4 --memory 380M -- true)" 'ended: done'
+}
+
+run_fresh_case learned
+run_fresh_case largest
+options=
+run_fresh_case together 10 --memory 30M
+run_fresh_case together 8 --memory 40M
+run_fresh_case together 2
+run_fresh_case outgrown
+wait_for_cases
