@@ -4,7 +4,7 @@ import json { Json }
 import time { Milliseconds }
 import ./curve { Curve, Memory }
 import ./history { Forecast, History, ProblemSize }
-import ./policy { Cores, Policy }
+import ./policy { Cores, Policy, TimeLimit }
 
 pub const max_evictions = 2
 
@@ -23,7 +23,8 @@ pub type UserId = Int
 // What a job was submitted as needing.
 pub data Needs {
   cores: Cores = 1,
-  memory: Memory? = none,  // the peak that its owner expects, which is no limit
+  memory: Memory? = none,         // the peak that its owner expects, which is no limit
+  time_limit: TimeLimit? = none,  // on the working time of each run
 }
 
 pub data Job {
@@ -71,6 +72,7 @@ pub type StopReason =
   | evicted
   | canceled
   | too_large
+  | out_of_time
   | stalled(JobId)  // It's making way for that job.
 
 pub type RunState = running | paused | stopping(StopReason)
@@ -174,6 +176,12 @@ pub fn Run.is_stalled(self, rules: Policy) -> Bool {
 // Whether it's stalled, or is being stopped for that.
 pub fn Run.has_stalled(self, rules: Policy) -> Bool {
   @is_stalled(rules) or @state is :stopping(:stalled(_))
+}
+
+// Returns none if it has no time limit.
+pub fn Run.time_left(self) -> Duration? {
+  limit = try @job.needs.time_limit
+  max(limit - @worked, 0s)
 }
 
 pub fn Run.is_stopping(self) -> Bool { @state is :stopping(_) }

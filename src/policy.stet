@@ -1,7 +1,9 @@
 // The operator's settings, and the lines that they draw across the budget.
+import time { Milliseconds }
 import ./curve { Memory }
 
 pub type Cores = Int where it >= 1, "has to be above zero"
+pub type TimeLimit = Milliseconds where it > 0s, "has to be above zero"
 
 pub data Policy {
   budget: Memory,
@@ -10,6 +12,7 @@ pub data Policy {
   interval: Duration = 1s,  // between samples
   stall_after: Duration = 1h,  // how long a run may be idle before it counts as stalled
   cores: Cores? = none,  // how many there are to share, if they limit what starts
+  time_limit: TimeLimit? = none,  // for a job that's submitted without one
 }
 
 // Jobs start only if they're predicted to stay under this together, and resume only under it.

@@ -5,7 +5,7 @@ import ./history { Forecast }
 import ./jobs { Job, JobId, Run, RunState, booked_cores, total_held }
 import ./policy { Policy }
 import ./scheduler { Exit, Outcome, Scheduler }
-import ./units { memory_text, time_text }
+import ./units { exact_time_text, memory_text, time_text }
 
 const ended_jobs_listed = 10
 
@@ -65,6 +65,7 @@ pub fn state_text(state: RunState) -> Text {
     :stopping(:evicted) => "being evicted"
     :stopping(:canceled) => "being canceled"
     :stopping(:too_large) => "being stopped, as it's too large for the budget"
+    :stopping(:out_of_time) => "out of time, and being stopped"
     :stopping(:stalled(for_job)) => "stalled, and being stopped to make way for job {for_job}"
   }
 }
@@ -77,6 +78,7 @@ pub fn outcome_text(outcome: Outcome) -> Text {
     :finished(:cannot_start(cause)) => "couldn't start: {cause}"
     :canceled => "canceled"
     :too_large => "too large for the budget, even alone"
+    :out_of_time => "out of time"
     :stalled(_) => "stalled"
     :lost => "lost: nobody saw how it ended, so it wasn't run again"
   }
@@ -103,6 +105,8 @@ pub fn why(queue: Scheduler, id: JobId, rules: Policy) -> Text? {
   ended = try queue.ended.first_where(each => each.job.id == id)
   cause = if ended.outcome is :stalled(for_job) {
     "It was stopped to make way for job {for_job}.\n"
+  } else if ended.outcome is :out_of_time and ended.job.needs.time_limit is some(limit) {
+    "It reached its time limit of {exact_time_text(limit)}.\n"
   } else {
     ""
   }
@@ -173,6 +177,10 @@ fn shortage_text(shortage: Shortage, runs: [Run], rules: Policy) -> Text {
 fn run_text(run: Run, held_by_all: Int, rules: Policy) -> Text {
   var text = "Job {run.job.id} is {run_state_text(run, rules)}, and holds {memory_text(run.held)}. "
     + "It has worked for {time_text(run.worked)}, of which {time_text(run.unsaved_work())} isn't in a checkpoint.\n"
+  if run.job.needs.time_limit is some(limit) and run.time_left() is some(left) {
+    text += "It has {time_text(left)} left of its time limit of {exact_time_text(limit)}.\n"
+  }
+
   if run.state is :paused {
     text += "It was growing when memory got tight. Jobs hold {memory_text(held_by_all)}, and it resumes "
       + "at {memory_text(rules.start_line())}, when nothing else is running, or in {time_text(rules.patience - run.paused_for)}.\n"

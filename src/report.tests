@@ -140,3 +140,24 @@ test "a job that needs more cores than a restart has left is told that it will r
       is some(text)
     and text.contains("and 0 are free. The daemon has only 2, so it will run alone.")
 }
+
+test "a run is told how much of its time limit is left, and then that it has reached it" {
+  var queue = Scheduler.new()
+  _ = queue.submit(1000, "hf", 10, none, Needs { time_limit: 48h })
+  _ = queue.start_next(standard)
+  queue.observe(90m, [Sample { held: gb }])
+  expect says(queue, 1, "It has 46h30m left of its time limit of 48h00m.")
+
+  queue.observe(47h, [Sample { held: gb }])
+  _ = queue.stop_out_of_time()
+  expect says(queue, 1, "is out of time, and being stopped") and says(queue, 1, "It has 0s left")
+
+  _ = queue.finish(0, :leftovers_stopped(:exited(7)))
+  expect why(queue, 1, standard) == """
+    Job 1 has ended: out of time.
+    It reached its time limit of 48h00m.
+    Its command had already exited with code 7.
+    It held at most 1.0G.
+
+    """
+}

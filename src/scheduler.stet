@@ -26,6 +26,7 @@ pub type Outcome =
   | finished(Exit)
   | canceled
   | too_large
+  | out_of_time
   | lost
   | stalled(JobId)  // It made way for that job.
 
@@ -264,6 +265,35 @@ spec fn changes_only(before: Scheduler, after: Scheduler, at: Size, state: RunSt
     and identical(after.past, before.past)
 }
 
+spec fn has_reached_its_limit(run: Run) -> Bool {
+  run.job.needs.time_limit is some(limit) and run.worked >= limit
+}
+
+// Stops one run that has reached its time limit, and returns the change. Call it until there's
+// none.
+pub fn Scheduler.stop_out_of_time(edit self) -> (JobId, RunState)? {
+  // No run is stopped before its limit, and one that's already being stopped keeps its reason.
+  claim if result is some((id, state)) {
+    state is :stopping(:out_of_time) and any at, run in old @runs {
+      run.job.id == id
+        and has_reached_its_limit(run)
+        and run.state is :running | :paused
+        and changes_only(old self, self, at, state)
+    }
+  } else {
+    identical(self, old self)
+  }
+
+  // When it's through, no run goes on past its limit, protected or not.
+  claim if result is none {
+    every run in @runs { run.state is :stopping(_) or not has_reached_its_limit(run) }
+  }
+
+  at = try @runs.find_where(run => not run.is_stopping() and run.time_left() == 0s)
+  @runs[at].state = :stopping(:out_of_time)
+  (@runs[at].job.id, @runs[at].state)
+}
+
 // Makes one change that the runs' memory calls for, and returns it. Call it until there's none.
 pub fn Scheduler.relieve(edit self, rules: Policy) -> (JobId, RunState)? {
   // It makes the change that was chosen, and no other.
@@ -335,8 +365,8 @@ pub fn Scheduler.finish(edit self, at: Size, ending: Ending) -> Outcome? {
     result == :stalled(for_job) and identical(@past, old @past)
   }
 
-  // Nor does one that failed, was canceled, was evicted or was lost. Only a command that exited
-  // with 0 by itself teaches, and only if the daemon watched nearly all of it.
+  // Nor does one that failed, ran out of time, was canceled, was evicted or was lost. Only a
+  // command that exited with 0 by itself teaches, and only if the daemon watched nearly all of it.
   claim identical(@past, old @past)
     or (ending is :by_itself(:exited(0))
       and (old @runs)[at].unwatched <= (old @runs)[at].worked / 20)
@@ -353,6 +383,7 @@ pub fn Scheduler.finish(edit self, at: Size, ending: Ending) -> Outcome? {
     (:by_itself(exit), _) => result == :finished(exit)
     (_, :stopping(:canceled)) => result == :canceled
     (_, :stopping(:too_large)) => result == :too_large
+    (_, :stopping(:out_of_time)) => result == :out_of_time
     (_, :stopping(:stalled(for_job))) => result == :stalled(for_job)
     (_, :stopping(:evicted)) | (:never_started, _) => result is none
     else => result == :lost
@@ -409,6 +440,7 @@ fn outcome_of(state: RunState, ending: Ending) -> Outcome? {
   match state {
     :stopping(:canceled) => :canceled
     :stopping(:too_large) => :too_large
+    :stopping(:out_of_time) => :out_of_time
     :stopping(:stalled(for_job)) => :stalled(for_job)
     :stopping(:evicted) => none
     // A job that may have run to its end mustn't be started again.

@@ -99,3 +99,60 @@ test "as many jobs of a new method start as their declared peaks allow" {
   while queue.start_next(Policy { budget: 400 << 20 }) is not none {}
   expect queue.runs.size == started
 }
+
+const out_of_time = RunState.stopping(:out_of_time)
+const limited = Needs { cores: 3, memory: 5 * gb, time_limit: 6h }
+
+fn with_limited_run() -> Scheduler {
+  var queue = Scheduler.new()
+  _ = queue.submit(ann.user, "ccsd", 10, none, limited)
+  queue.observe(9h, [])
+  _ = queue.start_next(standard)
+  queue
+}
+
+fn expect_stop_after(edit queue: Scheduler, left: Duration) {
+  sample = Sample { held: gb, activity: each(Activity.working, :idle) }
+  queue.observe(left - 1ms, [sample])
+  expect queue.stop_out_of_time() is none
+  queue.observe(1ms, [sample])
+  expect queue.stop_out_of_time() == (1, out_of_time)
+}
+
+test "idle time counts toward a time limit, and waiting and pauses don't" {
+  var queue = with_limited_run()
+  queue.observe(2h, [Sample { held: gb }])
+  queue.runs[0].state = :paused
+  queue.observe(5h, [Sample { held: gb }])
+  queue.runs[0].state = :running
+  expect_stop_after(edit queue, 4h)
+}
+
+test "each run has the whole time limit, and protection doesn't extend it" {
+  var queue = with_limited_run()
+  for _ in 0..each(1, 2) {
+    queue.observe(5h, [Sample { held: gb }])
+    queue.runs[0].state = :stopping(:evicted)
+    _ = queue.finish(0, :interrupted)
+    expect queue.start_next(standard)?.needs == limited
+  }
+
+  expect_stop_after(edit queue, 6h)
+}
+
+test "a run that's already being stopped keeps that reason past its time limit" {
+  var queue = with_limited_run()
+  queue.observe(7h, [Sample { held: gb }])
+  queue.runs[0].state = :stopping(each(:evicted, :canceled, :too_large, :stalled(2)))
+  expect queue.stop_out_of_time() is none
+}
+
+test "a run that's out of time isn't requeued and teaches nothing, unless it had finished" {
+  ending = each(Ending.interrupted, :unknown, :leftovers_stopped(:exited(0)), success)
+  var queue = with_limited_run()
+  expect_stop_after(edit queue, 6h)
+  expect queue.finish(0, ending)
+    == if ending == success { Outcome.finished(:exited(0)) } else { :out_of_time }
+  expect queue.waiting.is_empty()
+  expect (queue.past.forecast("ccsd", 10, 5) is :learned(_)) == (ending == success)
+}

@@ -113,8 +113,8 @@ pub fn Supervisor.cancel(edit self, id: JobId, caller: Caller) {
   @enforce()  // Its grace doesn't begin until it hears.
 }
 
-// Samples every run, relieves any pressure, starts what fits, and has stalled runs make way.
-// Whatever fails is tried again in the next round.
+// Samples every run, stops those that are out of time, relieves any pressure, starts what fits, and
+// has stalled runs make way. Whatever fails is tried again in the next round.
 pub fn Supervisor.round(edit self) {
   claim never uses Keepers.release except [Supervisor.launch]
 
@@ -131,6 +131,10 @@ pub fn Supervisor.round(edit self) {
   claim if @trouble is none { Supervisor.sample returned _ }
   claim after Supervisor.sample(_) returned _ { last Scheduler.relieve(_, _) returned none }
   claim after Scheduler.relieve(_, _) returned _ { Supervisor.enforce called }
+
+  // So are the time limits. They come first, or an eviction could give a run its whole limit again.
+  claim after Supervisor.sample(_) returned _ { last Scheduler.stop_out_of_time(_) returned none }
+  claim before Scheduler.relieve(_, _) { last Scheduler.stop_out_of_time(_) returned none }
 
   // Stalled runs make way until none has to. A stop is only taken back if it couldn't be saved.
   claim if @trouble is none { last Scheduler.make_way(_, _) returned none }
@@ -159,7 +163,7 @@ fn Supervisor.try_round(edit self) {
   @follow(alive)
   @sample()
   @accounted_until = scanned_at
-  while @state.queue.relieve(@rules) is some((id, state)) {
+  while (@state.queue.stop_out_of_time() else @state.queue.relieve(@rules)) is some((id, state)) {
     @has_unsaved_change = true
     log(id, report.state_text(state))
   }

@@ -504,6 +504,60 @@ test "whatever fails, one stalled run makes way, and isn't run again" {
   expect [1, 2, 3].all(id => starts_of(id) == 1)
 }
 
+// Job 1 has worked for a second of its minute.
+fn with_limited_run() -> Supervisor {
+  var daemon = Supervisor.open(folders, standard)
+  _ = submit_one(edit daemon, needs: Needs { time_limit: 1m })
+  work_for(edit daemon, 2)
+  daemon
+}
+
+test "a run is asked to stop at its time limit, through a restart or on a full disk" {
+  sim.set_max_delay(0ms)
+  var daemon = with_limited_run()
+  _ = tasks.sleep(57s)
+  if each(false, true) { daemon = Supervisor.open(folders, standard) }
+  if each(false, true) { Fs.free_bytes = 0 }
+  next_round(edit daemon)
+  expect signals_to_first().is_empty()
+  next_round(edit daemon)
+  expect_kill_after_full_grace(edit daemon)
+}
+
+test "a run that ended by itself keeps its outcome, however far past its time limit" {
+  _ = with_limited_run()
+  _ = tasks.sleep(1h)
+  finish_commands()
+  var daemon = Supervisor.open(folders, standard)
+  next_round(edit daemon)
+  expect outcomes(daemon) == [:finished(:exited(0))]
+}
+
+test "nobody is evicted for the memory of a run that has just reached its time limit" {
+  var daemon = with_limited_run()
+  _ = submit_one(edit daemon)
+  next_round(edit daemon)
+  _ = tasks.sleep(1m)
+  next_round(edit daemon, held_gb: 48)
+
+  // That memory is still held, so the other run, which has grown, has to wait for it.
+  expect daemon.state.queue.runs.map(run => run.state) == [:stopping(:out_of_time), :paused]
+}
+
+test "whatever fails, a run that's past its time limit is stopped, and isn't run again" {
+  _ = with_limited_run()
+  _ = tasks.sleep(1m)
+  simulate(() => sim.with_crashes(() => {
+    obey_signals() catch _ {}
+  }))
+
+  obey_signals()
+  [outcome] = outcomes(Supervisor.open(folders, standard)) else panic("it hasn't ended")
+  had_trouble = Log.lines.any(line => line.starts_with("can't start jobs"))
+  expect outcome is :out_of_time or (outcome is :lost and had_trouble)
+  expect starts_of(1) == 1
+}
+
 fn work_through(submissions: Int) {
   var daemon = Supervisor.open(folders, standard)
   for _ in 0..submissions { Log.line("accepted {submit_one(edit daemon)}") }

@@ -1,5 +1,6 @@
 // Amounts of memory and time, as people write them.
 import settings
+import time { format_duration }
 import ./curve { Memory }
 
 // An amount of memory on the command line, such as 64G.
@@ -30,6 +31,12 @@ pub fn time_text(time: Duration) -> Text {
   "{seconds / 3600}h{(seconds / 60 % 60).zero_pad(2)}m"
 }
 
+// For a time that someone chose, which mustn't be rounded.
+pub fn exact_time_text(length: Duration) -> Text {
+  shown_to = if length < 1h { 1s } else { 1m }
+  if length.round_down(shown_to) == length { time_text(length) } else { format_duration(length) }
+}
+
 expect Amount.read("64G") == Amount { bytes: 64 << 30 }
 expect Amount.read("64") is none
 
@@ -43,4 +50,11 @@ test time_text {
   59s       => "59s"
   61s       => "1m01s"
   50h + 30m => "50h30m"
+}
+
+test exact_time_text {
+  2s       => "2s"
+  1.5s     => "1.5s"
+  48h      => "48h00m"
+  1h + 30s => "1h0m30s"
 }
