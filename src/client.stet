@@ -15,25 +15,26 @@ import ./processes { Pid }
 import ./procfs
 import ./protocol { Method, Reply, Request, Submission }
 import ./ulimits { Bound }
-import ./units { Amount }
+import ./units { Amount, Span }
 
 pub data Submit {
-  method: Method,  // what kind of calculation it is, such as ccsd
-  size: ProblemSize,  // how big it is, in any unit that you always use for the method
+  method: Method,         // what kind of calculation it is, such as ccsd
+  size: ProblemSize,      // how big it is, in any unit that you always use for the method
   checkpoint: FileName?,  // the file that it saves its progress in
-  cores: Cores?,  // how many cores to book, if not 1. It's also the default for OMP_NUM_THREADS
-  memory: Amount?,  // the peak that you expect, such as 12G
-  words: Words,  // the command, after --
+  cores: Cores?,          // the cores to book, if not 1, and the default for OMP_NUM_THREADS
+  memory: Amount?,        // the peak that you expect, such as 12G
+  time_limit: Span?,      // how long each run may work, such as 48h, in place of the daemon's limit
+  words: Words,           // the command, after --
 }
 
 // An empty one would name the whole folder.
 pub type FileName = Text where not it.is_empty(), "can't be empty"
 
 pub Submit is cli.Cli {
-  method as "--method NAME",
-  checkpoint as "--checkpoint FILE",
-  cores as "--cores N",
-  memory as "--memory MEMORY",
+  method as "--method NAME"
+  checkpoint as "--checkpoint FILE"
+  cores as "--cores N"
+  memory as "--memory MEMORY"
   words as "WORD"
 }
 
@@ -55,6 +56,7 @@ pub fn Submit.request(self) -> Request {
     }),
     cores: @cores,
     memory: @memory?.bytes,
+    time_limit: @time_limit,
     invocation: Invocation { words: @words, folder, environment },
     open_files: inherited_open_files()
       else fail error.other("can't start a process to find your limit on open files"),

@@ -12,7 +12,7 @@ import ./requests
 import ./store
 import ./supervisor
 import ./tracking
-import ./units { Amount }
+import ./units { Amount, Span }
 
 // There's no other way to signal a process by its number.
 claim never uses ProcessControl.signal except [tracking.Tracker.enforce]
@@ -39,17 +39,17 @@ type Action =
   | keep                // watch over one run (only for the daemon to use)
 
 data Serve {
-  budget: Amount,              // the memory that all jobs together may use, such as 120G
-  cores: Cores?,               // the cores that all jobs together may book, if there's a limit
-  patience: Wait = 1h,         // how long a job may be overtaken, and how long a run may be paused
-  grace: Wait = 30s,           // how long a job gets between SIGTERM and SIGKILL
-  interval: Interval = 1s,     // the time between samples
-  stall_after: IdleTime = 1h,  // how long a run may use no processor time before it's stalled
+  budget: Amount,           // the memory that all jobs together may use, such as 120G
+  cores: Cores?,            // the cores that all jobs together may book, if there's a limit
+  patience: Wait = 1h,      // how long a job may be overtaken, and how long a run may be paused
+  grace: Wait = 30s,        // how long a job gets between SIGTERM and SIGKILL
+  interval: Interval = 1s,  // the time between samples
+  stall_after: Span = 1h,   // how long a run may use no processor time before it's stalled
+  time_limit: Span?,        // the time limit of a job that's submitted without one
 }
 
 type Wait = Duration where it >= 0s, "can't be negative"
 type Interval = Duration where it >= 10ms, "has to be at least 10ms"
-type IdleTime = Duration where it > 0s, "has to be above zero"
 
 Memsched is cli.Cli { dir as "--dir FOLDER", command as "COMMAND" }
 Serve is cli.Cli { budget as "--budget MEMORY", cores as "--cores N" }
@@ -62,6 +62,7 @@ fn Serve.policy(self) -> Policy {
     interval: @interval,
     stall_after: @stall_after,
     cores: @cores,
+    time_limit: @time_limit,
   }
 }
 

@@ -4,7 +4,7 @@ import ./curve { Memory }
 import ./history { ProblemSize }
 import ./jobs { JobId }
 import ./keeper { Invocation }
-import ./policy { Cores }
+import ./policy { Cores, TimeLimit }
 import ./ulimits { Bound }
 
 // Twice what Linux usually allows for a command's arguments and environment together.
@@ -23,6 +23,7 @@ pub data Submission {
   checkpoint: Text? = none,
   cores: Cores? = none,
   memory: Memory? = none,
+  time_limit: TimeLimit? = none,
   invocation: Invocation,
   open_files: Bound? = none,  // a soft limit, which only counts if it's below the sender's own
 }

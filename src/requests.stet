@@ -96,7 +96,12 @@ fn submit(edit daemon: Supervisor, peer: Credentials, submission: Submission) ->
     return :refused("the checkpoint's path is longer than Linux allows")
   }
 
-  needs = Needs { cores: submission.cores else 1, memory: submission.memory }
+  needs = Needs {
+    cores: submission.cores else 1,
+    memory: submission.memory,
+    time_limit: submission.time_limit else daemon.rules.time_limit,
+  }
+
   if daemon.rules.cores is some(cores) and needs.cores > cores {
     return :refused("it asks for {needs.cores} cores, and the daemon has only {cores}")
   }

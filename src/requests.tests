@@ -1,3 +1,4 @@
+import io
 import system { FakeDisk }
 import unix { FakeProcess }
 import ./layout { Layout }
@@ -88,6 +89,8 @@ test "a bad submission is refused" {
     (`"/"`, `"."`),
     ("}}}", ""),
     (`"size"`, `"open_files":-1,"size"`),
+    (`"size"`, `"time_limit":0,"size"`),
+    (`"size"`, `"time_limit":-1,"size"`),
   )
   var daemon = new_daemon()
   expect answer(edit daemon, ann, submission.replace(good, bad)) is :refused(_)
@@ -135,4 +138,49 @@ test "a job may declare up to 95% of the budget" {
   var daemon = new_daemon(Policy { budget: 400 << 20 })
   expect (answer(edit daemon, ann, asking("memory", "{memory}")) is :ok(_)) == is_accepted
   expect daemon.state.queue.waiting.is_empty() != is_accepted
+}
+
+fn needs_after_restart() -> Needs {
+  new_daemon(Policy { ..standard, cores: 1, time_limit: 1s }).state.queue.waiting[0].needs
+}
+
+test "a job keeps its own time limit, or else the one in force when it was submitted" {
+  cases: List<(Text, Policy, Duration?)> = [
+    ("null", standard, none),
+    ("null", Policy { ..standard, time_limit: 2s }, 2s),
+    ("10000", Policy { ..standard, time_limit: 2s }, 10s),
+  ]
+  (asked, rules, limit) = cases[each(0..cases.size)]
+  var daemon = new_daemon(rules)
+  expect answer(edit daemon, ann, asking("time_limit", asked)) == :ok("1\n")
+  expect needs_after_restart().time_limit == limit
+}
+
+test "whatever a job asks for comes back exactly after a restart" {
+  needs = each(
+    Needs { cores: 1, memory: 0, time_limit: 1us },
+    Needs { cores: 3, memory: 12 << 30, time_limit: 48h + 1500us },
+    Needs { cores: Int.max_value(), memory: 95 << 30, time_limit: forever },
+  )
+  request = Request.submit(Submission {
+    method: "hf",
+    size: 5,
+    cores: needs.cores,
+    memory: needs.memory,
+    time_limit: needs.time_limit,
+    invocation: Invocation { words: ["calc"], folder: "/" },
+  })
+
+  var daemon = new_daemon()
+  expect answer(edit daemon, ann, json.encode(request)) == :ok("1\n")
+  expect needs_after_restart() == needs
+}
+
+test "a job from an earlier release has one core, no declared memory and no time limit" {
+  folders.prepare(0)
+  io.save(
+    folders.state(),
+    `{"boot":"first","uptime":0,"queue":{"next_id":2,"waiting":[{"id":1,"owner":0,"method":"hf","size":5}]}}`,
+  )
+  expect needs_after_restart() == Needs { cores: 1, memory: none, time_limit: none }
 }

@@ -19,6 +19,9 @@ pub Amount is Shown {
   fn text(self) -> Text { "{@bytes}" }
 }
 
+// A length of time on the command line, such as 48h.
+pub type Span = Duration where it > 0s, "has to be above zero"
+
 pub fn memory_text(bytes: Int) -> Text {
   if bytes < 1 << 30 { return "{bytes.ceil_div(1 << 20)}M" }
   "{(F64(bytes) / F64(1 << 30)).to_fixed(1)}G"
