@@ -50,6 +50,9 @@ None.
 - Time limits are checked at each sample, and before memory is. So a run can go over by one
   `--interval`, and one that's due for both ends as out of time and isn't evicted. If it's canceled
   while it's being stopped, it ends as canceled, as a stalled one does.
+- Where the daemon can't know whether a run was working, its time limit errs in its favor. One that a
+  new daemon finds stopped is charged nothing since the last save, and nor is one that's on record as
+  paused and went on anyway.
 - `OMP_NUM_THREADS` counts as set by the submitter even if it's empty. A job that gives `--cores` gets
   it whether or not the daemon has `--cores`.
 - `why` tells a waiting job that it's short of cores even if something else holds it back too.

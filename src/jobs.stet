@@ -98,6 +98,8 @@ pub data Run {
   held: Memory = 0,
   shape: Curve = Curve.new(),
   worked: Milliseconds = 0s,
+  // the part of `worked` in which it had yet to be started or resumed
+  held_back: Milliseconds = 0s,
   paused_for: Milliseconds = 0s,
   stopping_for: Milliseconds = 0s,  // since its processes were first asked to stop
   unwatched: Milliseconds = 0s,     // while the daemon was down or held up
@@ -181,7 +183,7 @@ pub fn Run.has_stalled(self, rules: Policy) -> Bool {
 // Returns none if it has no time limit.
 pub fn Run.time_left(self) -> Duration? {
   limit = try @job.needs.time_limit
-  max(limit - @worked, 0s)
+  max(limit - (@worked - @held_back), 0s)
 }
 
 pub fn Run.is_stopping(self) -> Bool { @state is :stopping(_) }

@@ -171,6 +171,8 @@ pub data Sample {
   checkpoint: CheckpointNews = :no_news,
   activity: Activity = :working,
   since_asked: Duration = 0s,
+  // for how long after the last sample it had yet to be started or resumed
+  held_back: Duration = 0s,
 }
 
 // Moves time on by `elapsed`, with a sample for each run, in order.
@@ -207,6 +209,12 @@ pub fn Scheduler.observe(edit self, elapsed: Duration, samples: [Sample]) {
     if run.state is :running and samples[at].activity is :idle {
       @runs[at].idle_for == run.idle_for + elapsed
     }
+  }
+
+  // All of its work counts toward its time limit, unless the sample says that it was held back.
+  claim every at, run in old @runs {
+    @runs[at].held_back
+      == if run.state is :running { run.held_back + samples[at].held_back } else { run.held_back }
   }
 
   // Its grace has run for as long as the sample says.
@@ -247,6 +255,7 @@ pub fn Scheduler.observe(edit self, elapsed: Duration, samples: [Sample]) {
     @runs[at].observe(elapsed, sample.held)
     @runs[at].note_activity(sample.activity, elapsed)
     @runs[at].stopping_for = sample.since_asked
+    if @runs[at].state is :running { @runs[at].held_back += sample.held_back }
     @runs[at].note_checkpoint(sample.checkpoint, elapsed)
   }
 }
@@ -266,7 +275,7 @@ spec fn changes_only(before: Scheduler, after: Scheduler, at: Size, state: RunSt
 }
 
 spec fn has_reached_its_limit(run: Run) -> Bool {
-  run.job.needs.time_limit is some(limit) and run.worked >= limit
+  run.job.needs.time_limit is some(limit) and run.worked - run.held_back >= limit
 }
 
 // Stops one run that has reached its time limit, and returns the change. Call it until there's

@@ -32,6 +32,7 @@ pub type Supervisor {
   pub readonly state: State,
   pub readonly trouble: Text? = none,  // why the last round failed
   has_unsaved_change: Bool = true,
+  has_sampled: Bool = false,
   saved_at: Duration = 0s,
   accounted_until: Duration = 0s,  // the uptime until which the runs count as watched or unwatched
 }
@@ -250,10 +251,18 @@ fn Supervisor.sample(edit self) {
   var samples = List<Sample>()
   for at in 0..@state.queue.runs.size {
     tracker = @tracker(@state.queue.runs[at].job.id)
+
+    // The last daemon may have died before it could resume this run, or save that it had paused it.
+    was_left_stopped = not @has_sampled and tracker.is_stopped()
     samples.push(Sample {
       held: tracker.memory(),
       activity: tracker.activity(),
       since_asked: tracker.since_asked(now),
+      held_back: if was_left_stopped {
+        now - @state.uptime
+      } else {
+        tracker.held_back_after(@state.uptime)
+      },
     })
   }
 
@@ -269,6 +278,7 @@ fn Supervisor.sample(edit self) {
 
   @state.queue.observe(now - @state.uptime, samples)
   @state.uptime = now
+  @has_sampled = true
   for _, edit tracker in @state.trackers { tracker.forget_activity() }
 }
 
@@ -305,6 +315,7 @@ fn Supervisor.enforce(edit self) {
     edit tracker = @state.trackers.get(run.job.id) else panic("every run has a tracker")
     had_asked = tracker.asked_at is not none
     tracker.enforce(run.state, pressure.must_kill(run, held, @rules), uptime())
+    if run.state is :running and tracker.is_stopped() { tracker.note_release(uptime()) }
 
     // Otherwise the next daemon would ask again, and give it a second grace.
     if not had_asked and tracker.asked_at is not none { @has_unsaved_change = true }
@@ -337,6 +348,10 @@ fn Supervisor.launch(edit self, job: Job) {
     prepared else return @finish(at, :by_itself(:cannot_start("its saved command is damaged")))
   _ = Keepers.release(@tracker(job.id).token, Launch { id: job.id, order })
   log(job.id, "started")
+
+  // Its time limit runs from now, and the next daemon has to know that too.
+  @tracker(job.id).note_release(uptime())
+  if job.needs.time_limit is not none { @has_unsaved_change = true }
 }
 
 // Gets a keeper ready for the job and saves who it is. Returns none if the job's order is lost.

@@ -524,6 +524,50 @@ test "a run is asked to stop at its time limit, through a restart or on a full d
   expect_kill_after_full_grace(edit daemon)
 }
 
+fn time_left(daemon: Supervisor) -> Duration? { daemon.state.queue.runs[0].time_left() }
+
+test "a slow start uses none of a run's time limit" {
+  sim.set_max_delay(0ms)
+  var daemon = Supervisor.open(folders, standard)
+  _ = submit_one(edit daemon, needs: Needs { time_limit: 1m })
+  job = daemon.state.queue.start_next(standard) else panic("the machine is empty")
+  _ = tasks.sleep(20s)  // The round is waiting for the disk.
+  daemon.launch(job)
+  next_round(edit daemon)
+  if each(false, true) { daemon = Supervisor.open(folders, standard) }
+  next_round(edit daemon)
+  expect time_left(daemon) == 58s
+}
+
+test "a pause that a slow disk or a crash draws out uses none of a run's time limit" {
+  sim.set_max_delay(0ms)
+  var daemon = with_limited_run()
+  put_process(101, 100, 1, "T")
+  daemon.follow(procfs.scan())
+  daemon.save()  // It counts as running again, and hasn't been sent SIGCONT.
+  _ = tasks.sleep(1h)
+  if each(false, true) {
+    daemon = Supervisor.open(folders, standard)
+    daemon.round()
+  } else {
+    daemon.enforce()
+  }
+
+  next_round(edit daemon)
+  expect signals_to_first() == ["cont"] and time_left(daemon) == 58s
+}
+
+test "a run that keeps stopping itself still reaches its time limit" {
+  var daemon = with_limited_run()
+  put_process(101, 100, 1, "T")
+  for _ in 0..2 {
+    _ = tasks.sleep(30s)
+    daemon.round()
+  }
+
+  expect signals_to_first().has("term")
+}
+
 test "a run that ended by itself keeps its outcome, however far past its time limit" {
   _ = with_limited_run()
   _ = tasks.sleep(1h)

@@ -23,6 +23,7 @@ pub type Tracker {
   pub readonly members: List<Seen> = [],  // as of the last scan, without the keeper
   asked_to_stop: List<ProcessId> = [],
   pub readonly asked_at: Milliseconds? = none,  // the uptime when the first of those was asked
+  released_at: Milliseconds = 0s,  // the uptime when its command was started, or last resumed
   leftover_date: FileTime? = none,  // of the checkpoint that was there when the run started
   checkpoint_date: FileTime? = none,  // of the one that last counted
   sampled_date: FileTime? = none,  // of the one that the last sample found, unless it was left over
@@ -91,6 +92,17 @@ pub fn Tracker.activity(self) -> Activity {
 pub fn Tracker.forget_activity(edit self) {
   @has_worked = false
   @was_held_up = false
+}
+
+pub fn Tracker.is_stopped(self) -> Bool {
+  not @members.is_empty() and @members.all(member => member.is_stopped)
+}
+
+pub fn Tracker.note_release(edit self, now: Duration) { @released_at = now }
+
+// A slow disk can put a start or a resumption long after the sample that it was decided on.
+pub fn Tracker.held_back_after(self, sampled_at: Duration) -> Duration {
+  max(@released_at - sampled_at, 0s)
 }
 
 // Without a keeper, orphans go to init, and only their environment shows whose they are.
