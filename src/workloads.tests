@@ -1,12 +1,21 @@
 // Runs generated mixes of calculations through the scheduler, a minute at a time, and looks for the
 // harm that its users would notice. The calculations are plain arithmetic.
-import ./jobs { JobId, total_held }
+import ./jobs { JobId, Needs, total_held }
 import ./policy { Policy }
 import ./pressure
 import ./samples { gb }
 import ./scheduler { Sample, Scheduler }
 
-const rules = Policy { budget: 100 * gb, patience: 20m, grace: 3m, interval: 1m, stall_after: 10m }
+// There's a core for each job of the largest workload, so only those that ask for more can be
+// short.
+const rules = Policy {
+  budget: 100 * gb,
+  patience: 20m,
+  grace: 3m,
+  interval: 1m,
+  stall_after: 10m,
+  cores: 12,
+}
 
 type Method = ccsd | mp2
 type Shape = steady | balloon | spike
@@ -40,6 +49,7 @@ data Progress {
   saved: Int = 0,
   starts: Int = 0,
   minutes_paused: Int = 0,
+  minutes_run: Int = 0,  // since its last start
 }
 
 fn Progress.is_hung(self) -> Bool { @plan.hangs and @minute >= @plan.minutes }
@@ -50,8 +60,8 @@ type Workstation {
   evictions: Int = 0,
 }
 
-fn Workstation.submit(edit self, plan: Calculation) -> JobId {
-  id = @queue.submit(1000, plan.method.name, 10, none)
+fn Workstation.submit(edit self, plan: Calculation, needs: Needs = Needs {}) -> JobId {
+  id = @queue.submit(1000, plan.method.name, 10, none, needs)
   @progress[id] = Progress { plan }
   id
 }
@@ -61,6 +71,7 @@ fn Workstation.of(self, id: JobId) -> Progress { @progress.get(id) else panic("i
 fn Workstation.pass_minute(edit self) {
   @end_runs()
   @sample_runs()
+  while @queue.stop_out_of_time() is not none {}
   while @queue.relieve(rules) is some((_, state)) {
     if state is :stopping(:evicted) { @evictions += 1 }
   }
@@ -69,8 +80,10 @@ fn Workstation.pass_minute(edit self) {
   expect @queue.runs.is_empty() or @queue.runs.any(run => run.state is not :paused)
   while @queue.start_next(rules) is some(job) {
     expect total_held(@queue.runs) <= 85 * gb
+    expect @queue.runs.size == 1 or @queue.runs.sum(run => Int(run.job.needs.cores)) <= 12
     edit progress = @progress.get(job.id) else panic("it was submitted")
     progress.starts += 1
+    progress.minutes_run = 0
     progress.minute = progress.saved
   }
 
@@ -101,6 +114,7 @@ fn Workstation.sample_runs(edit self) {
   for run in @queue.runs {
     edit progress = @progress.get(run.job.id) else panic("it was submitted")
     if run.state is :paused { progress.minutes_paused += 1 }
+    if run.state is :running { progress.minutes_run += 1 }
     works = run.state is :running and not progress.is_hung()
     if works { progress.minute += 1 }
     saves = works and progress.plan.checkpoints and progress.minute % 5 == 0
@@ -152,6 +166,38 @@ test "every job that can fit finishes, after two evictions at most, whichever ot
   expect machine.progress.all(
     (_, progress) => progress.starts <= 3 and progress.minutes_paused <= 40
   )
+}
+
+type SomeCores = Int where 1 <= it <= 13
+
+// What's declared has nothing to do with what the calculation will hold.
+data Request { plan: Calculation, cores: SomeCores, declared_gb: PeakGb?, limit: Minutes? }
+type Requests = List<Request> where it.size <= 12
+
+test "whatever jobs say that they need, each has its turn, and none runs past its time limit" (
+  requests: Requests,
+) {
+  var machine = Workstation {}
+  for request in requests {
+    _ = machine.submit(request.plan, Needs {
+      cores: request.cores,
+      memory: request.declared_gb.map(peak => Size(peak * gb)),
+      time_limit: if request.limit is some(minutes) { 1m * minutes } else { none },
+    })
+  }
+
+  machine.drain()
+  for ended in machine.queue.ended {
+    request = requests[ended.job.id - 1]
+    minutes_run = machine.of(ended.job.id).minutes_run
+    if request.limit is some(limit) { expect minutes_run <= limit }
+    expect match ended.outcome {
+      :out_of_time => request.limit is some(limit) and minutes_run == limit
+      :too_large => request.plan.peak_gb > 95
+      :stalled(_) => request.plan.hangs
+      else => ended.outcome == :finished(:exited(0))
+    }
+  }
 }
 
 test "a big job gets its turn in an endless stream of small ones" {
