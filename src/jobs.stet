@@ -56,6 +56,11 @@ pub fn Job.forecast(self, past: History, rules: Policy) -> Forecast {
     result == :declared(declared) or (result is :learned(shape) and shape.peak() > declared)
   }
 
+  // Declaring too little never hides what has been learned.
+  claim if past.forecast(@method, @size, rules.guess()) is :learned(shape) {
+    result.peak() >= shape.peak()
+  }
+
   var usual = past.forecast(@method, @size, rules.guess())
   if @needs.memory is some(declared) and not (usual is :learned(_) and usual.peak() > declared) {
     usual = :declared(declared)

@@ -87,6 +87,14 @@ fn trouble_text(daemon: Supervisor) -> Text {
 }
 
 fn submit(edit daemon: Supervisor, peer: Credentials, submission: Submission) -> Reply {
+  // A job gets what it asks for. Only one that gives no time limit gets the daemon's.
+  claim before Supervisor.submit(jobs, _, _, _, _, needs) {
+    needs.cores == (submission.cores else 1)
+      and needs.memory == submission.memory
+      and needs.time_limit
+        == if submission.time_limit is none { jobs.rules.time_limit } else { submission.time_limit }
+  }
+
   // Only root can run a command as its owner. Anyone else would be lending out their own account.
   if Process.user() != 0 and peer.user != Process.user() {
     return :refused("this daemon isn't running as root, so it only takes its own user's jobs")
