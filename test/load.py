@@ -23,9 +23,9 @@ def ask(request):
     return send(json.dumps(request).encode())["ok"]
 
 
-def submit(method, size, *words):
+def submit(method, size, *words, **needs):
     invocation = {"words": words, "folder": os.getcwd(), "environment": {"PATH": os.environ["PATH"]}}
-    return int(ask({"submit": {"method": method, "size": size, "invocation": invocation}}))
+    return int(ask({"submit": {"method": method, "size": size, "invocation": invocation, **needs}}))
 
 
 def wait_for(is_true):
@@ -73,6 +73,10 @@ try:
     queued = timed("submit", lambda: [submit("known", 10 + n, "true") for n in range(QUEUED)])
     assert "isn't room" in timed("why", lambda: ask({"why": queued[-1]}))
     assert timed("status", lambda: ask("status")).count("waiting") == QUEUED
+
+    # A job may ask for as much as can be written.
+    largest = submit("largest", 1, "true", cores=2**63 - 1, memory=(95 << 30) // 100, time_limit=2**60 // 1000)
+    assert "as declared" in ask({"why": largest}) and str(2**63 - 1) in ask("status")
 
     for job in [wide, narrow]:
         ask({"cancel": job})
