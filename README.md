@@ -7,23 +7,26 @@ Build it with `stet build`, which writes tmp/main. It needs Linux 5.3 and GNU co
 
     cp tmp/main tmp/memsched && PATH=$PWD/tmp:$PATH
     cd "$(mktemp -d)" && export MEMSCHED_DIR=$PWD/state
-    memsched serve --budget 500M --interval 100ms --grace 2s &
+    memsched serve --budget 500M --cores 4 --interval 100ms --grace 2s &
     sleep 1
     memsched submit --method ccsd --size 40 -- memsched pretend balloon --peak 300M
     memsched submit --method mp2 --size 90 --checkpoint mp2.chk -- \
       memsched pretend balloon --peak 300M --time 20s --checkpoint mp2.chk --stubborn
     memsched submit --method hf --size 20 -- memsched pretend spike --peak 100M
-    sleep 1; memsched why 3
+    memsched submit --method dft --size 60 --cores 2 --memory 20M --time-limit 5s -- \
+      sh -c 'while :; do :; done'
+    sleep 1; memsched why 3; memsched why 4
     sleep 30; memsched status
     kill $!
 
-The mp2 job saves every two seconds, which leaves each save alone for long enough to count.
+The mp2 job saves every two seconds, which leaves each save alone for long enough to count. The dft
+job is a hang that spins, and ends as `out of time`.
 
 | Command | What it does |
 |-|-|
-| `serve --budget 120G` | Runs the daemon. It also takes `--patience` (1h), `--stall-after` (1h), `--grace` (30s) and `--interval` (1s) |
-| `submit --method NAME --size N [--checkpoint FILE] -- COMMAND…` | Queues a job and prints its number. It runs as you, in your folder, with your variables, umask and limits |
-| `status` | Lists the jobs. A `~` marks a predicted peak |
+| `serve --budget 120G` | Runs the daemon. It also takes `--cores`, `--time-limit`, `--patience` (1h), `--stall-after` (1h), `--grace` (30s) and `--interval` (1s) |
+| `submit --method NAME --size N [--checkpoint FILE] [--cores N] [--memory 12G] [--time-limit 48h] -- COMMAND…` | Queues a job and prints its number. It runs as you, in your folder, with your variables, umask and limits |
+| `status` | Lists the jobs, and how many cores are booked. A `~` marks a predicted peak |
 | `why JOB` | Says why a job is waiting, paused, stalled or over. Anyone may ask |
 | `cancel JOB` | Stops a job of yours. Root may cancel any |
 | `pretend steady\|balloon\|spike\|stall --peak 200M` | Acts like a calculation, and keeps a core busy while it works. `--stubborn` ignores polite signals |
@@ -35,6 +38,29 @@ Killing it leaves the jobs running for the next one to find, so under systemd se
 A job gets the soft and hard limits (`ulimit`) that you had when you submitted it, on stack, open
 files, core size, file size, data, address space, locked memory, processes and processor time. Any
 that's above the daemon's own hard limit is lowered to that, so give the daemon generous ones.
+
+## Saying what a job needs
+    memsched serve --budget 120G --cores 32 --time-limit 24h
+    memsched submit --method ccsd --size 400 --cores 8 --memory 12G --time-limit 48h -- ./benzene.sh
+
+**`--cores`** is 1 unless given. If the daemon has `--cores`, a job starts beside others only if its
+cores fit with theirs, and overtaking, patience and making way are as for memory. A run keeps its
+cores until its last process is gone. They're booked and not enforced, but a job that gives `--cores`
+gets `OMP_NUM_THREADS` set to that, unless you had set it. A restart with fewer cores stops no run,
+and a queued job that then needs more than there are starts once the machine is empty.
+
+**`--memory`** is the peak that you expect. The job is planned to need just that throughout, in place
+of a guess or an extrapolation, though a higher prediction within its method's known sizes still
+stands. It's no limit, and a run that holds more is counted at what it holds. After an eviction, the
+job is expected to need at least what it declared, and at least a quarter more than it had reached.
+
+**`--time-limit`** bounds the working time of each run. Pauses and waiting don't count, but idle time
+does, and so does running while the daemon is down. A job that gives none gets the daemon's
+`--time-limit` as of its submission, if there's one, and a job may ask for more than that. A run that
+reaches its limit gets SIGTERM, and SIGKILL after the grace, even if it's protected. It ends as
+`out of time`, isn't requeued and teaches nothing. `why` says how much a run has left.
+
+`submit` refuses more cores than the daemon has, and more memory than 95% of the budget.
 
 ## How it decides
 **Prediction.** Each successful run leaves a curve of memory over working time. A new job gets the
@@ -55,9 +81,9 @@ is *protected* from both pauses and eviction, and only one such job runs at a ti
 
 **Stalls.** A run is *stalled* once none of its processes has used processor time for
 `--stall-after`, not counting pauses, and until it works again. `status` and `why` show it. Nobody
-can always tell hung from slow: a hang that spins or polls goes unnoticed, and a run that only waits
-for a disk or another machine looks hung. Linux counts processor time in hundredths of a second, so
-a run that uses less than that can look idle too.
+can always tell hung from slow: a hang that spins or polls is only caught by a time limit, and a run
+that only waits for a disk or another machine looks hung. Linux counts processor time in hundredths
+of a second, so a run that uses less than that can look idle too.
 
 A stalled run is left alone unless a job whose patience has run out could start if the stalled runs
 were gone. Then they get SIGTERM, and SIGKILL after the grace, longest stalled first, until that job
@@ -75,6 +101,7 @@ gone, a run's processes are found by a secret *token* in their variable `MEMSCHE
 - The budget is kept by sampling, and not by the kernel. A job can overshoot it between two samples,
   while the daemon is down, or while the daemon waits for a slow disk. So leave the machine some room,
   and keep the daemon's folder off the scratch disk.
+- Time limits are kept by sampling too, so no run is stopped while the daemon is down.
 - Files in /dev/shm that a job hasn't mapped aren't counted, so the budget must leave room for scratch
   files there.
 - A checkpoint that's never left alone for a second never counts, as it can't be told from one long
@@ -89,9 +116,13 @@ These take the samples, the predictions and the clock as given. Each is about on
 - A job is cleared to join others only if all that they hold, paused or not, and its own predicted
   need at its start are within 85% of the budget. If the predictions come true, it and they stay
   within 85% at every moment of its run, up to three years ahead.
-- A job is cleared whenever it's its turn and it fits in each period of its run, allowing for runs
-  that go a quarter faster or slower. So the first job is never kept waiting if everyone's peaks fit
-  together, unless it's protected and another protected job is running.
+- No job starts beside others if together they'd have more cores than the daemon was given. Every run's
+  cores count, whatever its state, and so does all the memory that it holds, whatever it declared.
+- A job is cleared whenever it's its turn, its cores fit, and its memory does in each period of its
+  run, allowing for runs that go a quarter faster or slower. So the first job is never kept waiting if
+  everyone's cores and peaks fit together, unless it's protected and another protected job is running.
+- A job's expected peak is never below what it declared, or what was learned within its method's known
+  sizes. Until it's evicted, a declared peak is used as it is, unless a learned one is higher.
 - No job is cleared ahead of one whose patience has run out, unless that one is protected and is
   waiting for another protected job that hasn't stalled. On an empty machine the first job is always
   cleared.
@@ -116,24 +147,33 @@ These take the samples, the predictions and the clock as given. Each is about on
   beside them or one is chosen. Unless that run is seen to end by itself first, or is canceled, it
   ends as stalled.
 
+**Time limits**
+- A run is chosen as out of time only if the time that's been counted against it has reached its limit,
+  and it isn't already being stopped. Every round that can sample the runs stops each such run, before
+  it pauses or evicts any, and even if it can't save.
+- A run that ends while it's being stopped for that goes on record as out of time, unless it's seen to
+  have ended by itself first.
+
 **The queue**
 - It makes each pause, eviction and stop that's chosen, and changes nothing else.
 - It stays in the order of submission. No job is in it twice, runs twice at once, or waits while it
   runs. A saved state is checked for these rules when it's read, and for those on protection.
 - A new job's method and checkpoint path, which are saved with it, come to 5,000 bytes at most.
+- A new job is saved with the cores, memory and time limit that its request gives, or their defaults.
+  None is made with more cores than the daemon has, or with over 95% of the budget declared.
 - A run holds what was read of its whole tree, in any state, and growth of a megabyte is noticed. The
   time since the last sample counts toward every waiting job's patience, and as a run's work or pause.
   A sample that shows work resets a run's idle time, an idle one adds to it, and a pause adds nothing.
 - Once a sample says that a run's checkpoint is gone, all of its work is unsaved until one says that a
   file is back. The same file then saves what it did before.
- if its keeper is gone and its tree is empty.
+- A scan ends a run only if its keeper is gone and its tree is empty.
 - A run goes back in the queue only if it never started, or was being evicted and wasn't seen to end
   by itself first. It keeps its waiting time, its checkpoint's path and its peak, and no eviction
   is forgotten. Any other run that ends goes on record, with its own exit code, or why it was stopped,
   or as lost. If its keeper says that the command had ended before the stop, that's on record too.
 - A run is passed on to be learned from if its command exited with 0 by itself and the daemon watched
   nearly all of it. No other teaches anything: not one that failed, was lost, or was cut short by a
-  cancel, an eviction or a stall.
+  cancel, an eviction, a stall or its time limit.
 
 **Signals**
 - In every round that can sample the runs, even if it can't save, SIGKILL is sent to each known process
@@ -160,11 +200,14 @@ These take the samples, the predictions and the clock as given. Each is about on
   cancel touches no other job.
 
 ## What's only tested
-- The predictions, and what's learned from a run.
+- The predictions, the extra quarter after an eviction, and what's learned from a run.
 - That the steps add up: generated workloads check that every job that can fit finishes, whichever
   others hang.
 - That each accepted job runs exactly once through crashes and disk errors, both in simulation and by
   killing the real daemon. Simulation also checks that a stalled run's stop survives them.
+- Which time counts against a limit around a late start, a late resumption or a restart, and that what a
+  job needs is read back after a restart.
+- Reading the options, and setting `OMP_NUM_THREADS`.
 - Reading /proc and the clock, telling whether a run has worked, and noticing checkpoints and reboots.
 - How much a run holds, which every rule on memory rests on. /proc can't be read in an instant, so a
   sample can be low while processes that share memory come and go.
