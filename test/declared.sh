@@ -16,12 +16,12 @@ together() {
 outgrown() {
   submit new --memory 50M -- sh -c '"$0" pretend stall --peak 300M --time 200ms & ./after end true; kill $!' "$PROGRAM"
   wait_for says 1 'holds 3[0-9][0-9]M'
-  submit other --memory 50M -- true
+  submit other --memory 50M -- test -e end  # It fails if it starts while the memory is held.
   sleep 1
   says 2 "isn't room"
   touch end
   wait_for says 2 'ended: done'
-  logged_in_order 'job 1: done' 'job 2: started'
+  wait_for says 1 'ended: done'
 }
 
 # expects SIZE MEMORY PATTERN
