@@ -40,7 +40,7 @@ None.
 - A stalled run is spared if runs that are already being stopped will leave enough room. Once it has
   been asked to stop, working again doesn't save it. If it's canceled then, it ends as canceled.
 - A job that's out of patience and protected holds back the queue while the protected run that it
-  waits for is stalled, and not while that run works.
+  waits for is stalled or out of time, and not while that run works.
 - The room that a stalled run leaves goes to the queue in order, so an earlier job that was evicted
   may take it first.
 - A stalled run isn't evicted ahead of a working one, and its idle time counts as work.

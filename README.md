@@ -124,8 +124,8 @@ These take the samples, the predictions and the clock as given. Each is about on
 - A job's expected peak is never below what it declared, or what was learned within its method's known
   sizes. Until it's evicted, a declared peak is used as it is, unless a learned one is higher.
 - No job is cleared ahead of one whose patience has run out, unless that one is protected and is
-  waiting for another protected job that hasn't stalled. On an empty machine the first job is always
-  cleared.
+  waiting for another protected job that hasn't stalled or run out of time. On an empty machine the
+  first job is always cleared.
 - The queue starts the first job that's cleared. A round starts no other job's command, and none while
   a pause or an eviction is called for. A keeper is told to start only after its run has been saved.
 

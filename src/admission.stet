@@ -120,11 +120,15 @@ pub spec fn has_stalled(run: Run, rules: Policy) -> Bool {
 }
 
 // A job that's out of patience is only overtaken while it waits for a run that can be expected to
-// end.
+// end by itself.
 spec fn may_be_overtaken(job: Job, runs: [Run], rules: Policy) -> Bool {
   job.waited < rules.patience
     or (job.evictions >= 2
-      and runs.any(run => run.job.evictions >= 2 and not has_stalled(run, rules)))
+      and runs.any(
+        run => run.job.evictions >= 2
+          and not has_stalled(run, rules)
+          and run.state is not :stopping(:out_of_time)
+      ))
 }
 
 spec fn has_its_turn(at: Int, waiting: [Job], runs: [Run], rules: Policy) -> Bool {
@@ -190,7 +194,11 @@ pub fn review(waiting: [Job], runs: [Run], past: History, rules: Policy) -> List
   totals = expected_totals(runs, past, rules)
   prove held <= room_for_runs(runs, past, rules, 0)
   protected_run = runs.first_where(run => run.job.is_protected())?.job.id
-  is_protected_run_going = runs.any(run => run.job.is_protected() and not run.has_stalled(rules))
+  is_protected_run_going = runs.any(
+    run => run.job.is_protected()
+      and not run.has_stalled(rules)
+      and run.state is not :stopping(:out_of_time)
+  )
   var verdicts = List<Verdict>(), overdue: JobId? = none
   for at, job in waiting {
     invariant if overdue is none {
@@ -211,7 +219,7 @@ pub fn review(waiting: [Job], runs: [Run], past: History, rules: Policy) -> List
       // Two protected jobs could outgrow the budget together, with nobody left to evict. Holding
       // back the queue wouldn't make the other one end sooner, so this job doesn't. But one that
       // has stalled is only stopped once there's room for this job, so then that room has to be
-      // kept.
+      // kept, even if that run's time limit stops it first.
       verdicts.push(:after_protected(other))
       if job.waited >= rules.patience and not is_protected_run_going { overdue = job.id }
     } else {

@@ -100,3 +100,9 @@ test "a run counts at what it declared, or at what it holds if that's more" {
   run = run_of(declaring(job(1), declared_gb), held_gb)
   expect (verdicts([declaring(job(2), 5)], [run])[0] is :ready) == has_room
 }
+
+test "the room that's kept for a protected job isn't given away when a hung one runs out of time" {
+  hung = run_of(job(1, "tiny", evictions: 2), 1, state: :stopping(:out_of_time))
+  expect verdicts([job(2, "tiny", 1h, evictions: 2), job(3, "tiny")], [hung])
+    == [:after_protected(1), :behind(2)]
+}
