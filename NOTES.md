@@ -1,11 +1,15 @@
 # Notes
 
 ## Open questions about the spec
-None.
+- Should a stalled run be evicted if its job has already been evicted twice? The ticket on hung
+  calculations says that no working job is evicted when stalled runs could free enough, but rule 4
+  allows no third eviction. Rule 4 is kept, so a working job can still be evicted beside a protected
+  run that has hung. That run stays until it makes way, runs out of time or is canceled.
 
 ## Rules that must always hold
 1. A job starts beside others only if it fits with all the memory that they hold, paused or not.
-2. When memory runs short, the jobs that are evicted are those that lose the least work.
+2. When memory runs short, the jobs that are evicted are those that lose the least work. A stalled
+   run loses none.
 3. Big jobs get their turn: once a job has waited long enough, later ones stop overtaking it.
 4. The same job can't keep being sacrificed: it's evicted at most twice, and its pauses are limited.
 5. Whenever the daemon crashes, no accepted job is forgotten and none is started twice.
@@ -19,6 +23,9 @@ None.
 13. No job starts beside others if together they'd have more cores than the daemon was given.
 14. Whatever a job declares, all the memory that it really holds is counted.
 15. A run that reaches its time limit is stopped, and none is stopped as out of time before that.
+16. No working or paused job is evicted when stalled runs that aren't protected could free enough
+    memory instead.
+17. No run is evicted, stalled or not, while the jobs hold 95% of the budget or less.
 
 ## Other rules
 - A job lasts until its last process has exited, and has its command's exit code. So a script may
@@ -43,7 +50,10 @@ None.
   waits for is stalled or out of time, and not while that run works.
 - The room that a stalled run leaves goes to the queue in order, so an earlier job that was evicted
   may take it first.
-- A stalled run isn't evicted ahead of a working one, and its idle time counts as work.
+- Only a run that's stalled at that moment is evicted ahead of the others. For any other, idle time
+  counts as work. Once a stalled run is being evicted, working again doesn't save it.
+- A run that's stalled because its script left a helper behind is evicted first too, and so its
+  command is run again.
 - A hang that spins and has no time limit holds up a big job, and those behind it, until it's
   canceled. A job can't ask to sit idle: one that only waits for another machine, or for a helper
   that it left behind, can be stopped for good as stalled, however much of its time limit is left.
