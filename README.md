@@ -72,8 +72,14 @@ that has never finished is assumed to need 40% of the budget.
 |-|-|
 | Up to 85% | A job starts if the predicted total stays under this for its whole run, so a short job can use the room that another won't need for hours. Paused jobs resume |
 | Over 90% | Growing jobs are paused, cheapest first, but one job always goes on |
-| Over 95% | The jobs with the least work since their checkpoints get SIGTERM, then SIGKILL after the grace, and are requeued. One that's over this by itself fails as too large |
+| Over 95% | Jobs are evicted, stalled ones first: they get SIGTERM, then SIGKILL after the grace, and are requeued. One that's over this by itself fails as too large |
 | Over 100% | Jobs that were asked to stop are killed at once |
+
+**The order of eviction.** Stalled runs come first, longest stalled first, whatever their checkpoints.
+The others follow, starting with the one that has the least work since its checkpoint. In a tie, the
+one that holds more comes first. The daemon goes only as far down that order as it must to get back to
+95%, and spares any earlier run that then isn't needed. A stalled run's eviction is an ordinary one,
+so its job gets a fresh start. A protected job is never evicted, even if it has stalled.
 
 **Fairness.** Once a job has waited for `--patience`, nothing overtakes it, and on an empty machine
 anything starts. A run is paused for at most `--patience` in all. A job that has been evicted twice
@@ -85,12 +91,12 @@ can always tell hung from slow: a hang that spins or polls is only caught by a t
 that only waits for a disk or another machine looks hung. Linux counts processor time in hundredths
 of a second, so a run that uses less than that can look idle too.
 
-A stalled run is left alone unless a job whose patience has run out could start if the stalled runs
-were gone. Then they get SIGTERM, and SIGKILL after the grace, longest stalled first, until that job
-can start. Protected ones do too. Such a run ends as `stalled`, isn't requeued and teaches nothing,
-and `why` names the job that it made way for. That job still waits for the processes to be gone, so
-one that even SIGKILL can't end keeps its room. A helper that a script leaves behind stalls its run
-too, and `why` then adds how the script itself had ended.
+Unless it's evicted, a stalled run is left alone until a job whose patience has run out could start if
+the stalled runs were gone. Then they get SIGTERM, and SIGKILL after the grace, longest stalled first,
+until that job can start. Protected ones do too. Such a run ends as `stalled`, isn't requeued and
+teaches nothing, and `why` names the job that it made way for. That job still waits for the processes
+to be gone, so one that even SIGKILL can't end keeps its room. A helper that a script leaves behind
+stalls its run too, and `why` then adds how the script itself had ended.
 
 **Crashes.** Each run has a small *keeper* process, which adopts its orphans and saves its exit
 code. The keeper starts the command only after the daemon has saved who the keeper is. A process is
@@ -130,8 +136,8 @@ These take the samples, the predictions and the clock as given. Each is about on
   a pause or an eviction is called for. A keeper is told to start only after its run has been saved.
 
 **Pausing and evicting**
-- A job is chosen for eviction only above 95%, and only if the evictable jobs that would lose less
-  work can't free enough. Its count of evictions never passes two.
+- A job is chosen for eviction only above 95%, and only if the evictable jobs that are ahead of it in
+  the order of eviction can't free enough. Its count of evictions never passes two.
 - Enough is evicted: the runs that aren't being stopped are left with at most 95%. Two protected jobs
   never run together. A job is only stopped as too large if it's over 95% by itself.
 - Over 90%, and only then, growing jobs are paused, cheapest first. The only ones that go on are those

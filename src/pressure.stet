@@ -18,7 +18,7 @@ pub fn next_step(runs: [Run], rules: Policy) -> Step? {
     runs[step.at].job.evictions < 2 and staying(runs) * 100 > rules.budget * 95
   }
 
-  // No run that would lose less work could have gone instead, even with all those cheaper than it.
+  // No cheaper run could have gone instead, even with all those that are cheaper than it.
   claim if result is some(step) and step.state is :stopping(:evicted) {
     is_cheapest_that_suffices(runs[step.at], runs, runs, rules)
   }
@@ -89,6 +89,19 @@ spec fn loss(run: Run) -> Duration {
   if run.is_checkpoint_gone { run.worked } else { run.worked - run.checkpointed_at }
 }
 
+spec fn is_hung(run: Run, rules: Policy) -> Bool {
+  run.state is :running and run.idle_for >= rules.stall_after
+}
+
+// Stalled runs are the cheapest to evict, longest stalled first. The rest cost what they'd lose.
+spec fn costs_no_more(run: Run, other: Run, rules: Policy) -> Bool {
+  if is_hung(other, rules) {
+    is_hung(run, rules) and run.idle_for >= other.idle_for
+  } else {
+    is_hung(run, rules) or loss(run) <= loss(other)
+  }
+}
+
 spec fn is_evictable(run: Run) -> Bool {
   run.state is :running | :paused and run.job.evictions < 2 and run.held > 0
 }
@@ -98,15 +111,20 @@ spec fn staying(runs: [Run]) -> Int {
   runs.sum(run => if run.state is :running | :paused { run.held } else { 0 })
 }
 
-// Whether evicting this run and all that would lose no more than it does gets down to 95%.
+// Whether evicting this run and all that cost no more than it does gets down to 95%.
 spec fn suffices(last: Run, runs: [Run], rules: Policy) -> Bool {
-  freed = runs.sum(run => if is_evictable(run) and loss(run) <= loss(last) { run.held } else { 0 })
+  freed = runs.sum(run => if is_evictable(run) and costs_no_more(run, last, rules) {
+    run.held
+  } else {
+    0
+  })
+
   is_evictable(last) and (staying(runs) - freed) * 100 <= rules.budget * 95
 }
 
 spec fn is_cheapest_that_suffices(victim: Run, rivals: [Run], runs: [Run], rules: Policy) -> Bool {
   suffices(victim, runs, rules) and every rival in rivals {
-    if suffices(rival, runs, rules) { loss(victim) <= loss(rival) }
+    if suffices(rival, runs, rules) { costs_no_more(victim, rival, rules) }
   }
 }
 
@@ -172,21 +190,30 @@ fn find_victim(runs: [Run], rules: Policy) -> Size? {
       every other in runs[..at] { not suffices(other, runs, rules) }
     }
 
-    if not can_evict(run) or freed_up_to(runs, run.unsaved_work()) < excess { continue }
-    if victim is some(best) and not is_better_victim(run, runs[best]) { continue }
+    if not can_evict(run) or freed_up_to(run, runs, rules) < excess { continue }
+    if victim is some(best) and not is_better_victim(run, runs[best], rules) { continue }
     victim = at
   }
 
   victim
 }
 
-fn freed_up_to(runs: [Run], cost: Duration) -> Int {
-  runs.sum(run => if can_evict(run) and run.unsaved_work() <= cost { run.held } else { 0 })
+// A stalled run isn't going to finish, so it has no work to lose, whatever its checkpoint.
+fn is_cheaper(run: Run, other: Run, rules: Policy) -> Bool {
+  match (run.is_stalled(rules), other.is_stalled(rules)) {
+    (true, true) => run.idle_for > other.idle_for
+    (true, false) => true
+    (false, true) => false
+    (false, false) => run.unsaved_work() < other.unsaved_work()
+  }
 }
 
-fn is_better_victim(run: Run, other: Run) -> Bool {
-  run.unsaved_work() < other.unsaved_work()
-    or (run.unsaved_work() == other.unsaved_work() and run.held > other.held)
+fn freed_up_to(last: Run, runs: [Run], rules: Policy) -> Int {
+  runs.sum(run => if can_evict(run) and not is_cheaper(last, run, rules) { run.held } else { 0 })
+}
+
+fn is_better_victim(run: Run, other: Run, rules: Policy) -> Bool {
+  is_cheaper(run, other, rules) or (not is_cheaper(other, run, rules) and run.held > other.held)
 }
 
 // A pause frees nothing. It only buys time for another run to end, so one is always left going,

@@ -2,6 +2,9 @@ import ./samples { gb, job, run_of, standard }
 
 fn growing(take run: Run) -> Run { Run { ..run, grew_at: run.worked } }
 
+// With the standard rules, it's stalled after an hour.
+fn idle(take run: Run, idle_for: Duration) -> Run { Run { ..run, idle_for } }
+
 // Makes every change that's needed, and returns the states that result.
 fn settled(take runs: List<Run>) -> List<RunState> {
   var changing = runs
@@ -69,6 +72,47 @@ test "a job that was evicted twice is left alone" {
   protected = growing(run_of(job(1, evictions: 2), 48, 1s))
   expect settled([protected, run_of(job(2), 44, 9h)]) == [:running, :running]
   expect settled([protected, run_of(job(2), 48, 9h)]) == [:running, evicted]
+}
+
+test "a stalled run goes before a working or a paused one, however much it has done" {
+  other = run_of(job(2), 60, 1s, each(:running, :paused))
+  expect settled([idle(run_of(job(1), 38, 9h), 1h), other]) == [evicted, other.state]
+}
+
+test "a run that isn't stalled at that moment has its idle time counted as work" {
+  first = each(idle(run_of(job(1), 38, 9h), 59m), idle(run_of(job(1), 38, 9h, :paused), 8h))
+  expect settled([first, run_of(job(2), 60, 2h)]) == [first.state, evicted]
+}
+
+test "the longest stalled goes first, whatever their checkpoints" {
+  saved = Run { ..idle(run_of(job(1), 15, 9h), 2h), checkpointed_at: 9h }
+  expect settled([saved, idle(run_of(job(2), 14, 9h), 3h), run_of(job(3), 69)])
+    == [:running, evicted, :running]
+}
+
+test "of two that have been stalled equally long, the larger goes" {
+  runs: List<Run> = [idle(run_of(job(1), 14, 2h), 2h), idle(run_of(job(2), 15, 9h), 2h)]
+  expect settled(runs + [run_of(job(3), 69)]) == [:running, evicted, :running]
+}
+
+test "several stalled runs go before a working one, but not if it has to go anyway" {
+  hung: List<Run> = [idle(run_of(job(1), 8, 9h), 3h), idle(run_of(job(2), 7, 9h), 2h)]
+  expect settled(hung + [run_of(job(3), 91)]) == [evicted, evicted, :running]
+  expect settled(hung + [run_of(job(3), 76, 2h), run_of(job(4), 25)])
+    == [:running, :running, :running, evicted]
+  expect settled(hung + [run_of(job(3), 85, 2h), run_of(job(4), 11)])
+    == [evicted, :running, :running, evicted]
+}
+
+test "a stalled run stays at 95%, and beside a job that's too large" {
+  hung = idle(run_of(job(1), 3, 9h), 8h)
+  expect settled([hung, run_of(job(2), 92)]) == [:running, :running]
+  expect settled([hung, run_of(job(2), 97)]) == [:running, :stopping(:too_large)]
+}
+
+test "a job that was evicted twice isn't evicted again for having stalled" {
+  protected = idle(run_of(job(1, evictions: 2), 38, 9h), 8h)
+  expect settled([protected, run_of(job(2), 60)]) == [:running, evicted]
 }
 
 test "a job that can't fit alone is stopped, and costs nobody else their work" {

@@ -13,8 +13,8 @@ proof fn some_eviction_suffices(runs: [Run], rules: Policy) {
   if runs.count(run => run.job.evictions >= 2) <= 1
       and runs.all(run => run.state is :stopping(_) or run.held <= limit) {
     only_protected_stay(runs, limit)
-    if costliest(runs) is some(last) {
-      prove runs.sum(run => if is_evictable(run) and loss(run) <= loss(last) {
+    if costliest(runs, rules) is some(last) {
+      prove runs.sum(run => if is_evictable(run) and costs_no_more(run, last, rules) {
         run.held
       } else {
         0
@@ -31,18 +31,18 @@ spec fn evictable(runs: [Run]) -> Int {
   runs.sum(run => if is_evictable(run) { run.held } else { 0 })
 }
 
-spec fn costliest(runs: [Run]) -> Run? {
+spec fn costliest(runs: [Run], rules: Policy) -> Run? {
   claim if result is some(found) {
     runs.has(found) and is_evictable(found) and every run in runs {
-      if is_evictable(run) { loss(run) <= loss(found) }
+      if is_evictable(run) { costs_no_more(run, found, rules) }
     }
   } else {
     every run in runs { not is_evictable(run) }
   }
 
   last = try runs.last()
-  earlier = costliest(runs[..runs.size - 1])
-  if not is_evictable(last) or (earlier is some(other) and loss(other) >= loss(last)) {
+  earlier = costliest(runs[..runs.size - 1], rules)
+  if not is_evictable(last) or (earlier is some(other) and costs_no_more(last, other, rules)) {
     earlier
   } else {
     last
