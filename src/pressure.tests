@@ -126,3 +126,65 @@ test "a job that ignores the request to stop is killed after its grace, or at th
   expect must_kill(Run { ..stubborn, stopping_for: 30s }, 50 * gb, standard)
   expect not must_kill(run_of(job(2), 50), 101 * gb, standard)
 }
+
+type Few = Int where 0 <= it <= 3
+type HeldGb = Int where 0 <= it <= 40
+type Condition = going | paused | leaving | protected
+
+// Its times are few, so that ties are common.
+data Drawn { held_gb: HeldGb, idle_hours: Few, saved_hours: Few, condition: Condition }
+type Crowd = List<Drawn> where it.size <= 10
+
+fn Drawn.run(self) -> Run {
+  started = job(1, evictions: if @condition is :protected { 2 } else { 0 })
+  state: RunState = match @condition {
+    :going | :protected => :running
+    :paused => :paused
+    :leaving => :stopping(:canceled)
+  }
+
+  Run {
+    ..run_of(started, @held_gb, 9h, state),
+    idle_for: 1h * @idle_hours,
+    checkpointed_at: 1h * @saved_hours,
+  }
+}
+
+fn Drawn.place_in_order(self) -> (Int, Int, Int) {
+  if @condition is :going and @idle_hours >= 1 {
+    (0, -@idle_hours, -@held_gb)
+  } else {
+    (1, 9 - @saved_hours, -@held_gb)
+  }
+}
+
+fn positions(crowd: Crowd) -> List<Int> { List.filled_by(crowd.size, at => at) }
+
+// Goes down the order as far as it must, and then back up it to spare those that aren't needed.
+fn victims_by_model(crowd: Crowd) -> List<Int> {
+  order = positions(crowd)
+    .filter(at => crowd[at].condition is :going | :paused)
+    .sorted_by(at => crowd[at].place_in_order())
+  var held_gb = crowd.filter(each => each.condition is not :leaving).sum(each => Int(each.held_gb))
+  var victims = List<Int>()
+  for at in order {
+    if held_gb <= 95 { break }
+    held_gb -= crowd[at].held_gb
+    victims.push(at)
+  }
+
+  if held_gb > 95 { return [] }  // It takes several protected runs, which a Scheduler never has.
+
+  for place in reverse 0..victims.size {
+    if held_gb + crowd[victims[place]].held_gb <= 95 {
+      held_gb += crowd[victims.remove(place)].held_gb
+    }
+  }
+
+  victims.sorted()
+}
+
+test "the runs that are evicted are those that a plain walk down the order finds" (crowd: Crowd) {
+  states = settled(crowd.map(each => each.run()))
+  expect positions(crowd).filter(at => states[at] == evicted) == victims_by_model(crowd)
+}
