@@ -42,8 +42,9 @@
 - Work is measured as time spent running, without pauses, and not as processor time.
 - A run's processor time includes its finished children's, and not its keeper's. A process that
   starts, ends or is waiting for a core counts as working.
-- Time while the daemon is down counts toward a stall, if the run used no processor time in it. Time
-  in which one of its processes is stopped doesn't. A stalled run isn't paused.
+- Time while the daemon is down counts toward a stall, if the run has used no processor time since the
+  last save. Samples are saved every 30 seconds, and as soon as a run stalls. Time in which one of its
+  processes is stopped doesn't count. A stalled run isn't paused.
 - A stalled run is spared if runs that are already being stopped will leave enough room. Once it has
   been asked to stop, working again doesn't save it. If it's canceled then, it ends as canceled.
 - A job that's out of patience and protected holds back the queue while the protected run that it

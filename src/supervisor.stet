@@ -276,7 +276,14 @@ fn Supervisor.sample(edit self) {
     if news is :gone and not run.is_checkpoint_gone { @has_unsaved_change = true }
   }
 
+  were_stalled = @state.queue.runs.map(run => run.is_stalled(@rules))
   @state.queue.observe(now - @state.uptime, samples)
+
+  // Otherwise the next daemon could take a stalled run for a working one, and evict another.
+  for at, run in @state.queue.runs {
+    if run.is_stalled(@rules) and not were_stalled[at] { @has_unsaved_change = true }
+  }
+
   @state.uptime = now
   @has_sampled = true
   for _, edit tracker in @state.trackers { tracker.forget_activity() }

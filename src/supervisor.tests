@@ -480,6 +480,54 @@ test "a stalled run that's canceled while it makes way costs no other run its wo
   expect outcomes(daemon) == [:canceled] and stalled_jobs(daemon) == [2] and starts_of(3) == 1
 }
 
+// A stall comes sooner than samples are saved, and nothing is paused.
+const quick_to_stall = Policy { ..standard, stall_after: 2s, patience: 0s }
+
+// Runs a round in which job 1 has used this much processor time, and job 2 is at work.
+fn round_beside_worker(edit daemon: Supervisor, ticks: Int, worker_gb: Int = 1) {
+  put_process(101, 100, 38, ticks: ticks)
+  put_process(103, 102, worker_gb, "R")
+  _ = tasks.sleep(1s)
+  daemon.round()
+}
+
+// Job 1 has just been found stalled. It has no checkpoint, and started before job 2.
+fn with_first_hung() -> Supervisor {
+  var daemon = Supervisor.open(folders, quick_to_stall)
+  for _ in 0..2 {
+    _ = submit_one(edit daemon)
+    work_for(edit daemon, 2)
+  }
+
+  for _ in 0..3 { round_beside_worker(edit daemon, 7) }
+  expect daemon.state.queue.runs[0].is_stalled(quick_to_stall)
+  daemon
+}
+
+test "a hung run is evicted before a working one, even by a new daemon, unless it has worked again" {
+  (ticks, victim) = each((7, 1), (8, 2))
+  var daemon = with_first_hung()
+  if each(false, true) { daemon = Supervisor.open(folders, quick_to_stall) }
+  round_beside_worker(edit daemon, ticks, worker_gb: 60)
+  expect daemon.state.queue.runs.filter(run => run.is_stopping()).map(run => run.job.id) == [victim]
+}
+
+test "a hung run that's evicted gets its grace, and its job goes back in the queue" {
+  sim.set_max_delay(0ms)
+  var daemon = with_first_hung()
+  for _ in 0..30 { round_beside_worker(edit daemon, 7, worker_gb: 60) }
+  expect signals_to_first() == ["term"]
+  round_beside_worker(edit daemon, 7, worker_gb: 60)
+  expect signals_to_first() == ["term", "kill"]
+
+  end_keeper(0, :interrupted)
+  daemon.round()
+  expect ProcessControl.signal_exact(pid: 103) never called
+  [job] = daemon.state.queue.waiting else panic("it isn't waiting")
+  expect job.id == 1 and job.evictions == 1 and outcomes(daemon).is_empty()
+  expect job.forecast(daemon.state.queue.past, quick_to_stall).peak() == 38 * gb * 5 / 4
+}
+
 // Each command ends as soon as it's signaled.
 fn obey_signals() {
   var daemon = Supervisor.open(folders, standard)
