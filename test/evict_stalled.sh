@@ -1,0 +1,181 @@
+#!/bin/sh
+# Real memory pressure evicts a run that has hung before one that's working.
+set -eu
+. "$(dirname "$0")/stall_helpers.sh"
+
+# With no patience, nothing is paused.
+serve() { start_daemon --budget 400M --patience 0s --grace 1s --stall-after "${stall_after:-2s}"; }
+
+# Each job has a new method.
+submit_light() { submit "new$(date +%s%N)" --memory 20M "$@"; }
+
+# In a job's script, `hold MEMORY` leaves that much in an idle process. `./after` counts as work.
+hold='hold() { "$0" pretend stall --time 100ms --peak "$@" & held="${held-} $!"; }'
+
+# submit_script SCRIPT OPTION...
+submit_script() {
+  script=$1
+  shift
+  submit_light "$@" -- sh -c "$hold; $script" "$PROGRAM"
+}
+
+# has_filled JOB COUNT: that many of the job's `hold`s have all of their memory.
+has_filled() { test "$(grep -cs stalled "state/logs/$1.log")" = "$2"; }
+
+# A pretend calculation's runtime stirs in its first four seconds, which a sample may see as work.
+has_hung() { says "$1" 'no processor time for \([5-9]\|[1-9][0-9]\)s'; }
+
+# hang MEMORY
+hang() { wait_for has_hung "$(submit_script "hold $1; wait")"; }
+
+# start_grower MEMORY MORE: the job works until the file `end` appears, and takes more at `grow`.
+start_grower() {
+  grower=$(submit_script "hold $1; ./after grow true; hold $2; ./after end kill \$held")
+  wait_for has_filled "$grower" 1
+}
+
+grow_unwatched() {
+  touch grow
+  wait_for has_filled "$grower" 2
+}
+
+# The daemon sees the growth as one step, however busy this machine is.
+grow() {
+  kill -STOP "$daemon"
+  grow_unwatched
+  kill -CONT "$daemon"
+}
+
+grow_while_the_daemon_is_down() {
+  crash_daemon
+  grow_unwatched
+  serve
+}
+
+# evicts JOB...: these go back in the queue, and no other job is evicted or stopped.
+evicts() {
+  for job in "$@"; do wait_for says "$job" 'has waited'; done
+  sleep 1
+  test "$(sed -n 's/^job \([0-9]*\): .*being.*/\1/p' daemon.log | sort | xargs)" = "$*"
+  for job in "$@"; do says "$job" 'evicted 1 time'; done
+}
+
+# is_done_in_one_run JOB
+is_done_in_one_run() {
+  touch end
+  wait_for says "$1" 'ended: done'
+  test "$(sed -n "s/^job $1: //p" daemon.log | xargs)" = 'started done'
+}
+
+beside_a_balloon() {
+  submit_light -- "$PROGRAM" pretend stall --peak 150M --time 200ms
+  wait_for says 1 'is stalled'
+  submit_light -- "$PROGRAM" pretend balloon --peak 300M --time 8s
+  wait_for says 1 'has waited'
+  says 1 'evicted 1 time'
+  says 1 'expected peak is 19[0-9]M'
+  wait_for has_filled 1 2
+  grep finished state/logs/2.log
+  is_done_in_one_run 2
+}
+
+longest_stalled_first() {
+  submit_script 'hold 60M; ./after save cp after saved; wait' --checkpoint saved
+  hang 60M
+  touch save
+  wait_for says 1 'is stalled'
+  start_grower 5M 270M
+  grow
+  evicts 2
+  says 1 'is stalled'
+  is_done_in_one_run 3
+}
+
+two_for_one() {
+  for _ in 1 2; do submit_script 'hold 30M; wait'; done
+  for job in 1 2; do wait_for has_hung $job; done
+  start_grower 5M 360M
+  grow
+  evicts 1 2
+  is_done_in_one_run 3
+}
+
+too_small_to_help() {
+  hang 10M
+  start_grower 50M 270M
+  wait_for says 2 'has worked for [1-9]s'
+  submit_script 'hold 100M; ./after never true'
+  wait_for has_filled 3 1
+  grow_while_the_daemon_is_down
+  evicts 3
+  says 1 'is stalled'
+}
+
+found_by_a_new_daemon() {
+  submit_script 'hold 150M; ./after hang true; wait'
+  wait_for says 1 'has worked for [1-9]s'
+  start_grower 5M 235M
+  touch hang
+  wait_for has_hung 1
+  grow_while_the_daemon_is_down
+  evicts 1
+}
+
+works_again() {
+  mkfifo wake
+  submit_script 'hold 150M; read -r _ < wake; ./after never true'
+  wait_for says 1 'is stalled'
+  start_grower 5M 235M
+  echo > wake
+  wait_for says 1 'is running'
+  grow
+  evicts 2
+}
+
+not_yet_stalled() {
+  submit_script 'hold 150M; wait'
+  wait_for says 1 'has worked for [3-9]s'
+  start_grower 5M 235M
+  grow
+  evicts 2
+}
+
+under_the_line() {
+  hang 150M
+  start_grower 5M 210M
+  grow
+  evicts
+  is_done_in_one_run 2
+  says 1 'is stalled'
+}
+
+# Together they stay under the budget, or there would be no grace.
+stubborn() {
+  submit_script 'trap "touch asked" TERM; hold 150M --stubborn; wait; wait'
+  wait_for has_hung 1
+  start_grower 5M 230M
+  earliest=$(($(date +%s%3N) + 1000))
+  grow
+  wait_for says 1 'has waited'
+  test -e asked
+  test "$(date +%s%3N)" -ge $earliest
+  evicts 1
+  is_done_in_one_run 2
+}
+
+beside_one_that_is_too_large() {
+  hang 10M
+  start_grower 50M 338M
+  grow_while_the_daemon_is_down
+  wait_for says 2 'ended: too large'
+  says 1 'is stalled'
+  fails says 1 evicted
+}
+
+for each in beside_a_balloon longest_stalled_first two_for_one too_small_to_help \
+    found_by_a_new_daemon works_again under_the_line stubborn beside_one_that_is_too_large; do
+  run_fresh_case $each
+done
+stall_after=1h
+run_fresh_case not_yet_stalled
+wait_for_cases
