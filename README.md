@@ -138,6 +138,7 @@ These take the samples, the predictions and the clock as given. Each is about on
 **Pausing and evicting**
 - A job is chosen for eviction only above 95%, and only if the evictable jobs that are ahead of it in
   the order of eviction can't free enough. Its count of evictions never passes two.
+- No working or paused job is chosen while the stalled runs that aren't protected could free enough.
 - Enough is evicted: the runs that aren't being stopped are left with at most 95%. Two protected jobs
   never run together. A job is only stopped as too large if it's over 95% by itself.
 - Over 90%, and only then, growing jobs are paused, cheapest first. The only ones that go on are those
@@ -211,6 +212,8 @@ These take the samples, the predictions and the clock as given. Each is about on
   others hang.
 - That each accepted job runs exactly once through crashes and disk errors, both in simulation and by
   killing the real daemon. Simulation also checks that a stalled run's stop survives them.
+- That a run that's earlier in the order of eviction is spared if it isn't needed, which is compared
+  with a plain model, and that a new daemon still knows which runs are stalled.
 - Which time counts against a limit around a late start, a late resumption or a restart, and that what a
   job needs is read back after a restart.
 - Reading the options, and setting `OMP_NUM_THREADS`.

@@ -18,9 +18,22 @@ pub fn next_step(runs: [Run], rules: Policy) -> Step? {
     runs[step.at].job.evictions < 2 and staying(runs) * 100 > rules.budget * 95
   }
 
-  // No cheaper run could have gone instead, even with all those that are cheaper than it.
+  // No cheaper run could have gone instead, even with all those that are cheaper than it. Of two
+  // that cost the same, the larger goes.
   claim if result is some(step) and step.state is :stopping(:evicted) {
     is_cheapest_that_suffices(runs[step.at], runs, runs, rules)
+  }
+
+  // No working or paused run loses its work while the stalled ones that can go would free enough.
+  claim if result is some(step)
+      and step.state is :stopping(:evicted)
+      and not is_hung(runs[step.at], rules) {
+    (staying(runs) - held_by_hung(runs, rules)) * 100 > rules.budget * 95
+  }
+
+  // Not even a stalled run is evicted while the jobs hold 95% or less.
+  claim if result is some(step) and step.state is :stopping(:evicted) {
+    runs.sum(run => run.held) * 100 > rules.budget * 95
   }
 
   // A pause never hits a protected job, one whose patience is used up, or the last one going.
@@ -78,7 +91,11 @@ pub fn next_step(runs: [Run], rules: Policy) -> Step? {
   }
 
   if find_too_large(runs, rules) is some(at) { return Step { at, state: :stopping(:too_large) } }
-  if find_victim(runs, rules) is some(at) { return Step { at, state: :stopping(:evicted) } }
+  if find_victim(runs, rules) is some(at) {
+    proof hung_runs_go_first(runs[at], runs, rules)
+    return Step { at, state: :stopping(:evicted) }
+  }
+
   proof some_eviction_suffices(runs, rules)
   if find_to_resume(runs, rules) is some(at) { return Step { at, state: :running } }
   if find_to_pause(runs, rules) is some(at) { return Step { at, state: :paused } }
@@ -111,6 +128,10 @@ spec fn staying(runs: [Run]) -> Int {
   runs.sum(run => if run.state is :running | :paused { run.held } else { 0 })
 }
 
+spec fn held_by_hung(runs: [Run], rules: Policy) -> Int {
+  runs.sum(run => if is_hung(run, rules) and run.job.evictions < 2 { run.held } else { 0 })
+}
+
 // Whether evicting this run and all that cost no more than it does gets down to 95%.
 spec fn suffices(last: Run, runs: [Run], rules: Policy) -> Bool {
   freed = runs.sum(run => if is_evictable(run) and costs_no_more(run, last, rules) {
@@ -124,7 +145,10 @@ spec fn suffices(last: Run, runs: [Run], rules: Policy) -> Bool {
 
 spec fn is_cheapest_that_suffices(victim: Run, rivals: [Run], runs: [Run], rules: Policy) -> Bool {
   suffices(victim, runs, rules) and every rival in rivals {
-    if suffices(rival, runs, rules) { costs_no_more(victim, rival, rules) }
+    if suffices(rival, runs, rules) {
+      costs_no_more(victim, rival, rules)
+        and (rival.held <= victim.held or not costs_no_more(rival, victim, rules))
+    }
   }
 }
 

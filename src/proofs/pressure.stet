@@ -1,4 +1,4 @@
-// Why there is always a run to evict.
+// Why there is always a run to evict, and why it's a stalled one whenever those would do.
 part of pressure
 
 // If no run is too large by itself, and only one is protected, then evicting all the rest will do.
@@ -24,6 +24,28 @@ proof fn some_eviction_suffices(runs: [Run], rules: Policy) {
     } else {
       prove evictable(runs) == 0
     }
+  }
+}
+
+// If the stalled runs could free enough, the last of them would suffice, and be the cheaper victim.
+proof fn hung_runs_go_first(victim: Run, runs: [Run], rules: Policy) {
+  require is_cheapest_that_suffices(victim, runs, runs, rules)
+  require staying(runs) * 100 > rules.budget * 95
+
+  claim is_hung(victim, rules)
+    or (staying(runs) - held_by_hung(runs, rules)) * 100 > rules.budget * 95
+
+  if costliest(runs.filter(run => is_hung(run, rules)), rules) is some(last) {
+    prove runs.has(last) and is_hung(last, rules)
+    prove runs.sum(run => if is_evictable(run) and costs_no_more(run, last, rules) {
+      run.held
+    } else {
+      0
+    }) == held_by_hung(runs, rules)
+
+    prove is_hung(victim, rules) or not suffices(last, runs, rules)
+  } else {
+    prove held_by_hung(runs, rules) == 0
   }
 }
 
