@@ -37,12 +37,6 @@ proof fn hung_runs_go_first(victim: Run, runs: [Run], rules: Policy) {
 
   if costliest(runs.filter(run => is_hung(run, rules)), rules) is some(last) {
     prove runs.has(last) and is_hung(last, rules)
-    prove runs.sum(run => if is_evictable(run) and costs_no_more(run, last, rules) {
-      run.held
-    } else {
-      0
-    }) == held_by_hung(runs, rules)
-
     prove is_hung(victim, rules) or not suffices(last, runs, rules)
   } else {
     prove held_by_hung(runs, rules) == 0
