@@ -71,7 +71,7 @@ that has never finished is assumed to need 40% of the budget.
 | Share of the budget | What happens |
 |-|-|
 | Up to 85% | A job starts if the predicted total stays under this for its whole run, so a short job can use the room that another won't need for hours. Paused jobs resume |
-| Over 90% | Growing jobs are paused, cheapest first, but one job always goes on |
+| Over 90% | Growing jobs are paused, cheapest first. One run is always left unpaused, though it may be a stalled one |
 | Over 95% | Jobs are evicted, stalled ones first: they get SIGTERM, then SIGKILL after the grace, and are requeued. One that's over this by itself fails as too large |
 | Over 100% | Jobs that were asked to stop are killed at once |
 
@@ -116,43 +116,50 @@ gone, a run's processes are found by a secret *token* in their variable `MEMSCHE
 - Old logs must be cleared by hand, and no job starts once they fill the disk.
 
 ## What's proved
-These take the samples, the predictions and the clock as given. Each is about one step of the daemon.
+The daemon works in *rounds*, one each `--interval`: it samples the runs, decides, and acts. A *run* is
+one attempt at a job, and lasts until the last process in its *tree* has exited. A waiting job is
+*cleared* when the daemon decides that it may start.
+
+Each rule here is about one step of a round, and takes the predictions and the samples as given. So how
+much a run holds, whether it has worked, which of its processes are stopped, and how much time has
+passed are only tested. REVIEWS.md has cases in which a sample is wrong.
 
 **Starting**
-- A job is cleared to join others only if all that they hold, paused or not, and its own predicted
-  need at its start are within 85% of the budget. If the predictions come true, it and they stay
-  within 85% at every moment of its run, up to three years ahead.
+- A job is cleared to join others only if their memory, plus its own predicted need at its start, is
+  within 85% of the budget. All of their sampled memory counts, even if they're paused or declared less.
+  If the predictions come true, the total stays within 85% throughout its run, up to three years ahead.
 - No job starts beside others if together they'd have more cores than the daemon was given. Every run's
-  cores count, whatever its state, and so does all the memory that it holds, whatever it declared.
-- A job is cleared whenever it's its turn, its cores fit, and its memory does in each period of its
-  run, allowing for runs that go a quarter faster or slower. So the first job is never kept waiting if
-  everyone's cores and peaks fit together, unless it's protected and another protected job is running.
+  cores count, whatever its state.
+- A job is cleared whenever its turn has come, its cores fit, and its memory fits in each stretch of
+  its run, even if runs go a quarter faster or slower. So the first job is always cleared if everyone's
+  cores and peaks fit together, unless it's protected and another protected job is running.
 - A job's expected peak is never below what it declared, or what was learned within its method's known
   sizes. Until it's evicted, a declared peak is used as it is, unless a learned one is higher.
 - No job is cleared ahead of one whose patience has run out, unless that one is protected and is
   waiting for another protected job that hasn't stalled or run out of time. On an empty machine the
   first job is always cleared.
-- The queue starts the first job that's cleared. A round starts no other job's command, and none while
-  a pause or an eviction is called for. A keeper is told to start only after its run has been saved.
+- Only the first job that's cleared can start next, and only once its run has been saved. None starts
+  while a pause or an eviction is called for. That a cleared job does get started is only tested.
 
 **Pausing and evicting**
-- A job is chosen for eviction only above 95%, and only if the evictable jobs that are ahead of it in
-  the order of eviction can't free enough. Its count of evictions never passes two.
+- A job is chosen for eviction only above 95%, and only if the unprotected jobs that are ahead of it in
+  the order of eviction can't free enough. No job is evicted more than twice.
 - No working or paused job is chosen while the stalled runs that aren't protected could free enough.
 - Enough is evicted: the runs that aren't being stopped are left with at most 95%. Two protected jobs
   never run together. A job is only stopped as too large if it's over 95% by itself.
 - Over 90%, and only then, growing jobs are paused, cheapest first. The only ones that go on are those
-  that are protected, have used up their patience or are the last one going.
-- A paused job resumes at 85%, when it has used up its patience or when all jobs are paused, and not
-  otherwise.
+  that are protected, have used up their patience or are the last one unpaused.
+- The daemon decides to resume a job at 85%, when it has used up its patience or when all runs are
+  paused, and not otherwise. A stalled run counts as unpaused, so a job can stay paused beside a hung
+  one for all of its patience, with nothing working.
 
 **Stalls**
-- A run is chosen to make way only if it isn't paused, has been idle for `--stall-after` and is the
-  longest stalled. That's only for a job that's out of patience, would be cleared without the stalled
-  runs, and wouldn't be by the room that's already being made. While there's such a job, one is chosen.
-- If only stalled runs are left and the first job is out of patience, either it would be cleared
-  beside them or one is chosen. Unless that run is seen to end by itself first, or is canceled, it
-  ends as stalled.
+- Only the longest stalled run is chosen to make way, and never a working or a paused one.
+- One is chosen when, and only when, a job is out of patience, would be cleared without the stalled
+  runs, and needs more room than is already being made. A round that fails may choose none.
+- If only stalled runs are left and the first job is out of patience, either it's cleared beside them
+  or one of them is chosen.
+- The chosen run ends as stalled, unless it's canceled or is seen to end by itself first.
 
 **Time limits**
 - A run is chosen as out of time only if the time that's been counted against it has reached its limit,
@@ -162,47 +169,50 @@ These take the samples, the predictions and the clock as given. Each is about on
   have ended by itself first.
 
 **The queue**
-- It makes each pause, eviction and stop that's chosen, and changes nothing else.
-- It stays in the order of submission. No job is in it twice, runs twice at once, or waits while it
-  runs. A saved state is checked for these rules when it's read, and for those on protection.
+- Each pause, eviction and stop that's chosen is recorded for that run, and changes no other.
+- The queue stays in the order of submission. No job is in it twice, runs twice at once, or waits while
+  it runs. A saved state is checked for these rules when it's read, and for those on protection.
 - A new job's method and checkpoint path, which are saved with it, come to 5,000 bytes at most.
 - A new job is saved with the cores, memory and time limit that its request gives, or their defaults.
   None is made with more cores than the daemon has, or with over 95% of the budget declared.
-- A run holds what was read of its whole tree, in any state, and growth of a megabyte is noticed. The
-  time since the last sample counts toward every waiting job's patience, and as a run's work or pause.
+- A run is counted at the memory that was read for its whole tree, even if it's paused or being
+  stopped. Growth of a megabyte is noticed.
+- The time between samples counts toward every waiting job's patience, and as a run's work or pause.
   A sample that shows work resets a run's idle time, an idle one adds to it, and a pause adds nothing.
 - Once a sample says that a run's checkpoint is gone, all of its work is unsaved until one says that a
   file is back. The same file then saves what it did before.
-- A scan ends a run only if its keeper is gone and its tree is empty.
-- A run goes back in the queue only if it never started, or was being evicted and wasn't seen to end
-  by itself first. It keeps its waiting time, its checkpoint's path and its peak, and no eviction
-  is forgotten. Any other run that ends goes on record, with its own exit code, or why it was stopped,
-  or as lost. If its keeper says that the command had ended before the stop, that's on record too.
-- A run is passed on to be learned from if its command exited with 0 by itself and the daemon watched
-  nearly all of it. No other teaches anything: not one that failed, was lost, or was cut short by a
-  cancel, an eviction, a stall or its time limit.
+- Short of a reboot, a run ends only once its keeper and all of its known processes are gone.
+- A job goes back in the queue only if it never started, or was evicted and its run wasn't seen to end
+  by itself. A run hasn't ended while a helper is left, so even a command that exited with 0 can be run
+  again. The job keeps its waiting time, its checkpoint's path, its peak and its count of evictions.
+- Any other run that ends goes on record, with its own exit code, or why it was stopped, or as lost.
+  If its keeper says that the command had ended before the stop, that's on record too.
+- A run is passed on to be learned from if it ended by itself with 0 and the daemon watched nearly all
+  of it. No other teaches anything: not one that failed, was lost, or was stopped.
 
 **Signals**
 - In every round that can sample the runs, even if it can't save, SIGKILL is sent to each known process
   of a run that's being stopped, if its grace is over or the jobs hold over 100%. No other run gets it.
   A grace doesn't run until one of the run's processes has been sent SIGTERM.
-- The signals to pause, resume and stop are likewise sent to each process that needs one, and only if
-  its run's state calls for it. A process that starts in its run's grace gets no SIGTERM.
-- Signals go only to the exact number and start time of a run's keeper or of a process in its tree.
-  A tree has its earlier members that are still alive, and every descendant of theirs or the keeper's
-  that the scan saw. It takes in another process only if the keeper is gone and that process has the
-  run's token. Once the boot has changed, no old run is kept.
+- Each known process is likewise sent the signal to pause or stop when its run calls for that, and
+  never otherwise. But a process that starts in its run's grace gets no SIGTERM.
+- The signal to resume is sent to each process that the sample shows as stopped, unless its run is
+  paused. One that's stopped under a tracer such as `strace` doesn't show that way, and isn't resumed.
+- Signals go only to a run's keeper or a process in its tree, by exact number and start time. After a
+  reboot, no old run is kept.
+- A tree has every descendant that was seen of the keeper or of its own members, and they stay in it
+  until they exit. Another process joins only if the keeper is gone and that process has the run's token.
 
 **Accounts**
-- A client has the name that the kernel gave when it connected, and its request is answered in that
-  name. A job gets that user and group, and the calling process's other groups, whatever the request
-  says. A daemon that isn't root takes no other user's job.
-- A job is saved, as its account's, before its number is given out. A keeper is sent the order that
-  was read for its job. It starts one command at most, and asks Linux for exactly that order's user
-  and groups, unless it already is that user.
-- An order has the limits that were read of the calling process. A request can only lower the soft one
-  on open files. A keeper asks Linux for exactly those, lowered to the hard limits that it read of
-  itself, and sets none on itself.
+- A client is whoever the kernel says connected. Its job is saved with that user and group, and the
+  calling process's other groups, whatever the request says. A daemon that isn't root takes no other
+  user's job.
+- A job is saved before its number is given out.
+- A keeper starts one command at most, and asks Linux to run it with exactly the saved user and groups.
+  The exception is a job of the daemon's own user, which keeps the daemon's groups.
+- A job is saved with the limits that were read of the calling process, and a request can only lower
+  the soft one on open files. Its keeper asks Linux for exactly those, up to the daemon's hard limits,
+  and isn't bound by them itself.
 - The queue lets a job be canceled by its owner, root and the daemon's own user, and nobody else. A
   cancel touches no other job.
 
@@ -219,7 +229,8 @@ These take the samples, the predictions and the clock as given. Each is about on
 - Reading the options, and setting `OMP_NUM_THREADS`.
 - Reading /proc and the clock, telling whether a run has worked, and noticing checkpoints and reboots.
 - How much a run holds, which every rule on memory rests on. /proc can't be read in an instant, so a
-  sample can be low while processes that share memory come and go.
+  sample can be low while processes that share memory come and go. Shared memory that only exited
+  workers have touched is missed, and shared pages can count twice, by up to a sixteenth of the total.
 - Counting the time for which a run went unwatched, and that other users can't find out a run's token.
 - That a signal that's sent takes effect, that a keeper reports the right ending, and that a grace
   goes on through a restart. The scripts in test/ use real processes and memory.
