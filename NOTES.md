@@ -1,17 +1,15 @@
 # Notes
 
 ## Open questions about the spec
-- Should a stalled run be evicted if its job has already been evicted twice? The ticket on hung
-  calculations says that no working job is evicted when stalled runs could free enough, but rule 4
-  allows no third eviction. Rule 4 is kept, so a working job can still be evicted beside a protected
-  run that has hung. That run stays until it makes way, runs out of time or is canceled.
+None.
 
 ## Rules that must always hold
 1. A job starts beside others only if it fits with all the memory that they hold, paused or not.
 2. When memory runs short, the jobs that are evicted are those that lose the least work. A stalled
    run loses none.
 3. Big jobs get their turn: once a job has waited long enough, later ones stop overtaking it.
-4. The same job can't keep being sacrificed: it's evicted at most twice, and its pauses are limited.
+4. The same job can't keep being sacrificed: it's evicted at most twice, even if it has stalled, and
+   its pauses are limited.
 5. Whenever the daemon crashes, no accepted job is forgotten and none is started twice.
 6. No process is signaled unless it belongs to a job, even if it has a job's old process number.
 7. Nobody runs a command as someone else, or cancels a colleague's job.
