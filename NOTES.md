@@ -24,6 +24,7 @@ None.
 16. No working or paused job is evicted when stalled runs that aren't protected could free enough
     memory instead.
 17. No run is evicted, stalled or not, while the jobs hold 95% of the budget or less.
+18. No accepted job fails or loses its place because the logs were cleared.
 
 ## Other rules
 - A job lasts until its last process has exited, and has its command's exit code. So a script may
@@ -98,6 +99,9 @@ None.
 - If the daemon can't save, it accepts and starts nothing and has no stalled run make way, but still
   pauses, evicts and stops runs that are out of time. It refuses to start with a damaged state, or in
   a folder that anyone else can write in.
+- A missing logs folder is made again in the next round, with mode 755. While that can't be done, or
+  the folder is someone else's or writable by others, or the next job's log can't be opened, no job
+  starts and no stalled run makes way. `status` and `why` give the cause.
 - The daemon's own log goes to standard error. Lines that aren't read in time are dropped.
 - Anyone may see each job's owner, method, size and memory, but not its command or its output.
 - `why` remembers the last 1,000 jobs that ended, and `status` lists ten of them. Logs are never

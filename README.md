@@ -113,7 +113,9 @@ gone, a run's processes are found by a secret *token* in their variable `MEMSCHE
 - A checkpoint that's never left alone for a second never counts, as it can't be told from one long
   write. Nor does one count while it's missing or empty.
 - An evicted job that finishes within its grace is run again.
-- Old logs must be cleared by hand, and no job starts once they fill the disk.
+- Old logs must be cleared by hand, and no job starts once they fill the disk. You may remove the whole
+  logs folder, though that loses the running jobs' output. The daemon makes it again, and while it
+  can't, jobs are accepted and wait in their places.
 
 ## What's proved
 The daemon works in *rounds*, one each `--interval`: it samples the runs, decides, and acts. A *run* is
@@ -226,6 +228,7 @@ passed are only tested. REVIEWS.md has cases in which a sample is wrong.
   with a plain model, and that a new daemon still knows which runs are stalled.
 - Which time counts against a limit around a late start, a late resumption or a restart, and that what a
   job needs is read back after a restart.
+- That clearing the logs at any moment costs no job its run or its place, and that a log is private.
 - Reading the options, and setting `OMP_NUM_THREADS`.
 - Reading /proc and the clock, telling whether a run has worked, and noticing checkpoints and reboots.
 - How much a run holds, which every rule on memory rests on. /proc can't be read in an instant, so a

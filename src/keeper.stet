@@ -2,10 +2,10 @@
 // the run's orphans, so that all of the run's processes stay below it, and saves how the run ended.
 //
 // It does nothing until a whole Launch has arrived on its input. The daemon sends that only once it
-// has saved who the keeper is, so there's never a run that the next daemon doesn't know of.
+// has saved who the keeper is, so there's never a run that the next daemon doesn't know of. Its
+// standard output is the job's log.
 import error
 import exec
-import file_details
 import io
 import json { Json }
 import sockets { SignalQueue }
@@ -86,7 +86,7 @@ pub fn keep(folders: Layout) {
   // Catching the polite signals keeps one that's meant for the daemon from losing an exit code.
   sockets.receive_signals([:chld, stop_notice, :term, :int, :hup], signals => {
     if json.try_decode<Launch>(io.read_stdin().utf8_lossy()) is some(launch) {
-      ending = run(folders, token, launch, signals) catch e { :by_itself(:cannot_start("{e}")) }
+      ending = run(launch.order, token, signals) catch e { :by_itself(:cannot_start("{e}")) }
       save_ending(folders.ending(token), ending)
     } else {
       io.save(folders.ending(token), json.encode(Ending.never_started))
@@ -95,25 +95,18 @@ pub fn keep(folders: Layout) {
 }
 
 // Fails only if the command didn't start.
-fn run(folders: Layout, token: Str, launch: Launch, signals: SignalQueue) -> Ending {
+fn run(order: Order, token: Str, signals: SignalQueue) -> Ending {
   if Exec.adopt_orphans() is :failed(cause) { fail error.other("can't adopt orphans: {cause}") }
-
-  log = folders.log(launch.id)
-  file_details.append(log, "", 0o600)
-  if launch.order.account.user != Process.user() {
-    file_details.chown(log, Int(launch.order.account.user), none)
-  }
-
-  wait_for_all(start(launch.order, log, token), signals)
+  wait_for_all(start(order, token), signals)
 }
 
-fn start(order: Order, log: Path, token: Str) -> exec.ChildId {
+fn start(order: Order, token: Str) -> exec.ChildId {
   // env enters the folder and looks for the program, so that both are done with the owner's rights.
   arguments: List<Text> = ["-C", order.invocation.folder, "--"]
   command = exec.any_program("/usr/bin/env", arguments + words_for_env(order.invocation.words))
   options = exec.Start {
-    output: :file(log, :append),
-    error: :file(log, :append),
+    output: :inherit,
+    error: :same_as_output,
     group: :new_group,
     user: user_to_become(order.account, Process.user()),
     limits: allowed_limits(order.limits),

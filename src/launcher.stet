@@ -1,16 +1,20 @@
 // Starts keepers, in two steps, so that the daemon can save in between.
 import exec
+import file_details
+import io
 import json
 import net
 import system
+import unix
+import ./jobs { JobId, UserId }
 import ./keeper { Launch }
 import ./layout { Layout }
 import ./processes { Pid, ProcessId }
 import ./procfs
 
 pub port Keepers {
-  // Starts a keeper, which waits to be released or dismissed.
-  spawn(token: Str) within 1m -> waiting(ProcessId) | failed(Text)
+  // Opens the job's log, and starts a keeper, which waits to be released or dismissed.
+  spawn(token: Str, job: JobId, owner: UserId) within 1m -> waiting(ProcessId) | failed(Text)
 
   // Tells the keeper with this token what to run. Its ending will say whether it heard.
   release(token: Str, launch: Launch) within 10s -> done
@@ -28,10 +32,12 @@ pub type Launcher { folders: Layout, gates: Map<Text, net.ConnId> = Map() }
 pub fn Launcher.new(take folders: Layout) -> Launcher { Launcher { folders } }
 
 pub Launcher is Keepers {
-  fn spawn(edit self, token: Str) -> Keepers.spawn {
+  fn spawn(edit self, token: Str, job: JobId, owner: UserId) -> Keepers.spawn {
+    log = open_log(@folders.log(job), owner) catch e { return :failed("{e}") }
     options = exec.Start {
       input: :pipe,
       input_permit: exec.any_input(),
+      output: :conn(log.id()),
       error: :file(@folders.keepers_log(), :append),
       group: :new_session,
       argv0: "memsched",
@@ -72,5 +78,20 @@ pub Launcher is Keepers {
 
   fn reap(self) {
     while Exec.reap() is :exited(_, _) | :killed(_, _) {}
+  }
+}
+
+// A keeper gets its log already open, so that clearing the logs can't keep its command from
+// starting.
+fn open_log(path: Path, owner: UserId) -> net.Conn {
+  file = match FileControl.open_append(:path(path), 0o600) {
+    :ok(handle) => io.File.of(handle, path.display())
+    :failed(reason) => fail io.error(path, reason)
+  }
+
+  if owner != Process.user() { file_details.set_metadata(file, user: owner) }
+  match Exec.from_file_at_end(file.handle) {
+    :ok(log) => log
+    :failed(reason) => fail file.error(reason)
   }
 }

@@ -26,11 +26,14 @@ pub fn Layout.ending(self, token: Str) -> Path { "{@top}/private/endings/{token}
 // this fails unless they're all `user`'s alone.
 pub fn Layout.prepare(self, user: Int) {
   own_folder(@top, 0o755, user)
-  own_folder("{@top}/logs", 0o755, user)
+  @prepare_logs(user) catch io.Error { .. } {}  // Each round tries again, and jobs wait meanwhile.
   own_folder("{@top}/private", 0o700, user)
   own_folder(@orders(), 0o700, user)
   own_folder(@endings(), 0o700, user)
 }
+
+// The logs may be cleared at any time, by removing their folder.
+pub fn Layout.prepare_logs(self, user: Int) { own_folder("{@top}/logs", 0o755, user) }
 
 fn own_folder(path: Path, mode: u16, user: Int) {
   if not io.exists(path) {
@@ -39,6 +42,7 @@ fn own_folder(path: Path, mode: u16, user: Int) {
   }
 
   found = file_details.metadata(path, follow: true) else fail io.error(path, :missing)
+  if found.kind is not :folder { fail io.error(path, :not_folder) }
   if found.user != user or (found.mode & 0o022) != 0 {
     fail error.other("{path.display()} has to belong to this user, and be writable by nobody else")
   }

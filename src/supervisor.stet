@@ -127,6 +127,10 @@ pub fn Supervisor.round(edit self) {
 
   claim before Scheduler.start_next(_, _) { last Scheduler.relieve(_, _) returned none }
 
+  // Nothing starts, and no run is stopped to make way, while there's no folder for the logs.
+  claim before Scheduler.start_next(_, _) { Layout.prepare_logs returned _ }
+  claim before Scheduler.make_way(_, _) { Layout.prepare_logs returned _ }
+
   // Once the runs have been sampled, the pressure is dealt with and they're sent their signals,
   // even if nothing can be saved.
   claim if @trouble is none { Supervisor.sample returned _ }
@@ -176,6 +180,7 @@ fn Supervisor.try_round(edit self) {
   }
 
   @enforce()
+  @folders.prepare_logs(Process.user())
   for _ in 0..max_starts_per_round { @launch(@state.queue.start_next(@rules) else break) }
 
   // This comes last, since a daemon that can't start jobs would stop a run for nothing.
@@ -365,7 +370,7 @@ fn Supervisor.launch(edit self, job: Job) {
 fn Supervisor.prepare(edit self, job: Job) -> Order? {
   order = try store.load_order(@folders, job.id)
   token = codec.hex(Random.bytes(16))
-  keeper_id = match Keepers.spawn(token) {
+  keeper_id = match Keepers.spawn(token, job.id, job.owner) {
     :waiting(id) => id
     :failed(cause) => fail error.other("a keeper didn't start: {cause}")
     :timed_out | :canceled | :malformed | :cut_short(_) =>

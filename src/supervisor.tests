@@ -19,7 +19,7 @@ data FakeKeeper { token: Text, pid: Pid, job: JobId? = none, is_gone: Bool = fal
 shared type FakeKeepers { all: List<FakeKeeper> = [] }
 
 FakeKeepers is Keepers {
-  fn spawn(edit self, token: Str) -> Keepers.spawn {
+  fn spawn(edit self, token: Str, _job: JobId, _owner: Int) -> Keepers.spawn {
     if sim.should_fail("spawn") { return :failed("too many processes") }
     pid = Pid(100 + 2 * @all.size)
     @all.push(FakeKeeper { token, pid })
@@ -41,7 +41,10 @@ FakeKeepers is Keepers {
 fn booted_disk() -> FakeDisk {
   var disk = FakeDisk.new()
   disk.files["/proc/sys/kernel/random/boot_id"] = copy "first".bytes
-  for name in ["orders", "endings"] { disk.files["/state/private/{name}/.keep"] = [] }
+  for name in ["logs", "private/orders", "private/endings"] {
+    disk.files["/state/{name}/.keep"] = []
+  }
+
   disk
 }
 
@@ -205,6 +208,27 @@ test "on a full disk nothing is accepted or started, but memory is still guarded
   expect daemon.trouble is some(cause) and cause.contains("state.json")
   expect ProcessControl.signal_exact(what: :term) called
   expect Keepers.all.size == 2 and daemon.state.queue.waiting.is_empty()
+}
+
+fn block_logs() {
+  io.remove_tree("/state/logs")
+  io.save("/state/logs", "")
+}
+
+test "with no folder for the logs, jobs are accepted and wait, and memory is still guarded" {
+  var daemon = with_two_running()
+  block_logs()
+  for _ in 0..3 { _ = submit_one(edit daemon) }
+  next_round(edit daemon, held_gb: 48)
+  expect signals_to_first() == ["term"]
+
+  finish_commands()
+  next_round(edit daemon)
+  expect Keepers.all.size == 2 and daemon.state.queue.waiting.map(job => job.id) == [3, 4, 5]
+
+  io.remove("/state/logs")
+  next_round(edit daemon)
+  expect daemon.trouble is none and starts_of(3) == 1
 }
 
 test "an evicted job's command is kept while it waits, even through a restart" {
@@ -454,7 +478,7 @@ test "a hung run makes way for a job whose patience has run out" {
 
 test "a daemon that can't start jobs leaves the stalled runs alone" {
   var daemon = with_two_hung()
-  Fs.free_bytes = 0
+  if each(false, true) { block_logs() } else { Fs.free_bytes = 0 }
   for _ in 0..2 { next_round(edit daemon) }
   expect stalled_jobs(daemon) == [1, 2]
   expect ProcessControl.signal_exact never called

@@ -2,7 +2,7 @@
 # Plays the daemon's part with a real keeper.
 set -eu
 . "$(dirname "$0")/helpers.sh"
-mkdir -p state/logs state/private/endings work
+mkdir -p state/private/endings work
 
 # launch ID SCRIPT [LIMIT]
 launch() {
@@ -13,10 +13,11 @@ launch() {
 ended() { test "$(cat "state/private/endings/$1.json")" = "$2"; }
 
 # The command gets its owner's folder, variables and umask, and leads a process group.
-launch 1 'echo $A$B $(umask) $(($(cut -d\\  -f5 /proc/$$/stat) - $$)); touch here; exit 3' |
-  B=secret MEMSCHED_RUN=one "$PROGRAM" --dir state keep
+launch 1 'echo $A$B $(umask) $(($(cut -d\\  -f5 /proc/$$/stat) - $$)); echo oops >&2; touch here; exit 3' |
+  B=secret MEMSCHED_RUN=one "$PROGRAM" --dir state keep > log
 ended one '{"by_itself":{"exited":3}}'
-test "$(cat state/logs/1.log)" = 'b 0077 0'
+test "$(cat log)" = 'b 0077 0
+oops'
 test -e work/here
 
 # The run isn't over until a process that escaped to a session of its own has ended.
