@@ -62,6 +62,41 @@ test "memory that workers share is counted once" {
   expect memory_of(workers) == 1700 * 1024
 }
 
+type PageKind = anonymous | shared_file | swapped
+type Doublings = Int where 0 <= it <= 24
+
+// Pages that some of four processes have, from 12 kB to 192G. They divide evenly among any of them.
+data Pages { kind: PageKind, doublings: Doublings, holders: [Bool; 4] }
+type Layout = List<Pages> where it.size <= 6
+
+fn Pages.kilobytes(self) -> Int { 12 << @doublings }
+
+fn put_holder(at: Int, layout: [Pages]) -> ProcessId {
+  var status = "", rollup = ""
+  for (kind, whole, share) in [
+    (PageKind.anonymous, "RssAnon", "Pss_Anon"),
+    (PageKind.shared_file, "RssShmem", "Pss_Shmem"),
+    (PageKind.swapped, "VmSwap", "SwapPss"),
+  ] {
+    own = layout.filter(pages => pages.kind == kind and pages.holders[at])
+    status += "{whole}: {own.sum(pages => pages.kilobytes())} kB\n"
+    rollup += "{share}: {own.sum(pages => pages.kilobytes() / pages.holders.count(has => has))} kB\n"
+  }
+
+  pid = Pid(10 + at)
+  put("{pid}/status", status)
+  put("{pid}/smaps_rollup", rollup)
+  ProcessId { pid, started: 1 }
+}
+
+test "each page counts once, whichever processes have it and whatever their sizes" (
+  layout: Layout,
+) {
+  members = List.filled_by(4, at => put_holder(at, layout))
+  held = layout.filter(pages => pages.holders.has(true))
+  expect memory_of(members) == 1024 * held.sum(pages => pages.kilobytes())
+}
+
 // Measures these processes as if the first reads had had these results, and returns every result.
 fn measure_after(members: [ProcessId], earlier: [Fs.read]) -> (Int, List<Fs.read>) {
   for answer in earlier { Fs.read.answer_next(answer) }
