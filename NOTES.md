@@ -72,7 +72,7 @@ None.
   declared too much for it starts once the machine is empty.
 - A job's memory is its anonymous, shared and swapped pages. Cached files, and files in /dev/shm that
   it hasn't mapped, don't count. Nor does anything that wasn't submitted. A page that its processes
-  share counts once.
+  share counts once, however small they are.
 - A checkpoint counts once its date has changed during this run, it isn't empty, and it has been left
   alone for a second. Resuming from it is up to the command, which is run again unchanged.
 - From the first sample that finds a checkpoint missing, empty or impossible to look at, all of its

@@ -233,7 +233,7 @@ passed are only tested. REVIEWS.md has cases in which a sample is wrong.
 - Reading /proc and the clock, telling whether a run has worked, and noticing checkpoints and reboots.
 - How much a run holds, which every rule on memory rests on. /proc can't be read in an instant, so a
   sample can be low while processes that share memory come and go. Shared memory that only exited
-  workers have touched is missed, and shared pages can count twice, by up to a sixteenth of the total.
+  workers have touched is missed.
 - Counting the time for which a run went unwatched, and that other users can't find out a run's token.
 - That a signal that's sent takes effect, that a keeper reports the right ending, and that a grace
   goes on through a restart. The scripts in test/ use real processes and memory.

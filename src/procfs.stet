@@ -104,15 +104,10 @@ fn parse_stat(pid: Pid, stat: [u8]) -> Seen? {
 // Returns the memory that these processes hold, in RAM or swap. Pages of ordinary files are left
 // out, since the kernel can take those back.
 pub fn memory_of(members: [ProcessId]) -> Int {
-  // These figures count a shared page once for each process. Dividing it among them makes the
-  // kernel walk every page, which is only worth it if more than one process is large.
-  sizes = members.map(member => size_of(member.pid))
-  total = sizes.sum()
-  if (total - (sizes.max() else 0)) * 16 <= total { return total }
+  shares = shares_of(members)
 
-  // That walk is slow. A process that lets go of its pages meanwhile passes its share on to those
-  // that are read later, so each counts for no more than it still has afterward.
-  shares = members.map(member => share_of(member.pid))
+  // Those are slow to read. A process that lets go of its pages meanwhile passes its share on to
+  // those that are read later, so each counts for no more than it still has afterward.
   var held = 0, largest = 0
   for at, member in members {
     size = size_of(member.pid)
@@ -122,6 +117,21 @@ pub fn memory_of(members: [ProcessId]) -> Int {
 
   // Those that were read earlier didn't get that share, but one process's pages are all distinct.
   max(held, largest)
+}
+
+// A process's size counts a shared page in full. Dividing it among its sharers makes the kernel
+// walk every page, so the largest process's share is left out if no other shares any.
+fn shares_of(members: [ProcessId]) -> List<Int?> {
+  largest = members.find_max_by(member => size_of(member.pid)) else return []
+  var shares = List<Int?>.filled(members.size, none), is_any_shared = false
+  for at, member in members {
+    if at == largest { continue }
+    shares[at] = share_of(member.pid)
+    is_any_shared = is_any_shared or (shares[at] else 0) < size_of(member.pid)
+  }
+
+  if is_any_shared { shares[largest] = share_of(members[largest].pid) }
+  shares
 }
 
 fn size_of(pid: Pid) -> Int {

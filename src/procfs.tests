@@ -97,6 +97,13 @@ test "each page counts once, whichever processes have it and whatever their size
   expect memory_of(members) == 1024 * held.sum(pages => pages.kilobytes())
 }
 
+test "a large calculation's pages aren't walked for a script that shares none" {
+  members = [put_memory(10, 99, 0, 1), put_memory(11, 1 << 27, 0, 1)]
+  io.remove("/proc/11/smaps_rollup")
+  io.make_folders("/proc/11/smaps_rollup")  // Reading that would fail.
+  expect memory_of(members) == (101 + (1 << 27)) * 1024
+}
+
 // Measures these processes as if the first reads had had these results, and returns every result.
 fn measure_after(members: [ProcessId], earlier: [Fs.read]) -> (Int, List<Fs.read>) {
   for answer in earlier { Fs.read.answer_next(answer) }
