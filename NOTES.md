@@ -25,6 +25,7 @@ None.
     memory instead.
 17. No run is evicted, stalled or not, while the jobs hold 95% of the budget or less.
 18. No accepted job fails or loses its place because the logs were cleared.
+19. All the memory that a job's processes share counts, and counts once, within README.md's limits.
 
 ## Other rules
 - A job lasts until its last process has exited, and has its command's exit code. So a script may
@@ -73,6 +74,8 @@ None.
 - A job's memory is its anonymous, shared and swapped pages. Cached files, and files in /dev/shm that
   it hasn't mapped, don't count. Nor does anything that wasn't submitted. A page that its processes
   share counts once, however small they are.
+- Shared memory with no name (anonymous, memfd, System V, or a removed file in a tmpfs) counts for all
+  that's been filled, even if the job has only mapped a part. If two jobs map it, it counts for each.
 - A checkpoint counts once its date has changed during this run, it isn't empty, and it has been left
   alone for a second. Resuming from it is up to the command, which is run again unchanged.
 - From the first sample that finds a checkpoint missing, empty or impossible to look at, all of its

@@ -108,8 +108,13 @@ gone, a run's processes are found by a secret *token* in their variable `MEMSCHE
   while the daemon is down, or while the daemon waits for a slow disk. So leave the machine some room,
   and keep the daemon's folder off the scratch disk.
 - Time limits are kept by sampling too, so no run is stopped while the daemon is down.
-- Files in /dev/shm that a job hasn't mapped aren't counted, so the budget must leave room for scratch
-  files there.
+- Shared memory that a job has mapped counts as far as it's been filled, even by processes that have
+  gone. But Linux only tells that to a daemon that's root, with `CAP_SYS_ADMIN` (which a container often
+  lacks) or `CAP_CHECKPOINT_RESTORE`, and that may look into the process. Otherwise only the pages that
+  the job's living processes have touched count. The same goes for a file that still has a name in
+  /dev/shm or another tmpfs.
+- Shared memory and files in /dev/shm that a job hasn't mapped aren't counted, so the budget must leave
+  room for scratch files there.
 - A checkpoint that's never left alone for a second never counts, as it can't be told from one long
   write. Nor does one count while it's missing or empty.
 - An evicted job that finishes within its grace is run again.
@@ -232,8 +237,8 @@ passed are only tested. REVIEWS.md has cases in which a sample is wrong.
 - Reading the options, and setting `OMP_NUM_THREADS`.
 - Reading /proc and the clock, telling whether a run has worked, and noticing checkpoints and reboots.
 - How much a run holds, which every rule on memory rests on. /proc can't be read in an instant, so a
-  sample can be low while processes that share memory come and go. Shared memory that only exited
-  workers have touched is missed.
+  sample can be low while processes that share memory come and go. That each shared page counts,
+  and counts once, is tested on generated layouts and on real jobs.
 - Counting the time for which a run went unwatched, and that other users can't find out a run's token.
 - That a signal that's sent takes effect, that a keeper reports the right ending, and that a grace
   goes on through a restart. The scripts in test/ use real processes and memory.

@@ -1,6 +1,8 @@
 // Reads /proc. Any process may exit between two reads, and that isn't an error.
+import file_details
 import io
 import unix { Resource }
+import ./mappings { Mapping, MemoryFile }
 import ./processes { Pid, ProcessId, Seen }
 import ./ulimits { Bound, Limit }
 
@@ -104,13 +106,99 @@ fn parse_stat(pid: Pid, stat: [u8]) -> Seen? {
 // Returns the memory that these processes hold, in RAM or swap. Pages of ordinary files are left
 // out, since the kernel can take those back.
 pub fn memory_of(members: [ProcessId]) -> Int {
-  shares = shares_of(members)
+  segments = filled_segments(members)
+  holders = members.map(member => Holder {
+    pid: member.pid,
+    outside_segments: if segments.is_empty() {
+      none
+    } else {
+      touched_outside(member.pid, segments)
+    },
+  })
+
+  segments.values().sum() + pages_of(holders)
+}
+
+// A segment is shared memory that has no name. A process's figures only have the pages that it has
+// touched itself, so this asks how many bytes each segment has. It leaves out any that Linux won't
+// tell about.
+fn filled_segments(members: [ProcessId]) -> Map<MemoryFile, Int> {
+  var filled = Map<MemoryFile, Int>()
+  for member in members {
+    (thread, found) = read_mappings(member.pid, "maps")
+    for mapping in in_memory(thread, found.filter(each => each.is_unlinked)) {
+      if not filled.has(mapping.file) and filled_bytes(thread, mapping) is some(bytes) {
+        filled[mapping.file] = bytes
+      }
+    }
+  }
+
+  filled
+}
+
+fn filled_bytes(thread: Pid, mapping: Mapping) -> Int? {
+  link: Path = "/proc/{thread}/map_files/{mapping.range}"
+  file = try (file_details.metadata(link.any_links(), follow: true) catch _ { none })
+
+  // Something else may have been mapped there since.
+  if file.inode != mapping.file.inode or file.links > 0 { return none }
+  1024 * try Kilobytes.of(file.blocks / 2)
+}
+
+// Also returns the thread that they were read from.
+fn read_mappings(pid: Pid, name: Str) -> (Pid, List<Mapping>) {
+  text = read_memory_entry(pid, name) else []
+  if text.is_empty() and other_thread(pid) is some(thread) {
+    return (thread.id, mappings.parse(read_memory_entry(thread.id, name) else []))
+  }
+
+  (pid, mappings.parse(text))
+}
+
+fn in_memory(thread: Pid, found: [Mapping]) -> List<Mapping> {
+  if found.is_empty() { return [] }
+
+  mounts = read_memory_entry(thread, "mountinfo") else []
+  found.filter(mapping => mapping.is_in_memory(mounts))
+}
+
+// Pages that a process has. In `share`, each is divided among all the processes that have it.
+data Touched { size: Int = 0, share: Int = 0 }
+
+// `outside_segments` is the part of its shared memory that's left to count, if that isn't all of
+// it.
+data Holder { pid: Pid, outside_segments: Touched? }
+
+// Taking the segments from the process's totals would go wrong whenever it changed in between.
+fn touched_outside(pid: Pid, segments: Map<MemoryFile, Int>) -> Touched {
+  var touched = Touched {}
+
+  // Reading smaps makes the kernel walk every page.
+  if mappings_outside(pid, "maps", segments).is_empty() { return touched }
+  for mapping in mappings_outside(pid, "smaps", segments) {
+    // A private mapping also has the process's own copies of pages.
+    some([size, share, own]) =
+      amounts_in(mapping.figures, ["Rss", "Pss", "Anonymous"]) else continue
+    touched.size += size - own
+    touched.share += max(share - own, 0)
+  }
+
+  touched
+}
+
+fn mappings_outside(pid: Pid, name: Str, segments: Map<MemoryFile, Int>) -> List<Mapping> {
+  (thread, found) = read_mappings(pid, name)
+  in_memory(thread, found.filter(mapping => not segments.has(mapping.file)))
+}
+
+fn pages_of(holders: [Holder]) -> Int {
+  shares = shares_of(holders)
 
   // Those are slow to read. A process that lets go of its pages meanwhile passes its share on to
   // those that are read later, so each counts for no more than it still has afterward.
   var held = 0, largest = 0
-  for at, member in members {
-    size = size_of(member.pid)
+  for at, holder in holders {
+    size = holder.size()
     held += min(shares[at] else size, size)
     largest = max(largest, size)
   }
@@ -121,26 +209,30 @@ pub fn memory_of(members: [ProcessId]) -> Int {
 
 // A process's size counts a shared page in full. Dividing it among its sharers makes the kernel
 // walk every page, so the largest process's share is left out if no other shares any.
-fn shares_of(members: [ProcessId]) -> List<Int?> {
-  largest = members.find_max_by(member => size_of(member.pid)) else return []
-  var shares = List<Int?>.filled(members.size, none), is_any_shared = false
-  for at, member in members {
+fn shares_of(holders: [Holder]) -> List<Int?> {
+  largest = holders.find_max_by(holder => holder.size()) else return []
+  var shares = List<Int?>.filled(holders.size, none), is_any_shared = false
+  for at, holder in holders {
     if at == largest { continue }
-    shares[at] = share_of(member.pid)
-    is_any_shared = is_any_shared or (shares[at] else 0) < size_of(member.pid)
+    shares[at] = holder.share()
+    is_any_shared = is_any_shared or (shares[at] else 0) < holder.size()
   }
 
-  if is_any_shared { shares[largest] = share_of(members[largest].pid) }
+  if is_any_shared { shares[largest] = holders[largest].share() }
   shares
 }
 
-fn size_of(pid: Pid) -> Int {
-  counted(pid, "status", ["RssAnon", "RssShmem", "VmSwap"]) else 0
+fn Holder.size(self) -> Int {
+  some([own, swapped, shmem]) =
+    amounts(@pid, "status", ["RssAnon", "VmSwap", "RssShmem"]) else return 0
+  own + swapped + min(shmem, @outside_segments?.size else shmem)
 }
 
-fn share_of(pid: Pid) -> Int? {
-  if is_borrowing(pid) { return 0 }
-  counted(pid, "smaps_rollup", ["Pss_Anon", "Pss_Shmem", "SwapPss"])
+fn Holder.share(self) -> Int? {
+  if is_borrowing(@pid) { return 0 }
+  some([own, swapped, shmem]) =
+    amounts(@pid, "smaps_rollup", ["Pss_Anon", "SwapPss", "Pss_Shmem"]) else return none
+  own + swapped + min(shmem, @outside_segments?.share else shmem)
 }
 
 // The flag that a process has from its fork until it runs a program.
@@ -157,27 +249,28 @@ fn is_borrowing(pid: Pid) -> Bool {
   // The parent's other threads may be filling its memory, which changes neither of these.
   figures = ["VmSize", "RssFile"]
   ((flags.to_int() else return false) & forked_without_exec) != 0
-    and figures.all(name => counted(pid, "status", [name]) == counted(parent, "status", [name]))
+    and figures.all(name => amounts(pid, "status", [name]) == amounts(parent, "status", [name]))
     and threads_of(parent).any(thread => thread.state == "D")
 }
 
 // Up to a petabyte, the most that a budget can be.
 type Kilobytes = Int where 0 <= it <= 1 << 40
 
-// Adds up these lines of a file. Returns none if any is missing or isn't an amount of memory.
-fn counted(pid: Pid, file: Str, names: [Str]) -> Int? {
-  counted_by_thread(pid, file, names) else counted_by_thread(try other_thread(pid)?.id, file, names)
+// Returns the bytes on these lines of a file, or none if any is missing or isn't an amount of
+// memory.
+fn amounts(pid: Pid, file: Str, names: [Str]) -> List<Int>? {
+  amounts_in(read_memory_entry(pid, file) else [], names)
+    else amounts_in(try read_memory_entry(try other_thread(pid)?.id, file), names)
 }
 
-fn counted_by_thread(thread: Pid, file: Str, names: [Str]) -> Int? {
-  text = try read_memory_entry(thread, file)
-  var bytes = 0
+fn amounts_in(text: [u8], names: [Str]) -> List<Int>? {
+  var found = List<Int>()
   for name in names {
     kilobytes = try field(text, name)?.words().first()?.to_int()
-    bytes += 1024 * try Kilobytes.of(kilobytes)
+    found.push(1024 * try Kilobytes.of(kilobytes))
   }
 
-  bytes
+  found
 }
 
 // Returns what follows the colon on the line with this name.

@@ -104,6 +104,38 @@ test "a large calculation's pages aren't walked for a script that shares none" {
   expect memory_of(members) == (101 + (1 << 27)) * 1024
 }
 
+// The process has touched 1,000 kB of a segment and 300 kB of a file in /dev/shm, as has one other.
+fn put_sharer(pid: Pid) -> ProcessId {
+  headings = ["10-20 rw-s 0 00:01 7 /dev/zero (deleted)", "20-30 rw-s 0 00:1f 3 /dev/shm/table"]
+  put("{pid}/maps", "{headings[0]}\n{headings[1]}\n")
+  put(
+    "{pid}/smaps",
+    "{headings[0]}\nRss: 1000 kB\nPss: 500 kB\nAnonymous: 0 kB\n"
+      + "{headings[1]}\nRss: 300 kB\nPss: 150 kB\nAnonymous: 0 kB\n",
+  )
+  put("{pid}/mountinfo", "30 25 0:31 / /dev/shm rw - tmpfs tmpfs rw\n")
+  put_memory(pid, 99, 1300, 2)
+}
+
+// What Linux says of a mapped file that has 5,000 kB.
+fn filled_file(inode: Int, links: Int) -> FileInfo.stat {
+  folder = file_details.metadata("/proc", follow: true) else panic("it's missing")
+  :ok(unix.Metadata { ..folder, kind: :file, inode, links, blocks: 10_000 })
+}
+
+test "a segment counts as far as it's filled, or else as far as it's been touched" {
+  workers = [put_sharer(10), put_sharer(11)]
+  (answers, segment_kb): (List<FileInfo.stat>, Int) = each(
+    ([filled_file(7, 0)], 5000),
+    ([:failed(:missing), filled_file(7, 0)], 5000),  // The first has just unmapped it.
+    ([:failed(:denied), :failed(:denied)], 1000),    // The daemon isn't root.
+    ([filled_file(8, 0), filled_file(8, 0)], 1000),  // Another file has taken its place.
+    ([filled_file(7, 1), filled_file(7, 1)], 1000),  // It still has a name.
+  )
+  for answer in answers { FileInfo.stat.answer_next(answer) }
+  expect memory_of(workers) == (200 + 300 + segment_kb) * 1024
+}
+
 // Measures these processes as if the first reads had had these results, and returns every result.
 fn measure_after(members: [ProcessId], earlier: [Fs.read]) -> (Int, List<Fs.read>) {
   for answer in earlier { Fs.read.answer_next(answer) }
@@ -114,7 +146,7 @@ fn measure_after(members: [ProcessId], earlier: [Fs.read]) -> (Int, List<Fs.read
 
 // After so many more reads of /proc, a worker exits or turns into a tiny program.
 data Departure { after_reads: FewReads, runs_another: Bool }
-type FewReads = Int where 0 <= it <= 12
+type FewReads = Int where 0 <= it <= 24
 type Departures = List<Departure> where it.size <= 4
 
 test "whenever workers leave, their parent's memory counts once" (departures: Departures) {
@@ -206,7 +238,7 @@ test "all that's read of a process is the same, whether or not its first thread 
 
 test "a figure that can't be an amount of memory is as good as missing" {
   put("40/status", "RssAnon:{each(-1, 23_372_036_854_775_807)}")
-  expect counted(40, "status", ["RssAnon"]) is none
+  expect amounts(40, "status", ["RssAnon"]) is none
 }
 
 test "a variable has to match as a whole" {
