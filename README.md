@@ -107,6 +107,8 @@ gone, a run's processes are found by a secret *token* in their variable `MEMSCHE
 - The budget is kept by sampling, and not by the kernel. A job can overshoot it between two samples,
   while the daemon is down, or while the daemon waits for a slow disk. So leave the machine some room,
   and keep the daemon's folder off the scratch disk.
+- To count shared pages once, Linux has to walk them, so a large job whose processes share any is slow
+  to sample: about a second for 100G.
 - Time limits are kept by sampling too, so no run is stopped while the daemon is down.
 - Shared memory that a job has mapped counts as far as it's been filled, even by processes that have
   gone. But Linux only tells that to a daemon that's root, with `CAP_SYS_ADMIN` (which a container often

@@ -208,18 +208,32 @@ fn pages_of(holders: [Holder]) -> Int {
 }
 
 // A process's size counts a shared page in full. Dividing it among its sharers makes the kernel
-// walk every page, so the largest process's share is left out if no other shares any.
+// walk every page, so the largest process's share is left out if no other shares any with it.
 fn shares_of(holders: [Holder]) -> List<Int?> {
   largest = holders.find_max_by(holder => holder.size()) else return []
   var shares = List<Int?>.filled(holders.size, none), is_any_shared = false
   for at, holder in holders {
     if at == largest { continue }
     shares[at] = holder.share()
-    is_any_shared = is_any_shared or (shares[at] else 0) < holder.size()
+    is_any_shared = is_any_shared
+      or ((shares[at] else 0) < holder.size() and may_share(holder.pid, holders[largest].pid))
   }
 
   if is_any_shared { shares[largest] = holders[largest].share() }
   shares
+}
+
+// Other than in shared memory, processes only share pages by a fork. That leaves their stacks at
+// the same address, until one of them runs a program.
+fn may_share(pid: Pid, other: Pid) -> Bool {
+  (some(first), some(second)) = (stack_address(pid), stack_address(other)) else return true
+  first == second or amounts(pid, "status", ["RssShmem"]) is not some([0])
+}
+
+fn stack_address(pid: Pid) -> u64? {
+  stat = try read_entry(pid, "stat")
+  address = try stat_fields(stat).get(25)?.to_u64()
+  if address == 0 { none } else { address }  // It's hidden, or the first thread has exited.
 }
 
 fn Holder.size(self) -> Int {

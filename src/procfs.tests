@@ -91,17 +91,46 @@ fn put_holder(at: Int, layout: [Pages]) -> ProcessId {
 
 test "each page counts once, whichever processes have it and whatever their sizes" (
   layout: Layout,
+  hides_stack: [Bool; 4],
 ) {
+  // Those that share more than files are forks of one another.
+  are_forks =
+    layout.any(pages => pages.kind is not :shared_file and pages.holders.count(has => has) > 1)
+  for at, is_hidden in hides_stack {
+    put_stack(Pid(10 + at), if is_hidden { 0 } else if are_forks { 5000 } else { 5000 + at })
+  }
+
   members = List.filled_by(4, at => put_holder(at, layout))
   held = layout.filter(pages => pages.holders.has(true))
   expect memory_of(members) == 1024 * held.sum(pages => pages.kilobytes())
 }
 
-test "a large calculation's pages aren't walked for a script that shares none" {
+test "a small child's pages count once" {
+  layout = [
+    Pages { kind: :anonymous, doublings: 10, holders: [true, true, false, false] },
+    Pages { kind: :anonymous, doublings: 15, holders: [true, false, false, false] },
+  ]
+  expect memory_of([put_holder(0, layout), put_holder(1, layout)]) == (12 + 384) << 20
+}
+
+fn put_stack(pid: Pid, address: Int) {
+  put("{pid}/stat", "{pid} (g16) S{" 0".repeat(24)} {address} 0\n")
+}
+
+test "a large calculation's pages aren't walked for a script that shares none with it" {
   members = [put_memory(10, 99, 0, 1), put_memory(11, 1 << 27, 0, 1)]
   io.remove("/proc/11/smaps_rollup")
   io.make_folders("/proc/11/smaps_rollup")  // Reading that would fail.
   expect memory_of(members) == (101 + (1 << 27)) * 1024
+
+  // Now it shares all of its pages, but with a subshell.
+  for (pid, stack) in [(Pid(10), 5000), (Pid(11), 7000), (Pid(12), 5000)] { put_stack(pid, stack) }
+  subshell = put_memory(12, 99, 0, 1)
+  for pid in [10, 12] {
+    put("{pid}/smaps_rollup", "Pss_Anon: 49 kB\nPss_Shmem: 0 kB\nSwapPss: 1 kB\n")
+  }
+
+  expect memory_of([members[0], members[1], subshell]) == (101 + (1 << 27)) * 1024
 }
 
 // The process has touched 1,000 kB of a segment and 300 kB of a file in /dev/shm, as has one other.
