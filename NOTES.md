@@ -97,6 +97,8 @@ None.
 - A run teaches nothing if it failed, was too large, ended before its first sample, or went unwatched
   for over a twentieth of its time. It's unwatched while the daemon is down, or over a minute late
   with a sample. A method keeps 60 runs, and at most three of one size.
+- For the rule that a job that began with a checkpoint teaches nothing, a folder is empty if it has no
+  entries, and a checkpoint that the daemon can't look at isn't there.
 - The daemon continues a job that someone stopped by hand. A paused job stays paused while the daemon
   is down.
 - If the daemon can't save, it accepts and starts nothing and has no stalled run make way, but still

@@ -119,6 +119,9 @@ gone, a run's processes are found by a secret *token* in their variable `MEMSCHE
   room for scratch files there.
 - A checkpoint that's never left alone for a second never counts, as it can't be told from one long
   write. Nor does one count while it's missing or empty.
+- Nobody can tell whether a command resumed, so a job teaches nothing if its checkpoint was there, and
+  not empty, when its first run started. A method whose jobs always begin with one is never learned.
+  One that resumes from a file that isn't its `--checkpoint` is taken for a whole run.
 - An evicted job that finishes within its grace is run again.
 - Old logs must be cleared by hand, and no job starts once they fill the disk. You may remove the whole
   logs folder, though that loses the running jobs' output. The daemon makes it again, and while it
@@ -197,7 +200,8 @@ passed are only tested. REVIEWS.md has cases in which a sample is wrong.
 - Any other run that ends goes on record, with its own exit code, or why it was stopped, or as lost.
   If its keeper says that the command had ended before the stop, that's on record too.
 - A run is passed on to be learned from if it ended by itself with 0 and the daemon watched nearly all
-  of it. No other teaches anything: not one that failed, was lost, or was stopped.
+  of it, unless its job is on record as having begun with a checkpoint. No other teaches anything: not
+  one that failed, was lost, or was stopped. Making that record is only tested.
 
 **Signals**
 - In every round that can sample the runs, even if it can't save, SIGKILL is sent to each known process

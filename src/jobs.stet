@@ -38,6 +38,8 @@ pub data Job {
   evictions: Size = 0,
   worked_before: Milliseconds = 0s,  // in the runs that were evicted
   peak: Memory = 0,                  // over all of its runs
+  // Its first run may have resumed from one. Set as that ends.
+  began_with_checkpoint: Bool = false,
 }
 
 pub Job is Json

@@ -264,6 +264,16 @@ pub fn Scheduler.note_downtime(edit self, time: Duration) {
   for edit run in @runs { run.unwatched += time }
 }
 
+// Notes that the run at this position started with a checkpoint there. After an eviction, that may
+// be the job's own.
+pub fn Scheduler.note_early_checkpoint(edit self, at: Size) {
+  require at < @runs.size
+
+  claim @runs.size == (old @runs).size
+
+  if @runs[at].job.evictions == 0 { @runs[at].job.began_with_checkpoint = true }
+}
+
 // Whether the run at this position has taken this state, and nothing else has changed.
 spec fn changes_only(before: Scheduler, after: Scheduler, at: Size, state: RunState) -> Bool {
   at < before.runs.size
@@ -380,8 +390,12 @@ pub fn Scheduler.finish(edit self, at: Size, ending: Ending) -> Outcome? {
     or (ending is :by_itself(:exited(0))
       and (old @runs)[at].unwatched <= (old @runs)[at].worked / 20)
 
-  // Such a run is passed on to the history, under its own method and size.
+  // A job that may have resumed another's calculation teaches nothing.
+  claim if (old @runs)[at].job.began_with_checkpoint { identical(@past, old @past) }
+
+  // Any other such run is passed on to the history, under its own method and size.
   claim if ending is :by_itself(:exited(0))
+      and not (old @runs)[at].job.began_with_checkpoint
       and (old @runs)[at].unwatched <= (old @runs)[at].worked / 20 {
     job = (old @runs)[at].job
     History.learn(_, job.method, job.size, _) called
@@ -475,8 +489,9 @@ fn Scheduler.close(edit self, take ended: EndedJob) {
 fn Scheduler.learn(edit self, run: Run) {
   job = run.job
   if run.unwatched > run.worked / 20 { return }  // Its peak may have been missed.
+  if job.began_with_checkpoint { return }        // Its peak may have come before it was submitted.
 
-  // A run that resumed from a checkpoint shows only the end of the curve.
+  // A run that resumed after an eviction shows only the end of the curve.
   has_resumed = job.evictions > 0 and job.checkpoint is not none
   shape = if has_resumed {
     curve.flat(job.peak, job.worked_before + run.worked)

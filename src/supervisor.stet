@@ -227,7 +227,11 @@ fn Supervisor.collect(edit self, at: Size) {
 
 fn Supervisor.finish(edit self, at: Size, ending: Ending) {
   id = @state.queue.runs[at].job.id
-  _ = @state.trackers.swap_remove(id)
+  tracker = @state.trackers.swap_remove(id)
+  if ending is not :never_started and tracker?.could_resume() == true {
+    @state.queue.note_early_checkpoint(at)
+  }
+
   @has_unsaved_change = true
   if @state.queue.finish(at, ending) is some(outcome) {
     log(id, report.outcome_text(outcome))

@@ -25,6 +25,8 @@ pub type Tracker {
   pub readonly asked_at: Milliseconds? = none,  // the uptime when the first of those was asked
   released_at: Milliseconds = 0s,  // the uptime when its command was started, or last resumed
   leftover_date: FileTime? = none,  // of the checkpoint that was there when the run started
+  // whether that had anything in it, unless an earlier release began the run
+  found_checkpoint: Bool? = none,
   checkpoint_date: FileTime? = none,  // of the one that last counted
   sampled_date: FileTime? = none,  // of the one that the last sample found, unless it was left over
   // These two cover every scan since the last sample, as a round can fail between the two.
@@ -36,8 +38,16 @@ pub Tracker is Json
 
 pub fn Tracker.new(token: Str, keeper_id: ProcessId, checkpoint: Str?) -> Tracker {
   // A checkpoint that's already there holds none of this run's work.
-  Tracker { token, keeper: keeper_id, leftover_date: date_of(checkpoint) }
+  Tracker {
+    token,
+    keeper: keeper_id,
+    leftover_date: date_of(checkpoint),
+    found_checkpoint: has_contents(checkpoint),
+  }
 }
+
+// Whether the run had a checkpoint to resume from when it started.
+pub fn Tracker.could_resume(self) -> Bool { @found_checkpoint else (@leftover_date is not none) }
 
 // Finds the run's processes among those that are alive.
 pub fn Tracker.refresh(edit self, alive: [Seen]) {
@@ -152,6 +162,15 @@ pub fn Tracker.checkpoint_news(edit self, checkpoint: Str?) -> CheckpointNews {
 fn date_of(checkpoint: Str?) -> FileTime? {
   found = try (io.stat(system.any_path(try checkpoint)) catch _ { none })
   if found.size > 0 { found.modified } else { none }
+}
+
+// A folder's size doesn't show whether it's empty. One that can't be listed may not be.
+fn has_contents(checkpoint: Str?) -> Bool {
+  path = system.any_path(checkpoint else return false)
+  found = (io.stat(path) catch _ { none }) else return false
+  if found.kind is not :folder { return found.size > 0 }
+  names = io.list_names(path) catch _ { return true }
+  not names.is_empty()
 }
 
 pub spec fn was_sent(process: ProcessId, signal: SignalKind) -> Bool {

@@ -121,6 +121,12 @@ test "a checkpoint counts once, unless it's left over, empty or still being writ
   expect tracker.checkpoint_news("/chk") is :same
 }
 
+test "a run that an earlier release began could resume if it found a checkpoint" {
+  is_there = each(false, true)
+  if is_there { write_checkpoint("old") }
+  expect Tracker { ..tracker_of([]), found_checkpoint: none }.could_resume() == is_there
+}
+
 test "a checkpoint whose date moves on has just been written, even if its disk's clock is behind" {
   var tracker = tracker_of([])
   for is_first in [true, false] {
