@@ -172,8 +172,63 @@ beside_one_that_is_too_large() {
   fails says 1 evicted
 }
 
+# leave_helper END OPTION...: the script writes its result and does END, leaving 150M idle.
+leave_helper() {
+  end=$1
+  shift
+  wait_for has_hung "$(submit_script "hold 150M $*; echo result >> results; $end")"
+}
+
+is_not_run_again() {
+  wait_for says 1 'ended: stalled'
+  says 1 '^It was stopped to free memory\.$'
+  is_done_in_one_run 2
+  test "$(cat results)" = result
+}
+
+finished_beside_a_balloon() {
+  leave_helper 'exit 0'
+  submit_light -- "$PROGRAM" pretend balloon --peak 300M --time 8s
+  is_not_run_again
+  says 1 '^Its command had already exited with code 0\.$'
+}
+
+failed_and_restarted_in_the_grace() {
+  leave_helper 'exit 3' --stubborn
+  start_grower 5M 230M
+  grow
+  wait_for grep -q 'job 1: being evicted' daemon.log
+  wait_for is_serving  # It answers once that round is over.
+  crash_daemon
+  serve
+  is_not_run_again
+  says 1 '^Its command had already exited with code 3\.$'
+}
+
+finished_without_a_keeper() {
+  leave_helper 'kill -KILL $PPID'
+  start_grower 5M 235M
+  grow
+  is_not_run_again
+}
+
+# What this script leaves is its calculation.
+working_in_the_background() {
+  start_grower 5M 235M
+  wait_for says 1 'has worked for [1-9]s'
+  submit_script 'hold 150M; ./after end kill $held & echo result >> results'
+  wait_for has_filled 2 1
+  grow
+  evicts 2
+  is_done_in_one_run 1
+  wait_for says 2 'ended: done'
+  test "$(wc -l < results)" = 2
+}
+
 for each in beside_a_balloon longest_stalled_first two_for_one too_small_to_help \
-    found_by_a_new_daemon works_again under_the_line stubborn beside_one_that_is_too_large; do
+    found_by_a_new_daemon works_again under_the_line stubborn beside_one_that_is_too_large \
+    finished_beside_a_balloon failed_and_restarted_in_the_grace finished_without_a_keeper \
+    working_in_the_background; do
   run_fresh_case $each
 done
 stall_after=1h
