@@ -605,6 +605,37 @@ test "a hung run that's evicted gets its grace, and its job goes back in the que
   expect job.forecast(daemon.state.queue.past, quick_to_stall).peak() == 38 * gb * 5 / 4
 }
 
+// What happens between the choice of a run and its end.
+type GraceEvent = round | stirs | restart
+type Grace = List<GraceEvent> where it.size <= 4
+
+test "a stalled run is only run again if its command was seen to be cut short" (
+  is_stalled: Bool,
+  grace: Grace,
+  ending: Ending,
+) {
+  var daemon = with_first_hung(), ticks = if is_stalled { 7 } else { 8 }
+  round_beside_worker(edit daemon, ticks, worker_gb: 60)
+  (victim, keeper) = if is_stalled { (1, 0) } else { (2, 1) }
+  for event in grace {
+    if event is :stirs { ticks += 1 }
+    if event is :restart { daemon = Supervisor.open(folders, standard) }
+    round_beside_worker(edit daemon, ticks, worker_gb: 60)
+  }
+
+  end_keeper(keeper, ending)
+  daemon.round()
+  queue = Supervisor.open(folders, standard).state.queue
+  may_run_again = match ending {
+    :by_itself(_) => false
+    :leftovers_stopped(_) | :unknown => not is_stalled
+    :interrupted | :never_started => true
+  }
+
+  expect (queue.waiting.any(job => job.id == victim) or starts_of(victim) == 2) == may_run_again
+  expect queue.ended.any(ended => ended.job.id == victim) != may_run_again
+}
+
 // Each command ends as soon as it's signaled.
 fn obey_signals() {
   var daemon = Supervisor.open(folders, standard)
