@@ -1,7 +1,9 @@
 # Notes
 
 ## Open questions about the spec
-None.
+- Should a stalled run that's evicted be requeued if nobody knows whether its command had ended? That
+  happens if its keeper was killed, or the machine restarted in its grace. Rule 20 is put first, so it
+  ends as stalled, even though its command may have been the thing that hung.
 
 ## Rules that must always hold
 1. A job starts beside others only if it fits with all the memory that they hold, paused or not.
@@ -26,13 +28,15 @@ None.
 17. No run is evicted, stalled or not, while the jobs hold 95% of the budget or less.
 18. No accepted job fails or loses its place because the logs were cleared.
 19. All the memory that a job's processes share counts, and counts once, within README.md's limits.
+20. A stalled run whose command has ended is never run again.
 
 ## Other rules
 - A job lasts until its last process has exited, and has its command's exit code. So a script may
   leave its calculation in the background, and a helper that it leaves behind keeps the job running.
 - If a command had ended by itself before its run was asked to stop, `why` on the ended job says how,
-  whether it ended as stalled, out of time, canceled or too large. An evicted one is run again all the
-  same. A command that ends within about 10 ms before the request counts as having been asked.
+  whether it ended as stalled, out of time, canceled or too large. An evicted one that wasn't stalled
+  is run again all the same. A command that ends within about 10 ms before the request counts as having
+  been asked.
 - A command is run without a shell, but may begin with NAME=VALUE words, as it could in one.
 - A job's limits are those of the process that connected, when its request arrived. A request can
   only lower the soft limit on open files. The hard limits that cap them are those of the daemon that
@@ -53,8 +57,8 @@ None.
   may take it first.
 - Only a run that's stalled at that moment is evicted ahead of the others. For any other, idle time
   counts as work. Once a stalled run is being evicted, working again doesn't save it.
-- A run that's stalled because its script left a helper behind is evicted first too, and so its
-  command is run again.
+- A stalled run whose command has ended is shown as being evicted until it's gone, but that doesn't add
+  to its job's count of evictions. If it's canceled meanwhile, it ends as canceled.
 - A hang that spins and has no time limit holds up a big job, and those behind it, until it's
   canceled. A job can't ask to sit idle: one that only waits for another machine, or for a helper
   that it left behind, can be stopped for good as stalled, however much of its time limit is left.

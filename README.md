@@ -78,8 +78,10 @@ that has never finished is assumed to need 40% of the budget.
 **The order of eviction.** Stalled runs come first, longest stalled first, whatever their checkpoints.
 The others follow, starting with the one that has the least work since its checkpoint. In a tie, the
 one that holds more comes first. The daemon goes only as far down that order as it must to get back to
-95%, and spares any earlier run that then isn't needed. A stalled run's eviction is an ordinary one,
-so its job gets a fresh start. A protected job is never evicted, even if it has stalled.
+95%, and spares any earlier run that then isn't needed. A stalled run's job gets a fresh start too,
+unless its command had already ended and only left idle processes behind, or its keeper is gone and
+can't say. Then it ends as `stalled`, and `why` says that it was stopped to free memory. A protected
+job is never evicted, even if it has stalled.
 
 **Fairness.** Once a job has waited for `--patience`, nothing overtakes it, and on an empty machine
 anything starts. A run is paused for at most `--patience` in all. A job that has been evicted twice
@@ -197,6 +199,9 @@ passed are only tested. REVIEWS.md has cases in which a sample is wrong.
 - A job goes back in the queue only if it never started, or was evicted and its run wasn't seen to end
   by itself. A run hasn't ended while a helper is left, so even a command that exited with 0 can be run
   again. The job keeps its waiting time, its checkpoint's path, its peak and its count of evictions.
+- An eviction records whether the run was stalled. With that on record, the job goes back only if its
+  keeper says that the command was cut short or never started. That the record lasts through the grace
+  and through restarts is only tested.
 - Any other run that ends goes on record, with its own exit code, or why it was stopped, or as lost.
   If its keeper says that the command had ended before the stop, that's on record too.
 - A run is passed on to be learned from if it ended by itself with 0 and the daemon watched nearly all

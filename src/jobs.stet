@@ -111,6 +111,8 @@ pub data Run {
   stopping_for: Milliseconds = 0s,  // since its processes were first asked to stop
   unwatched: Milliseconds = 0s,     // while the daemon was down or held up
   idle_for: Milliseconds = 0s,      // since it last used a processor, without pauses
+  // `idle_for` doesn't show this, since a run may work as it stops.
+  was_evicted_stalled: Bool = false,
   // These two are values that `worked` has had.
   checkpointed_at: Milliseconds = 0s,
   grew_at: Milliseconds? = none,

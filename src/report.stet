@@ -79,7 +79,7 @@ pub fn outcome_text(outcome: Outcome) -> Text {
     :canceled => "canceled"
     :too_large => "too large for the budget, even alone"
     :out_of_time => "out of time"
-    :stalled(_) => "stalled"
+    :stalled(_) | :evicted_stalled => "stalled"
     :lost => "lost: nobody saw how it ended, so it wasn't run again"
   }
 }
@@ -105,6 +105,8 @@ pub fn why(queue: Scheduler, id: JobId, rules: Policy) -> Text? {
   ended = try queue.ended.first_where(each => each.job.id == id)
   cause = if ended.outcome is :stalled(for_job) {
     "It was stopped to make way for job {for_job}.\n"
+  } else if ended.outcome is :evicted_stalled {
+    "It was stopped to free memory.\n"
   } else if ended.outcome is :out_of_time and ended.job.needs.time_limit is some(limit) {
     "It reached its time limit of {exact_time_text(limit)}.\n"
   } else {

@@ -98,6 +98,22 @@ test "a run that's stopped for good says how its command had already ended" {
   expect says(queue, 1, "has ended: {outcome}") and says(queue, 1, words)
 }
 
+test "a stalled run that's evicted after its command has ended says so" {
+  var queue = hung_machine()
+  _ = queue.start_next(Policy { budget: 200 * gb })
+  queue.observe(1m, [Sample { held: 50 * gb, activity: :idle }, Sample { held: 46 * gb }])
+  _ = queue.relieve(standard)
+  expect says(queue, 1, "is being evicted")
+  _ = queue.finish(0, :leftovers_stopped(:killed(11)))
+  expect why(queue, 1, standard) == """
+    Job 1 has ended: stalled.
+    It was stopped to free memory.
+    Its command had already been killed by signal 11.
+    It held at most 50.0G.
+
+    """
+}
+
 fn started_with_cores(counts: [Cores], rules: Policy) -> Scheduler {
   var queue = Scheduler.new()
   for cores in counts { _ = queue.submit(1000, "hf", 10, none, Needs { cores }) }

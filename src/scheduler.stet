@@ -28,7 +28,8 @@ pub type Outcome =
   | too_large
   | out_of_time
   | lost
-  | stalled(JobId)  // It made way for that job.
+  | stalled(JobId)   // It made way for that job.
+  | evicted_stalled  // Its command had ended, or may have, so it wasn't requeued.
 
 pub data EndedJob {
   job: Job,
@@ -276,8 +277,12 @@ pub fn Scheduler.note_early_checkpoint(edit self, at: Size) {
 
 // Whether the run at this position has taken this state, and nothing else has changed.
 spec fn changes_only(before: Scheduler, after: Scheduler, at: Size, state: RunState) -> Bool {
+  at < before.runs.size and replaces_only(before, after, at, Run { ..before.runs[at], state })
+}
+
+spec fn replaces_only(before: Scheduler, after: Scheduler, at: Size, run: Run) -> Bool {
   at < before.runs.size
-    and after.runs == before.runs.with_item_at(at, Run { ..before.runs[at], state })
+    and after.runs == before.runs.with_item_at(at, run)
     and after.waiting == before.waiting
     and after.ended == before.ended
     and after.next_id == before.next_id
@@ -315,9 +320,13 @@ pub fn Scheduler.stop_out_of_time(edit self) -> (JobId, RunState)? {
 
 // Makes one change that the runs' memory calls for, and returns it. Call it until there's none.
 pub fn Scheduler.relieve(edit self, rules: Policy) -> (JobId, RunState)? {
-  // It makes the change that was chosen, and no other.
+  // It makes the change that was chosen, and no other. An eviction notes if the run was stalled.
   claim if pressure.next_step(old @runs, rules) is some(step) {
-    changes_only(old self, self, step.at, step.state)
+    run = (old @runs)[step.at]
+    was_evicted_stalled = step.state is :stopping(:evicted)
+      and run.state is :running
+      and run.idle_for >= rules.stall_after
+    replaces_only(old self, self, step.at, Run { ..run, state: step.state, was_evicted_stalled })
       and result == (@runs[step.at].job.id, step.state)
   } else {
     result is none and identical(self, old self)
@@ -330,8 +339,10 @@ pub fn Scheduler.relieve(edit self, rules: Policy) -> (JobId, RunState)? {
   }
 
   step = try pressure.next_step(@runs, rules)
-  @runs[step.at].state = step.state
-  (@runs[step.at].job.id, step.state)
+  edit run = @runs[step.at]
+  run.was_evicted_stalled = step.state is :stopping(:evicted) and run.is_stalled(rules)
+  run.state = step.state
+  (run.job.id, step.state)
 }
 
 // Stops one stalled run that's in the way of a waiting job, and returns the change. Call it until
@@ -379,6 +390,11 @@ pub fn Scheduler.finish(edit self, at: Size, ending: Ending) -> Outcome? {
       and @waiting.any(job => job.id == run.job.id and job.evictions == run.job.evictions + 1)
   }
 
+  // One that was evicted as stalled is only run again if its command is known not to have finished.
+  claim if (old @runs)[at].was_evicted_stalled and result is none {
+    ending is :interrupted | :never_started
+  }
+
   // A run that was stopped as stalled ends for good, and teaches nothing.
   claim if (old @runs)[at].state is :stopping(:stalled(for_job)) and ending is not :by_itself(_) {
     result == :stalled(for_job) and identical(@past, old @past)
@@ -408,6 +424,8 @@ pub fn Scheduler.finish(edit self, at: Size, ending: Ending) -> Outcome? {
     (_, :stopping(:too_large)) => result == :too_large
     (_, :stopping(:out_of_time)) => result == :out_of_time
     (_, :stopping(:stalled(for_job))) => result == :stalled(for_job)
+    (:leftovers_stopped(_) | :unknown, :stopping(:evicted))
+      if (old @runs)[at].was_evicted_stalled => result == :evicted_stalled
     (_, :stopping(:evicted)) | (:never_started, _) => result is none
     else => result == :lost
   }
@@ -436,7 +454,7 @@ pub fn Scheduler.finish(edit self, at: Size, ending: Ending) -> Outcome? {
   }
 
   run = @runs.remove(at)
-  outcome = outcome_of(run.state, ending)
+  outcome = outcome_of(run, ending)
   if outcome is some(final) {
     if final is :finished(:exited(0)) { @learn(run) }
     @close(EndedJob {
@@ -457,14 +475,17 @@ pub fn Scheduler.finish(edit self, at: Size, ending: Ending) -> Outcome? {
   outcome
 }
 
-fn outcome_of(state: RunState, ending: Ending) -> Outcome? {
+fn outcome_of(run: Run, ending: Ending) -> Outcome? {
   if ending is :by_itself(exit) { return :finished(exit) }
 
-  match state {
+  match run.state {
     :stopping(:canceled) => :canceled
     :stopping(:too_large) => :too_large
     :stopping(:out_of_time) => :out_of_time
     :stopping(:stalled(for_job)) => :stalled(for_job)
+    // What a command left behind may be its calculation, but not if it had stalled.
+    :stopping(:evicted) if run.was_evicted_stalled and ending is :leftovers_stopped(_) | :unknown =>
+      :evicted_stalled
     :stopping(:evicted) => none
     // A job that may have run to its end mustn't be started again.
     :running | :paused => if ending is :never_started { none } else { :lost }
