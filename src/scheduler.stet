@@ -270,7 +270,12 @@ pub fn Scheduler.note_downtime(edit self, time: Duration) {
 pub fn Scheduler.note_early_checkpoint(edit self, at: Size) {
   require at < @runs.size
 
-  claim @runs.size == (old @runs).size
+  // Only a first run marks its job, and nothing else changes.
+  claim {
+    run = (old @runs)[at]
+    began_with_checkpoint = run.job.began_with_checkpoint or run.job.evictions == 0
+    replaces_only(old self, self, at, Run { ..run, job: Job { ..run.job, began_with_checkpoint } })
+  }
 
   if @runs[at].job.evictions == 0 { @runs[at].job.began_with_checkpoint = true }
 }
