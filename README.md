@@ -63,10 +63,10 @@ reaches its limit gets SIGTERM, and SIGKILL after the grace, even if it's protec
 `submit` refuses more cores than the daemon has, and more memory than 95% of the budget.
 
 ## How it decides
-**Prediction.** Each successful run leaves a curve of memory over working time. A new job gets the
-worst of up to three runs of its method that are nearest in size, scaled by a fitted power law, plus
-15%. Outside the known sizes it gets 50% more, and is assumed to need its peak throughout. A method
-that has never finished is assumed to need 40% of the budget.
+**Prediction.** Each successful run leaves a curve of memory over working time, unless its job began
+with a checkpoint. A new job gets the worst of up to three runs of its method that are nearest in size,
+scaled by a fitted power law, plus 15%. Outside the known sizes it gets 50% more, and is assumed to
+need its peak throughout. A method that has never finished is assumed to need 40% of the budget.
 
 | Share of the budget | What happens |
 |-|-|
@@ -154,6 +154,7 @@ passed are only tested. REVIEWS.md has cases in which a sample is wrong.
   first job is always cleared.
 - Only the first job that's cleared can start next, and only once its run has been saved. None starts
   while a pause or an eviction is called for. That a cleared job does get started is only tested.
+- No job starts, and no stalled run makes way, in a round whose check on the logs folder has failed.
 
 **Pausing and evicting**
 - A job is chosen for eviction only above 95%, and only if the unprotected jobs that are ahead of it in

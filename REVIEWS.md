@@ -1,4 +1,6 @@
 # Reviews
+Fixed since: the first review's bugs 1, 3 and 4 and its gap 2, and the second's bug 1. On the first's
+gap 3, the owner has decided that a hung run stays protected. The rest are open.
 
 ## 2027-01-07, at 008d158
 I read the code, and ran the built daemon on real jobs. These held up:
