@@ -28,6 +28,22 @@ while time.monotonic() < end:
     for _ in range(4):
         os.wait()'
 
+# Workers map their parent's shared memory again, read it and let it go while they're being measured.
+holds_200M mappers '
+import mmap
+fd = os.memfd_create("table")
+os.ftruncate(fd, 200 << 20)
+table = mmap.mmap(fd, 0)
+for page in range(0, len(table), 4096): table[page] = 1
+end = time.monotonic() + 3
+while time.monotonic() < end:
+    for _ in range(2):
+        if os.fork() == 0:
+            mmap.mmap(fd, 0, mmap.MAP_SHARED | mmap.MAP_POPULATE).close()
+            os._exit(0)
+    for _ in range(2):
+        os.wait()'
+
 # Until it has loaded its program, a spawned child borrows its parent's memory. Here it's held up
 # for a second by its input, as it might be by a slow disk or a pause.
 holds_200M spawner '
