@@ -3,6 +3,7 @@ import file_details
 import io
 import unix { Resource }
 import ./mappings { Mapping, MemoryFile }
+import ./proc_files { Kilobytes, Stat, StatField, amounts_in, field, read_amounts, read_entry }
 import ./processes { Pid, ProcessId, Seen }
 import ./ulimits { Bound, Limit }
 
@@ -21,82 +22,36 @@ pub fn scan() -> List<Seen> {
 }
 
 pub fn look_up(pid: Pid) -> Seen? {
-  stat = try read_entry(pid, "stat")
+  stat = Stat(try read_entry(pid, "stat"))
   process = try parse_stat(pid, stat)
-  if stat_fields(stat).first() == "Z" and other_thread(pid) is some(thread) {
+  if stat.word(:state) == "Z" and proc_files.other_thread(pid) is some(thread) {
     return Seen { ..process, is_stopped: thread.state == "T", is_runnable: thread.state == "R" }
   }
 
   process
 }
 
-// Returns none if the process is gone, or hidden from this user.
-fn read_entry(pid: Pid, name: Str) -> List<u8>? {
-  io.read("/proc/{pid}/{name}") catch e {
-    if is_out_of_sight(pid, e) { return none }
-    fail e
-  }
-}
-
-fn is_out_of_sight(pid: Pid, failure: io.Error) -> Bool {
-  failure.reason is :missing | :denied or not io.exists("/proc/{pid}")
-}
-
-// Like `read_entry`, for a file that describes the process's memory. A kernel thread has none, nor
-// has a process that's exiting, and then Linux answers ESRCH, which comes as `:other`.
-fn read_memory_entry(pid: Pid, name: Str) -> List<u8>? {
-  read_entry(pid, name) catch io.Error { reason: :other, .. } { none }
-}
-
-// Returns the fields of a stat file, from the state on.
-fn stat_fields(stat: [u8]) -> List<[u8]> {
-  // A process chooses its own name, which may have spaces and parentheses, so count from its end.
-  (_, after_name) = stat.cut_last(')')
-  (after_name else return []).words().list()
-}
-
-// A thread's number works in /proc just as a process's does, though it isn't listed there.
-data Thread { id: Pid, state: Text }
-
-fn threads_of(pid: Pid) -> List<Thread> {
-  names = io.list_names("/proc/{pid}/task") catch e {
-    if is_out_of_sight(pid, e) { return [] }
-    fail e
-  }
-
-  var threads = List<Thread>()
-  for name in names {
-    id = Pid.of(name.to_int() else continue) else continue
-    stat = read_entry(id, "stat") else continue
-    threads.push(Thread { id, state: (stat_fields(stat).first() else continue).utf8_lossy() })
-  }
-
-  threads
-}
-
-// /proc describes a process by its first thread. If that has exited, it shows no memory and no
-// variables, and only the other threads do.
-fn other_thread(pid: Pid) -> Thread? {
-  threads_of(pid)
-    .first_where(thread => thread.id != pid and thread.state != "Z" and thread.state != "X")
-}
+const tick_fields: [StatField; 4] = [
+  :user_ticks,
+  :kernel_ticks,
+  :children_user_ticks,
+  :children_kernel_ticks,
+]
 
 // Returns none for a process that has exited and is waiting to be reaped.
-fn parse_stat(pid: Pid, stat: [u8]) -> Seen? {
-  fields = stat_fields(stat)
-  state = try fields.get(0)
-  threads = try fields.get(17)?.to_int()
+fn parse_stat(pid: Pid, stat: Stat) -> Seen? {
+  state = try stat.word(:state)
+  threads = try stat.int(:thread_count)
 
   // It also shows as a zombie if its first thread has exited and the others work on.
   if state == "X" or (state == "Z" and threads <= 1) { return none }
 
-  // These are utime, stime, cutime and cstime.
   var ticks = 0
-  for at in 11..=14 { ticks += try Size.of(try fields.get(at)?.to_int()) }
+  for each in tick_fields { ticks += try Size.of(try stat.int(each)) }
 
   Seen {
-    id: ProcessId { pid, started: try fields.get(19)?.to_int() },
-    parent: try fields.get(1)?.to_int(),
+    id: ProcessId { pid, started: try stat.int(:start_time) },
+    parent: try stat.int(:parent),
     is_stopped: state == "T",
     is_runnable: state == "R",
     ticks,
@@ -147,18 +102,15 @@ fn filled_bytes(thread: Pid, mapping: Mapping) -> Int? {
 
 // Also returns the thread that they were read from.
 fn read_mappings(pid: Pid, name: Str) -> (Pid, List<Mapping>) {
-  text = read_memory_entry(pid, name) else []
-  if text.is_empty() and other_thread(pid) is some(thread) {
-    return (thread.id, mappings.parse(read_memory_entry(thread.id, name) else []))
-  }
-
-  (pid, mappings.parse(text))
+  proc_files.read_from_live_thread(pid, name, (thread, text) => {
+    if text.is_empty() { none } else { (thread, mappings.parse(text)) }
+  }) else (pid, [])
 }
 
 fn in_memory(thread: Pid, found: [Mapping]) -> List<Mapping> {
   if found.is_empty() { return [] }
 
-  mounts = read_memory_entry(thread, "mountinfo") else []
+  mounts = proc_files.read_memory_entry(thread, "mountinfo")
   found.filter(mapping => mapping.is_in_memory(mounts))
 }
 
@@ -227,25 +179,25 @@ fn shares_of(holders: [Holder]) -> List<Int?> {
 // the same address, until one of them runs a program.
 fn may_share(pid: Pid, other: Pid) -> Bool {
   (some(first), some(second)) = (stack_address(pid), stack_address(other)) else return true
-  first == second or amounts(pid, "status", ["RssShmem"]) is not some([0])
+  first == second or read_amounts(pid, "status", ["RssShmem"]) is not some([0])
 }
 
 fn stack_address(pid: Pid) -> u64? {
-  stat = try read_entry(pid, "stat")
-  address = try stat_fields(stat).get(25)?.to_u64()
+  stat = Stat(try read_entry(pid, "stat"))
+  address = try stat.word(:stack_address)?.to_u64()
   if address == 0 { none } else { address }  // It's hidden, or the first thread has exited.
 }
 
 fn Holder.size(self) -> Int {
   some([own, swapped, shmem]) =
-    amounts(@pid, "status", ["RssAnon", "VmSwap", "RssShmem"]) else return 0
+    read_amounts(@pid, "status", ["RssAnon", "VmSwap", "RssShmem"]) else return 0
   own + swapped + min(shmem, @outside_segments?.size else shmem)
 }
 
 fn Holder.share(self) -> Int? {
   if is_borrowing(@pid) { return 0 }
   some([own, swapped, shmem]) =
-    amounts(@pid, "smaps_rollup", ["Pss_Anon", "SwapPss", "Pss_Shmem"]) else return none
+    read_amounts(@pid, "smaps_rollup", ["Pss_Anon", "SwapPss", "Pss_Shmem"]) else return none
   own + swapped + min(shmem, @outside_segments?.share else shmem)
 }
 
@@ -256,55 +208,24 @@ const forked_without_exec = 0x40
 // its program, and Linux credits both with all of it. Nothing in /proc says so, but the two have
 // the same figures, and the thread that started it is in an uninterruptible wait.
 fn is_borrowing(pid: Pid) -> Bool {
-  stat = read_entry(pid, "stat") else return false
-  [_, parent_field, _, _, _, _, flags, ..] = stat_fields(stat) else return false
-  parent = Pid.of(parent_field.to_int() else return false) else return false
+  stat = Stat(read_entry(pid, "stat") else return false)
+  flags = stat.int(:flags) else return false
+  parent = Pid.of(stat.int(:parent) else return false) else return false
 
   // The parent's other threads may be filling its memory, which changes neither of these.
   figures = ["VmSize", "RssFile"]
-  ((flags.to_int() else return false) & forked_without_exec) != 0
-    and figures.all(name => amounts(pid, "status", [name]) == amounts(parent, "status", [name]))
-    and threads_of(parent).any(thread => thread.state == "D")
-}
-
-// Up to a petabyte, the most that a budget can be.
-type Kilobytes = Int where 0 <= it <= 1 << 40
-
-// Returns the bytes on these lines of a file, or none if any is missing or isn't an amount of
-// memory.
-fn amounts(pid: Pid, file: Str, names: [Str]) -> List<Int>? {
-  amounts_in(read_memory_entry(pid, file) else [], names)
-    else amounts_in(try read_memory_entry(try other_thread(pid)?.id, file), names)
-}
-
-fn amounts_in(text: [u8], names: [Str]) -> List<Int>? {
-  var found = List<Int>()
-  for name in names {
-    kilobytes = try field(text, name)?.words().first()?.to_int()
-    found.push(1024 * try Kilobytes.of(kilobytes))
-  }
-
-  found
-}
-
-// Returns what follows the colon on the line with this name.
-fn field(text: [u8], name: Str) -> [u8]? {
-  for line in text.split('\n') {
-    (label, value) = line.cut(':')
-    if label == name { return value }
-  }
-
-  none
+  (flags & forked_without_exec) != 0
+    and figures.all(
+      name => read_amounts(pid, "status", [name]) == read_amounts(parent, "status", [name])
+    )
+    and proc_files.threads_of(parent).any(thread => thread.state == "D")
 }
 
 // Returns whether the process was started with this entry, NAME=VALUE, in its environment.
 pub fn has_variable(pid: Pid, entry: Str) -> Bool {
-  var environment = read_memory_entry(pid, "environ") else []
-  if environment.is_empty() and other_thread(pid) is some(thread) {
-    environment = read_memory_entry(thread.id, "environ") else []
-  }
-
-  environment.split(0).any(each => each == entry)
+  proc_files.read_from_live_thread(pid, "environ", (_, text) => {
+    if text.is_empty() { none } else { text.split(0).any(each => each == entry) }
+  }) else false
 }
 
 pub data Rights { user: Int, groups: List<u32>, umask: Int }

@@ -17,17 +17,17 @@ const forty = ProcessId { pid: 40, started: 22_829 }
 
 test "a process can't pose as another by its name" {
   name = each("g16", "a b", ") Z 1 (", "x\ny")
-  expect parse_stat(40, stat(name, "S")) == Seen { id: forty, parent: 7 }
+  expect parse_stat(40, Stat(stat(name, "S"))) == Seen { id: forty, parent: 7 }
 }
 
 test "processor time is the process's own and its finished children's, in user and kernel mode" {
   busy = "40 (g16) R 7 40 40 0 -1 4194304 114 9 9 9 1000 200 30 4 20 0 1 0 22829 519741440 415\n"
-  expect parse_stat(40, busy) == Seen { id: forty, parent: 7, is_runnable: true, ticks: 1234 }
+  expect parse_stat(40, Stat(busy)) == Seen { id: forty, parent: 7, is_runnable: true, ticks: 1234 }
 }
 
 test "a zombie is gone, unless it still has threads" {
-  expect parse_stat(40, stat("g16", "Z")) is none
-  expect parse_stat(40, stat("g16", "Z", threads: 3)) is not none
+  expect parse_stat(40, Stat(stat("g16", "Z"))) is none
+  expect parse_stat(40, Stat(stat("g16", "Z", threads: 3))) is not none
 }
 
 test "a scan skips what isn't a process, and a process that has just exited" {
@@ -267,7 +267,7 @@ test "all that's read of a process is the same, whether or not its first thread 
 
 test "a figure that can't be an amount of memory is as good as missing" {
   put("40/status", "RssAnon:{each(-1, 23_372_036_854_775_807)}")
-  expect amounts(40, "status", ["RssAnon"]) is none
+  expect read_amounts(40, "status", ["RssAnon"]) is none
 }
 
 test "a variable has to match as a whole" {
