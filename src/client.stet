@@ -11,8 +11,8 @@ import tasks
 import ./history { ProblemSize }
 import ./keeper { Invocation, Words }
 import ./policy { Cores }
+import ./privileges
 import ./processes { Pid }
-import ./procfs
 import ./protocol { Method, Reply, Request, Submission }
 import ./ulimits { Bound }
 import ./units { Amount, Span }
@@ -67,7 +67,7 @@ pub fn Submit.request(self) -> Request {
 // was. But a child gets the old one back, and /proc shows that until the child is reaped.
 fn inherited_open_files() -> Bound? {
   :started(child) = exec.start("/usr/bin/env --version") else return none
-  limits = try procfs.limits_of(try Pid.of(Exec.pid(child)))
+  limits = try privileges.limits_of(try Pid.of(Exec.pid(child)))
   _ = take child
   ulimits.of(limits, :files).soft
 }

@@ -14,8 +14,8 @@ import tasks
 import unix
 import ./jobs { JobId }
 import ./layout { Layout }
+import ./privileges
 import ./processes { Pid }
-import ./procfs
 import ./scheduler { Ending, Exit }
 import ./ulimits { Limit }
 
@@ -67,7 +67,7 @@ pub fn keep(folders: Layout) {
   // It has the order's limits, up to this process's hard ones, and they don't bind this process.
   claim before exec.start_detached(_, options) {
     last json.try_decode<Launch>(_) returned some(launch)
-      and last procfs.limits_of(pid) returned some(own)
+      and last privileges.limits_of(pid) returned some(own)
       and Process.pid() returned Int(pid)
       and options.limits.size == launch.order.limits.size
       and every at, wanted in launch.order.limits {
@@ -128,7 +128,7 @@ fn start(order: Order, token: Str) -> exec.ChildId {
 // A keeper's hard limits are its daemon's. They cap a job's even if it's root, which could raise
 // them.
 fn allowed_limits(wanted: [Limit]) -> List<exec.ResourceLimit> {
-  own = procfs.limits_of(Pid(Process.pid()))
+  own = privileges.limits_of(Pid(Process.pid()))
     else fail error.other("the daemon's limits can't be read")
   wanted.map(limit => {
     ceiling = ulimits.of(own, limit.resource).hard

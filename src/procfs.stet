@@ -1,11 +1,9 @@
 // Reads /proc. Any process may exit between two reads, and that isn't an error.
 import file_details
 import io
-import unix { Resource }
 import ./mappings { Mapping, MemoryFile }
-import ./proc_files { Kilobytes, Stat, StatField, amounts_in, field, read_amounts, read_entry }
+import ./proc_files { Kilobytes, Stat, StatField, amounts_in, read_amounts, read_entry }
 import ./processes { Pid, ProcessId, Seen }
-import ./ulimits { Bound, Limit }
 
 // Changes at each boot.
 pub fn boot_id() -> Text { copy io.read_text("/proc/sys/kernel/random/boot_id").trim() }
@@ -226,48 +224,4 @@ pub fn has_variable(pid: Pid, entry: Str) -> Bool {
   proc_files.read_from_live_thread(pid, "environ", (_, text) => {
     if text.is_empty() { none } else { text.split(0).any(each => each == entry) }
   }) else false
-}
-
-pub data Rights { user: Int, groups: List<u32>, umask: Int }
-
-// Returns a process's effective user, its supplementary groups and its umask.
-pub fn rights_of(pid: Pid) -> Rights? {
-  status = try read_entry(pid, "status")
-  var groups = List<u32>()
-  for word in (try field(status, "Groups")).words() { groups.push(try u32.of(try word.to_int())) }
-  user = try field(status, "Uid")?.words().get(1)?.to_int()
-  Rights { user, groups, umask: try Int.of(try field(status, "Umask")?.trim().parse_digits(8)) }
-}
-
-table limit_label(resource: Resource) -> Str {
-  :core      => "Max core file size"
-  :cpu       => "Max cpu time"
-  :heap      => "Max data size"
-  :file_size => "Max file size"
-  :files     => "Max open files"
-  :stack     => "Max stack size"
-  :memory    => "Max address space"
-  :processes => "Max processes"
-  :locked    => "Max locked memory"
-}
-
-// Returns a process's limit on every Resource, or none if any can't be read.
-pub fn limits_of(pid: Pid) -> List<Limit>? {
-  text = try read_entry(pid, "limits")
-  var limits = List<Limit>()
-  for resource in Resource.all {
-    (_, some(figures)) = text.cut_bytes(limit_label(resource)) else return none
-    soft = try parse_bound(try figures.words().get(0))
-    hard = try parse_bound(try figures.words().get(1))
-    limits.push(Limit { resource, soft, hard })
-  }
-
-  limits
-}
-
-fn parse_bound(word: [u8]) -> Bound? {
-  if word == "unlimited" { return unix.unlimited }
-
-  // Linux has numbers that are too large to pass on, and those mustn't become unlimited.
-  Bound.of(Int(min(try word.to_u64(), u64(unix.unlimited - 1))))
 }

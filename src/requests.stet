@@ -4,8 +4,8 @@ import sockets { Credentials }
 import unix
 import ./jobs { JobId, Needs }
 import ./keeper { Account, Invocation, Order }
+import ./privileges
 import ./processes { Pid }
-import ./procfs
 import ./protocol { Reply, Request, Submission }
 import ./report
 import ./scheduler { Caller, CancelError }
@@ -24,7 +24,7 @@ pub fn answer(edit daemon: Supervisor, peer: Credentials, line: [u8]) -> Reply {
 
   // Its other groups and its umask are those of the calling process, which is still that user's.
   claim before Supervisor.submit(_, _, _, _, order, _) {
-    last procfs.rights_of(pid) returned some(rights)
+    last privileges.rights_of(pid) returned some(rights)
       and pid == peer.process
       and rights.user == peer.user
       and order.account.groups == rights.groups
@@ -33,7 +33,7 @@ pub fn answer(edit daemon: Supervisor, peer: Credentials, line: [u8]) -> Reply {
 
   // It has that process's limits. All that a request can do is lower the soft one on open files.
   claim before Supervisor.submit(_, _, _, _, order, _) {
-    last procfs.limits_of(pid) returned some(limits)
+    last privileges.limits_of(pid) returned some(limits)
       and pid == peer.process
       and order.limits.size == limits.size
       and every at, own in limits {
@@ -149,11 +149,11 @@ fn invocation_of(submission: Submission) -> Invocation {
 }
 
 fn limits_of(peer: Credentials) -> List<Limit>? {
-  procfs.limits_of(try Pid.of(peer.process)) catch _ { none }
+  privileges.limits_of(try Pid.of(peer.process)) catch _ { none }
 }
 
 fn account_of(peer: Credentials) -> Account? {
-  rights = try (procfs.rights_of(try Pid.of(peer.process)) catch _ { none })
+  rights = try (privileges.rights_of(try Pid.of(peer.process)) catch _ { none })
   if rights.user != peer.user { return none }  // The client is gone, and this is someone else.
 
   Account {
