@@ -8,5 +8,5 @@ limits src/main.stet
   may connect to $--dir/socket, $MEMSCHED_DIR/socket, /var/lib/memsched/socket
   may run /proc/self/exe *, /usr/bin/env *
   only src/keeper may use exec.any_program
-  only src/procfs may use Path.any_links
+  only src/segments may use Path.any_links
   only src/tracking may use system.any_path, ProcessControl.signal

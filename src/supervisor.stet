@@ -3,6 +3,7 @@ import codec
 import error
 import system
 import unix
+import ./footprint
 import ./history { ProblemSize }
 import ./jobs { Job, JobId, Needs, total_held }
 import ./keeper { Launch, Order }
@@ -251,7 +252,7 @@ fn Supervisor.sample(edit self) {
   // Each run holds what was just read of all of its own processes, even if it's paused.
   claim fails or every run in @state.queue.runs {
     if (old @state).trackers.get(run.job.id) is some(tracker) {
-      procfs.memory_of(tracker.members.map(member => member.id)) returned run.held
+      footprint.memory_of(tracker.members.map(member => member.id)) returned run.held
     }
   }
 

@@ -4,6 +4,7 @@ import json { Json }
 import system { FileTime }
 import time { Milliseconds }
 import unix { SignalKind }
+import ./footprint
 import ./jobs { Activity, CheckpointNews, RunState }
 import ./keeper
 import ./processes { ProcessId, Seen }
@@ -138,7 +139,7 @@ pub spec fn Tracker.has_nobody_left(self, alive: [Seen]) -> Bool {
 
 pub fn Tracker.is_over(self) -> Bool { not @has_keeper and @members.is_empty() }
 
-pub fn Tracker.memory(self) -> Int { procfs.memory_of(@members.map(member => member.id)) }
+pub fn Tracker.memory(self) -> Int { footprint.memory_of(@members.map(member => member.id)) }
 
 // A new file is reported just once, when it's finished.
 pub fn Tracker.checkpoint_news(edit self, checkpoint: Str?) -> CheckpointNews {
