@@ -9,4 +9,5 @@ limits src/main.stet
   may run /proc/self/exe *, /usr/bin/env *
   only src/keeper may use exec.any_program
   only src/segments may use Path.any_links
-  only src/tracking may use system.any_path, ProcessControl.signal
+  only src/checkpoints may use system.any_path
+  only src/tracking may use ProcessControl.signal

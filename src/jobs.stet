@@ -2,6 +2,7 @@
 // disturb them.
 import json { Json }
 import time { Milliseconds }
+import ./checkpoints { CheckpointNews }
 import ./curve { Curve, Memory }
 import ./history { Forecast, History, ProblemSize }
 import ./policy { Cores, Policy, TimeLimit }
@@ -89,15 +90,6 @@ pub type Activity =
   | working
   | idle
   | held_up  // They didn't work, but were stopped or hadn't started, so perhaps they couldn't.
-
-// What became of a run's checkpoint between two samples. A Duration is the age of the file's date.
-pub type CheckpointNews =
-  | no_news  // It has none, or the file may still be being written.
-  | gone     // It's missing, empty, out of sight or left over from before this run.
-  | same     // It's the file that last counted.
-  | written(Duration)
-  // Another file has appeared, and nothing shows that it has just been written.
-  | put_back(Duration)
 
 pub data Run {
   job: Job,

@@ -1,9 +1,10 @@
 // Every job, and its way from the queue to its end. Nothing here touches the system.
 import json { Json }
 import ./admission { Verdict }
+import ./checkpoints { CheckpointNews }
 import ./curve { Memory }
 import ./history { History, ProblemSize }
-import ./jobs { Activity, CheckpointNews, Job, JobId, Needs, Run, RunState, UserId }
+import ./jobs { Activity, Job, JobId, Needs, Run, RunState, UserId }
 import ./policy { Policy }
 import ./pressure
 import ./stalls

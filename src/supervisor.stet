@@ -3,6 +3,7 @@ import codec
 import error
 import system
 import unix
+import ./checkpoints { Watch }
 import ./footprint
 import ./history { ProblemSize }
 import ./jobs { Job, JobId, Needs, total_held }
@@ -229,7 +230,7 @@ fn Supervisor.collect(edit self, at: Size) {
 fn Supervisor.finish(edit self, at: Size, ending: Ending) {
   id = @state.queue.runs[at].job.id
   tracker = @state.trackers.swap_remove(id)
-  if ending is not :never_started and tracker?.could_resume() == true {
+  if ending is not :never_started and tracker?.checkpoint.value.began_with_checkpoint() == true {
     @state.queue.note_early_checkpoint(at)
   }
 
@@ -279,7 +280,7 @@ fn Supervisor.sample(edit self) {
   // This follows the reads that can fail, since news that's dropped isn't reported again.
   for at, run in @state.queue.runs {
     edit tracker = @state.trackers.get(run.job.id) else panic("every run has a tracker")
-    news = tracker.checkpoint_news(run.job.checkpoint)
+    news = tracker.checkpoint.value.read_news(run.job.checkpoint)
     samples[at].checkpoint = news
 
     // Otherwise the next daemon would count the lost file, if it found a new one half written.
@@ -382,7 +383,7 @@ fn Supervisor.prepare(edit self, job: Job) -> Order? {
       fail error.other("a keeper didn't start in time")
   }
 
-  @state.trackers[job.id] = Tracker.new(token, keeper_id, job.checkpoint)
+  @state.trackers[job.id] = Tracker.new(token, keeper_id, Watch(job.checkpoint))
   @save()
   order
 }

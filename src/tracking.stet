@@ -1,18 +1,14 @@
 // Follows one run's processes, and is the only place that signals any.
-import io
+import format { Flat }
 import json { Json }
-import system { FileTime }
 import time { Milliseconds }
 import unix { SignalKind }
+import ./checkpoints { Watch }
 import ./footprint
-import ./jobs { Activity, CheckpointNews, RunState }
+import ./jobs { Activity, RunState }
 import ./keeper
 import ./processes { ProcessId, Seen }
 import ./procfs
-
-// A checkpoint that changed more recently than this may be half written. Counting it would make its
-// job the cheapest to evict at the very moment when that would ruin the file.
-const checkpoint_settling = 1s
 
 // A process's start time is the uptime in these units.
 const ms_per_tick = 10
@@ -25,30 +21,17 @@ pub type Tracker {
   asked_to_stop: List<ProcessId> = [],
   pub readonly asked_at: Milliseconds? = none,  // the uptime when the first of those was asked
   released_at: Milliseconds = 0s,  // the uptime when its command was started, or last resumed
-  leftover_date: FileTime? = none,  // of the checkpoint that was there when the run started
-  // whether that had anything in it, unless an earlier release began the run
-  found_checkpoint: Bool? = none,
-  checkpoint_date: FileTime? = none,  // of the one that last counted
-  sampled_date: FileTime? = none,  // of the one that the last sample found, unless it was left over
   // These two cover every scan since the last sample, as a round can fail between the two.
   has_worked: Bool = false,
   was_held_up: Bool = false,
+  pub checkpoint: Flat<Watch>,  // It's only here to be saved with the run.
 }
 
 pub Tracker is Json
 
-pub fn Tracker.new(token: Str, keeper_id: ProcessId, checkpoint: Str?) -> Tracker {
-  // A checkpoint that's already there holds none of this run's work.
-  Tracker {
-    token,
-    keeper: keeper_id,
-    leftover_date: date_of(checkpoint),
-    found_checkpoint: has_contents(checkpoint),
-  }
+pub fn Tracker.new(token: Str, keeper_id: ProcessId, checkpoint: Watch) -> Tracker {
+  Tracker { token, keeper: keeper_id, checkpoint: Flat(checkpoint) }
 }
-
-// Whether the run had a checkpoint to resume from when it started.
-pub fn Tracker.could_resume(self) -> Bool { @found_checkpoint else (@leftover_date is not none) }
 
 // Finds the run's processes among those that are alive.
 pub fn Tracker.refresh(edit self, alive: [Seen]) {
@@ -140,39 +123,6 @@ pub spec fn Tracker.has_nobody_left(self, alive: [Seen]) -> Bool {
 pub fn Tracker.is_over(self) -> Bool { not @has_keeper and @members.is_empty() }
 
 pub fn Tracker.memory(self) -> Int { footprint.memory_of(@members.map(member => member.id)) }
-
-// A new file is reported just once, when it's finished.
-pub fn Tracker.checkpoint_news(edit self, checkpoint: Str?) -> CheckpointNews {
-  if checkpoint is none { return :no_news }
-
-  previous = @sampled_date.take()
-  date = date_of(checkpoint) else return :gone
-  if @leftover_date == date { return :gone }
-
-  @sampled_date = date
-  if @checkpoint_date == date { return :same }
-
-  age = Clock.now() - date.moment()
-  if age.abs() < checkpoint_settling { return :no_news }
-
-  @checkpoint_date = date
-  if previous is some(earlier) and earlier <= date { :written(age) } else { :put_back(age) }
-}
-
-// A checkpoint that's empty or can't be seen isn't counted on to have saved anything.
-fn date_of(checkpoint: Str?) -> FileTime? {
-  found = try (io.stat(system.any_path(try checkpoint)) catch _ { none })
-  if found.size > 0 { found.modified } else { none }
-}
-
-// A folder's size doesn't show whether it's empty. One that can't be listed may not be.
-fn has_contents(checkpoint: Str?) -> Bool {
-  path = system.any_path(checkpoint else return false)
-  found = (io.stat(path) catch _ { none }) else return false
-  if found.kind is not :folder { return found.size > 0 }
-  names = io.list_names(path) catch _ { return true }
-  not names.is_empty()
-}
 
 pub spec fn was_sent(process: ProcessId, signal: SignalKind) -> Bool {
   ProcessControl.signal_exact(process.pid, process.started, signal) called

@@ -1,6 +1,4 @@
-import file_details
 import system { FakeDisk }
-import tasks
 import unix { FakeProcess }
 import ./processes { Pid }
 
@@ -12,7 +10,7 @@ fn seen(pid: Pid, parent: Int, started: Int = 100, is_stopped: Bool = false) -> 
 
 // The keeper is process 10.
 fn tracker_of(alive: [Seen]) -> Tracker {
-  var tracker = Tracker.new("abc", seen(10, 1).id, "/chk")
+  var tracker = Tracker.new("abc", seen(10, 1).id, Watch(none))
   tracker.refresh(alive)
   tracker
 }
@@ -96,45 +94,4 @@ test "a run isn't idle while a process is stopped, or before its command has sta
   expect activity_over([shell, child], [[shell, stopped]]) == :held_up
   expect activity_over([shell, stopped], [[shell, child], [shell, child]]) == :held_up
   expect activity_over([], [[]]) == :held_up
-}
-
-fn write_checkpoint(text: Str) {
-  io.save("/chk", text)
-  now = FileTime.of(Clock.now())
-  file_details.set_times("/chk", now, now)
-}
-
-test "a checkpoint counts once, unless it's left over, empty or still being written" {
-  write_checkpoint("old")
-  var tracker = tracker_of([])
-  _ = tasks.sleep(1m)
-  expect tracker.checkpoint_news("/chk") is :gone
-
-  write_checkpoint("")
-  _ = tasks.sleep(1m)
-  expect tracker.checkpoint_news("/chk") is :gone
-
-  write_checkpoint("new")
-  expect tracker.checkpoint_news("/chk") is :no_news
-  _ = tasks.sleep(2s)
-  expect tracker.checkpoint_news("/chk") is :written(age) and age.seconds() == 2
-  expect tracker.checkpoint_news("/chk") is :same
-}
-
-test "a run that an earlier release began could resume if it found a checkpoint" {
-  is_there = each(false, true)
-  if is_there { write_checkpoint("old") }
-  expect Tracker { ..tracker_of([]), found_checkpoint: none }.could_resume() == is_there
-}
-
-test "a checkpoint whose date moves on has just been written, even if its disk's clock is behind" {
-  var tracker = tracker_of([])
-  for is_first in [true, false] {
-    write_checkpoint("new")
-    date = FileTime.of(Clock.now() - 1h)
-    file_details.set_times("/chk", date, date)
-    _ = tasks.sleep(2s)
-    expect tracker.checkpoint_news("/chk")
-      == if is_first { CheckpointNews.put_back(1h + 2s) } else { :written(1h + 2s) }
-  }
 }
