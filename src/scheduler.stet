@@ -266,21 +266,6 @@ pub fn Scheduler.note_downtime(edit self, time: Duration) {
   for edit run in @runs { run.unwatched += time }
 }
 
-// Notes that the run at this position started with a checkpoint there. After an eviction, that may
-// be the job's own.
-pub fn Scheduler.note_early_checkpoint(edit self, at: Size) {
-  require at < @runs.size
-
-  // Only a first run marks its job, and nothing else changes.
-  claim {
-    run = (old @runs)[at]
-    began_with_checkpoint = run.job.began_with_checkpoint or run.job.evictions == 0
-    replaces_only(old self, self, at, Run { ..run, job: Job { ..run.job, began_with_checkpoint } })
-  }
-
-  if @runs[at].job.evictions == 0 { @runs[at].job.began_with_checkpoint = true }
-}
-
 // Whether the run at this position has taken this state, and nothing else has changed.
 spec fn changes_only(before: Scheduler, after: Scheduler, at: Size, state: RunState) -> Bool {
   at < before.runs.size and replaces_only(before, after, at, Run { ..before.runs[at], state })
@@ -383,17 +368,29 @@ pub fn Scheduler.spare(edit self, id: JobId) {
 }
 
 // Ends the run at this position. Returns the job's outcome, or none if it's back in the queue.
-pub fn Scheduler.finish(edit self, at: Size, ending: Ending) -> Outcome? {
+pub fn Scheduler.finish(
+  edit self,
+  at: Size,
+  ending: Ending,
+  began_with_checkpoint: Bool = false,
+) -> Outcome? {
   require at < @runs.size
+
+  // The job is as it was, except that it began with a checkpoint if its first run to start did.
+  spec ended = (old @runs)[at]
+  spec job = Job {
+    ..ended.job,
+    began_with_checkpoint: ended.job.began_with_checkpoint
+      or (began_with_checkpoint and ended.job.evictions == 0 and ending is not :never_started),
+  }
 
   // A job goes back in the queue only if it never started, or if it was evicted before it could
   // finish, and that eviction is counted.
   claim if result is not none { @waiting == old @waiting }
   claim if result is none and ending is not :never_started {
-    run = (old @runs)[at]
-    run.state is :stopping(:evicted)
+    ended.state is :stopping(:evicted)
       and ending is not :by_itself(_)
-      and @waiting.any(job => job.id == run.job.id and job.evictions == run.job.evictions + 1)
+      and @waiting.any(queued => queued.id == job.id and queued.evictions == job.evictions + 1)
   }
 
   // One that was evicted as stalled is only run again if its command is known not to have finished.
@@ -413,13 +410,12 @@ pub fn Scheduler.finish(edit self, at: Size, ending: Ending) -> Outcome? {
       and (old @runs)[at].unwatched <= (old @runs)[at].worked / 20)
 
   // A job that may have resumed another's calculation teaches nothing.
-  claim if (old @runs)[at].job.began_with_checkpoint { identical(@past, old @past) }
+  claim if job.began_with_checkpoint { identical(@past, old @past) }
 
   // Any other such run is passed on to the history, under its own method and size.
   claim if ending is :by_itself(:exited(0))
-      and not (old @runs)[at].job.began_with_checkpoint
+      and not job.began_with_checkpoint
       and (old @runs)[at].unwatched <= (old @runs)[at].worked / 20 {
-    job = (old @runs)[at].job
     History.learn(_, job.method, job.size, _) called
   }
 
@@ -440,26 +436,30 @@ pub fn Scheduler.finish(edit self, at: Size, ending: Ending) -> Outcome? {
   claim @runs == (old @runs).without(at)
   claim if result is some(outcome) {
     earlier_exit: Exit? = if ending is :leftovers_stopped(exit) { exit } else { none }
-    @ended.last() == EndedJob { job: (old @runs)[at].job, outcome, earlier_exit }
+    @ended.last() == EndedJob { job, outcome, earlier_exit }
   } else {
-    any place, job in @waiting {
-      job.id == (old @runs)[at].job.id
-        and job.owner == (old @runs)[at].job.owner
-        and job.waited == (old @runs)[at].job.waited
+    any place, queued in @waiting {
+      queued.id == job.id
+        and queued.owner == job.owner
+        and queued.waited == job.waited
         and @waiting.without(place) == old @waiting
     }
   }
 
   // It goes back as the job that it was, and never with less protection.
   claim if result is none {
-    before = (old @runs)[at].job
-    any job in @waiting {
-      job == Job { ..before, evictions: job.evictions, worked_before: job.worked_before }
-        and job.evictions >= before.evictions
+    any queued in @waiting {
+      queued == Job { ..job, evictions: queued.evictions, worked_before: queued.worked_before }
+        and queued.evictions >= job.evictions
     }
   }
 
-  run = @runs.remove(at)
+  var run = @runs.remove(at)
+
+  // After an eviction, the checkpoint that a run finds may be the job's own.
+  is_first_run = run.job.evictions == 0 and ending is not :never_started
+  if is_first_run and began_with_checkpoint { run.job.began_with_checkpoint = true }
+
   outcome = outcome_of(run, ending)
   if outcome is some(final) {
     if final is :finished(:exited(0)) { @learn(run) }

@@ -229,13 +229,10 @@ fn Supervisor.collect(edit self, at: Size) {
 
 fn Supervisor.finish(edit self, at: Size, ending: Ending) {
   id = @state.queue.runs[at].job.id
-  tracker = @state.trackers.swap_remove(id)
-  if ending is not :never_started and tracker?.checkpoint.value.began_with_checkpoint() == true {
-    @state.queue.note_early_checkpoint(at)
-  }
-
+  tracker = @state.trackers.swap_remove(id)  // A run that couldn't be prepared may have none.
+  began_with_checkpoint = tracker?.checkpoint.value.began_with_checkpoint() else false
   @has_unsaved_change = true
-  if @state.queue.finish(at, ending) is some(outcome) {
+  if @state.queue.finish(at, ending, began_with_checkpoint) is some(outcome) {
     log(id, report.outcome_text(outcome))
   } else {
     log(id, "back in the queue")
