@@ -4,7 +4,7 @@
 set -eu
 . "$(dirname "$0")/../test/helpers.sh"
 ulimit -Ss 8192
-start_daemon --budget 400M
+serve --budget 400M --interval 50ms
 
 ulimit -Ss unlimited
 job=$(submit deep -- bash -c 'f() { (($1)) && f $(($1-1)); }; f 20000; echo ok')

@@ -1,8 +1,7 @@
 #!/bin/sh
 # A checkpoint only makes its job cheap to evict while the file is there.
 set -eu
-. "$(dirname "$0")/stall_helpers.sh"
-patience=0s
+. "$(dirname "$0")/helpers.sh"
 
 # submit_growing METHOD PEAK OPTION...: the job works until the file `grow` appears, and then grows.
 submit_growing() {
@@ -22,7 +21,7 @@ remove_unwatched() {
   "$PROGRAM" cancel "$(submit extra -- true)"  # This saves a state in which the checkpoint counts.
   crash_daemon
   rm saved
-  serve
+  serve_again
 }
 
 # evicts JOB CHANGE: only that job is evicted after this change to job 1's checkpoint.
@@ -54,10 +53,11 @@ left_over() {
   has_saved_nothing
 }
 
-run_fresh_case evicts 1 keep
-run_fresh_case evicts 2 remove
-run_fresh_case evicts 2 empty
-run_fresh_case evicts 2 remove_unwatched
-run_fresh_case evicts 1 move_and_return
-run_fresh_case left_over
+usual='--stall-after 3s --patience 0s --grace 1s'
+run_case "$usual" evicts 1 keep
+run_case "$usual" evicts 2 remove
+run_case "$usual" evicts 2 empty
+run_case "$usual" evicts 2 remove_unwatched
+run_case "$usual" evicts 1 move_and_return
+run_case "$usual" left_over
 wait_for_cases

@@ -4,7 +4,7 @@ set -eu
 . "$(dirname "$0")/helpers.sh"
 
 fails "$PROGRAM" status
-start_daemon --budget 400M --grace 500ms
+serve --budget 400M --interval 50ms --grace 500ms
 fails "$PROGRAM" serve --budget 400M
 
 # A command gets its submitter's folder, variables and exact arguments.

@@ -1,7 +1,7 @@
 #!/bin/sh
 # Real jobs share the cores that the daemon was given.
 set -eu
-. "$(dirname "$0")/needs_helpers.sh"
+. "$(dirname "$0")/helpers.sh"
 
 overtaking() {
   submit_until end --cores 3
@@ -60,8 +60,7 @@ restarted_with_fewer() {
   submit_until last --cores 4
   wait_for test -e state/logs/1.log
   crash_daemon
-  options='--cores 2'
-  serve
+  serve --budget 400M --interval 100ms --stall-after 3s --grace 1s --patience 2s --cores 2
   says 2 'will run alone'
   submit_light -- true
   touch end
@@ -84,11 +83,12 @@ refusals() {
   serve_refuses --cores 1.5
 }
 
+usual='--stall-after 3s --grace 1s'
 for each in stalled_in_the_way stalled_out_of_the_way kept_until_killed restarted_with_fewer refusals; do
-  run_fresh_case $each
+  run_case "$usual --patience 2s --cores 4" $each
 done
-patience=5s  # A busy machine may be slow to submit the job that overtakes.
-run_fresh_case overtaking
-options=
-run_fresh_case unlimited
+
+# A busy machine may be slow to submit the job that overtakes.
+run_case "$usual --patience 5s --cores 4" overtaking
+run_case "$usual --patience 5s" unlimited
 wait_for_cases

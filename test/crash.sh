@@ -2,7 +2,7 @@
 # Kills the real daemon and a keeper, and gives a job's process number to a stranger.
 set -eu
 . "$(dirname "$0")/helpers.sh"
-start_daemon --budget 400M --grace 200ms
+serve --budget 400M --interval 50ms --grace 200ms
 
 # However often the daemon dies, each job runs exactly once.
 for n in $(seq 30); do submit "method$n" -- ./after go sh -c "echo $n >> starts" > /dev/null; done
@@ -14,7 +14,7 @@ for n in $(seq 60); do
   sleep "0.0$((n % 4))$((n % 10))"
   crash_daemon
 done
-start_daemon --budget 400M --grace 200ms
+serve_again
 wait_for is_idle
 test "$(sort -n starts)" = "$(seq 30)"
 for job in $(seq 30); do says "$job" 'ended: done'; done
@@ -25,7 +25,7 @@ wait_for test -s keeper
 crash_daemon
 touch finish
 wait_for is_gone "$(cat keeper)"
-start_daemon --budget 400M --grace 200ms
+serve_again
 wait_for says "$job" 'exit code 7'
 
 # With the daemon and the keeper both dead, an orphan that neither has seen is still found.
@@ -37,7 +37,7 @@ crash_daemon
 kill -KILL "$(cat keeper)"
 touch fork
 wait_for grep -q stalled "state/logs/$job.log"
-start_daemon --budget 400M --grace 200ms
+serve_again
 wait_for says "$job" 'is running, and holds 6[0-9]M'
 "$PROGRAM" cancel "$job"
 wait_for is_gone "$(cat orphan)"
@@ -54,7 +54,7 @@ sleep 60 &
 stranger=$!
 sed -i "s/\"pid\":$(cat keeper),/\"pid\":$stranger,/" state/private/state.json
 grep -q "\"pid\":$stranger," state/private/state.json
-start_daemon --budget 400M --grace 0s
+serve --budget 400M --interval 50ms --grace 0s
 wait_for says "$job" 'ended: lost'
 fails "$PROGRAM" cancel "$job"
 grep -q '^State:.S' "/proc/$stranger/status"

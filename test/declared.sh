@@ -1,7 +1,7 @@
 #!/bin/sh
 # Real jobs are planned by the peaks that they declare, and counted at what they hold.
 set -eu
-. "$(dirname "$0")/needs_helpers.sh"
+. "$(dirname "$0")/helpers.sh"
 
 # together COUNT OPTION...: that many of ten such jobs run at once.
 together() {
@@ -41,11 +41,11 @@ largest() {
   wait_for says "$(submit new --cores 4 --memory 380M -- true)" 'ended: done'
 }
 
-run_fresh_case learned
-run_fresh_case largest
-options=
-run_fresh_case together 10 --memory 30M
-run_fresh_case together 8 --memory 40M
-run_fresh_case together 2
-run_fresh_case outgrown
+usual='--stall-after 3s --patience 2s --grace 1s'
+run_case "$usual --cores 4" learned
+run_case "$usual --cores 4" largest
+run_case "$usual" together 10 --memory 30M
+run_case "$usual" together 8 --memory 40M
+run_case "$usual" together 2
+run_case "$usual" outgrown
 wait_for_cases

@@ -4,7 +4,7 @@ set -eu
 . "$(dirname "$0")/helpers.sh"
 
 # With no patience, nothing is paused.
-start_daemon --budget 300M --patience 0s --grace 1s
+serve --budget 300M --interval 50ms --patience 0s --grace 1s
 
 # The older job is the cheaper one, and it ignores SIGTERM.
 saver=$(submit saver --checkpoint saved -- ./after grow sh -c '
@@ -24,8 +24,7 @@ says "$saver" "isn't room"
 says "$other" 'is running'
 
 "$PROGRAM" cancel "$other"
-has_restarted() { test "$(grep -c stalled "state/logs/$saver.log")" = 2; }
-wait_for has_restarted
+wait_for has_filled "$saver" 2
 "$PROGRAM" cancel "$saver"
 
 wait_for says "$(submit huge -- "$PROGRAM" pretend stall --peak 320M --time 500ms)" 'ended: too large'

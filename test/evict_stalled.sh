@@ -1,13 +1,10 @@
 #!/bin/sh
 # Real memory pressure evicts a run that has hung before one that's working.
 set -eu
-. "$(dirname "$0")/stall_helpers.sh"
-
-# With no patience, nothing is paused.
-serve() { start_daemon --budget 400M --patience 0s --grace 1s --stall-after "${stall_after:-2s}"; }
+. "$(dirname "$0")/helpers.sh"
 
 # Each job has a new method.
-submit_light() { submit "new$(date +%s%N)" --memory 20M "$@"; }
+submit_unfamiliar() { submit "new$(date +%s%N)" --memory 20M "$@"; }
 
 # In a job's script, `hold MEMORY` leaves that much in an idle process. `./after` counts as work.
 hold='hold() { "$0" pretend stall --time 100ms --peak "$@" & held="${held-} $!"; }'
@@ -16,17 +13,14 @@ hold='hold() { "$0" pretend stall --time 100ms --peak "$@" & held="${held-} $!";
 submit_script() {
   script=$1
   shift
-  submit_light "$@" -- sh -c "$hold; $script" "$PROGRAM"
+  submit_unfamiliar "$@" -- sh -c "$hold; $script" "$PROGRAM"
 }
 
-# has_filled JOB COUNT: that many of the job's `hold`s have all of their memory.
-has_filled() { test "$(grep -cs stalled "state/logs/$1.log")" = "$2"; }
-
 # A pretend calculation's runtime stirs in its first four seconds, which a sample may see as work.
-has_hung() { says "$1" 'no processor time for \([5-9]\|[1-9][0-9]\)s'; }
+is_long_stalled() { says "$1" 'no processor time for \([5-9]\|[1-9][0-9]\)s'; }
 
 # hang MEMORY
-hang() { wait_for has_hung "$(submit_script "hold $1; wait")"; }
+hang() { wait_for is_long_stalled "$(submit_script "hold $1; wait")"; }
 
 # start_grower MEMORY MORE: the job works until the file `end` appears, and takes more at `grow`.
 start_grower() {
@@ -49,7 +43,7 @@ grow() {
 grow_while_the_daemon_is_down() {
   crash_daemon
   grow_unwatched
-  serve
+  serve_again
 }
 
 # evicts JOB...: these go back in the queue, and no other job is evicted or stopped.
@@ -68,9 +62,9 @@ is_done_in_one_run() {
 }
 
 beside_a_balloon() {
-  submit_light -- "$PROGRAM" pretend stall --peak 150M --time 200ms
+  submit_unfamiliar -- "$PROGRAM" pretend stall --peak 150M --time 200ms
   wait_for says 1 'is stalled'
-  submit_light -- "$PROGRAM" pretend balloon --peak 300M --time 8s
+  submit_unfamiliar -- "$PROGRAM" pretend balloon --peak 300M --time 8s
   wait_for says 1 'has waited'
   says 1 'evicted 1 time'
   says 1 'expected peak is 19[0-9]M'
@@ -93,7 +87,7 @@ longest_stalled_first() {
 
 two_for_one() {
   for _ in 1 2; do submit_script 'hold 30M; wait'; done
-  for job in 1 2; do wait_for has_hung $job; done
+  for job in 1 2; do wait_for is_long_stalled $job; done
   start_grower 5M 360M
   grow
   evicts 1 2
@@ -116,7 +110,7 @@ found_by_a_new_daemon() {
   wait_for says 1 'has worked for [1-9]s'
   start_grower 5M 235M
   touch hang
-  wait_for has_hung 1
+  wait_for is_long_stalled 1
   grow_while_the_daemon_is_down
   evicts 1
 }
@@ -152,13 +146,13 @@ under_the_line() {
 # Together they stay under the budget, or there would be no grace.
 stubborn() {
   submit_script 'trap "touch asked" TERM; hold 150M --stubborn; wait; wait'
-  wait_for has_hung 1
+  wait_for is_long_stalled 1
   start_grower 5M 230M
-  earliest=$(($(date +%s%3N) + 1000))
+  earliest=$(($(now_ms) + 1000))
   grow
   wait_for says 1 'has waited'
   test -e asked
-  test "$(date +%s%3N)" -ge $earliest
+  test "$(now_ms)" -ge $earliest
   evicts 1
   is_done_in_one_run 2
 }
@@ -176,7 +170,7 @@ beside_one_that_is_too_large() {
 leave_helper() {
   end=$1
   shift
-  wait_for has_hung "$(submit_script "hold 150M $*; echo result >> results; $end")"
+  wait_for is_long_stalled "$(submit_script "hold 150M $*; echo result >> results; $end")"
 }
 
 is_not_run_again() {
@@ -188,7 +182,7 @@ is_not_run_again() {
 
 finished_beside_a_balloon() {
   leave_helper 'exit 0'
-  submit_light -- "$PROGRAM" pretend balloon --peak 300M --time 8s
+  submit_unfamiliar -- "$PROGRAM" pretend balloon --peak 300M --time 8s
   is_not_run_again
   says 1 '^Its command had already exited with code 0\.$'
 }
@@ -199,8 +193,7 @@ failed_and_restarted_in_the_grace() {
   grow
   wait_for grep -q 'job 1: being evicted' daemon.log
   wait_for is_serving  # It answers once that round is over.
-  crash_daemon
-  serve
+  restart_daemon
   is_not_run_again
   says 1 '^Its command had already exited with code 3\.$'
 }
@@ -225,12 +218,13 @@ working_in_the_background() {
   test "$(wc -l < results)" = 2
 }
 
+# With no patience, nothing is paused.
+usual='--patience 0s --grace 1s'
 for each in beside_a_balloon longest_stalled_first two_for_one too_small_to_help \
     found_by_a_new_daemon works_again under_the_line stubborn beside_one_that_is_too_large \
     finished_beside_a_balloon failed_and_restarted_in_the_grace finished_without_a_keeper \
     working_in_the_background; do
-  run_fresh_case $each
+  run_case "$usual --stall-after 2s" $each
 done
-stall_after=1h
-run_fresh_case not_yet_stalled
+run_case "$usual --stall-after 1h" not_yet_stalled
 wait_for_cases

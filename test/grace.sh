@@ -2,7 +2,7 @@
 # A job may use its grace to copy its checkpoint to safety, as batch scripts do.
 set -eu
 . "$(dirname "$0")/helpers.sh"
-start_daemon --budget 400M --grace 20s
+serve --budget 400M --interval 50ms --grace 20s
 
 cat > calculate <<'END'
 #!/bin/sh

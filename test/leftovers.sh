@@ -1,8 +1,8 @@
 #!/bin/sh
 # A run that's stopped with only its command's leftovers alive says how that command ended.
 set -eu
-. "$(dirname "$0")/stall_helpers.sh"
-patience=0s
+. "$(dirname "$0")/helpers.sh"
+. "$(dirname "$0")/stall_jobs.sh"
 
 # stalls SCRIPT: it runs as job 3, and makes way for job 4.
 stalls() {
@@ -16,8 +16,7 @@ stalls() {
 failed() {
   stalls 'sleep 600 & exit 7'
   says 3 '^Its command had already exited with code 7\.$'
-  crash_daemon
-  serve
+  restart_daemon
   says 3 '^Its command had already exited with code 7\.$'
 }
 
@@ -42,5 +41,7 @@ without_a_keeper() {
   fails says 3 'Its command'
 }
 
-for each in failed succeeded crashed still_alive without_a_keeper; do run_case $each; done
+for each in failed succeeded crashed still_alive without_a_keeper; do
+  run_case '--stall-after 3s --patience 0s --grace 1s' after_two_jobs $each
+done
 wait_for_cases

@@ -1,8 +1,7 @@
 #!/bin/bash
 # A job runs under the limits of the shell that submitted it.
 set -eu
-. "$(dirname "$0")/stall_helpers.sh"
-patience=0s
+. "$(dirname "$0")/helpers.sh"
 
 if ! (ulimit -Ss unlimited && ulimit -Sn 4096); then
   echo "this machine's hard limits are too low" > "$SKIP_FILE"
@@ -41,8 +40,7 @@ deep_recursion() {
 through_a_restart() {
   for _ in 1 2; do submit new -- ./after finish true; done
   submit_limited true
-  crash_daemon
-  serve
+  restart_daemon
   says 3 'has waited'
   touch finish
   wait_for says 3 'ended: done'
@@ -75,9 +73,10 @@ unable_to_write() {
   test "$(cat file)" = result
 }
 
-run_fresh_case deep_recursion
-run_fresh_case through_a_restart
-run_fresh_case through_an_eviction
-run_fresh_case above_the_daemons
-run_fresh_case unable_to_write
+usual='--stall-after 3s --patience 0s --grace 1s'
+run_case "$usual" deep_recursion
+run_case "$usual" through_a_restart
+run_case "$usual" through_an_eviction
+run_case "$usual" above_the_daemons
+run_case "$usual" unable_to_write
 wait_for_cases

@@ -1,10 +1,8 @@
 #!/bin/sh
 # Clearing the logs costs no job its run or its place.
 set -eu
-. "$(dirname "$0")/stall_helpers.sh"
+. "$(dirname "$0")/helpers.sh"
 umask 077
-
-serve() { start_daemon --budget 400M --patience 0s --grace 1s --cores 1; }
 
 submit_hello() { submit hello -- echo hello; }
 
@@ -41,8 +39,6 @@ put_file_in_place() {
   kill -CONT "$daemon"
 }
 
-restart() { crash_daemon; serve; }
-
 # blocked ACTION: that's done while a plain file is in the folder's place.
 blocked() {
   fill_queue
@@ -58,7 +54,8 @@ blocked() {
   are_done_in_order 7
 }
 
-run_fresh_case removed
-run_fresh_case blocked true
-run_fresh_case blocked restart
+usual='--patience 0s --grace 1s --cores 1'
+run_case "$usual" removed
+run_case "$usual" blocked true
+run_case "$usual" blocked restart_daemon
 wait_for_cases

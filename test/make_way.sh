@@ -1,7 +1,8 @@
 #!/bin/sh
 # A run that has really hung makes way for a job whose patience has run out.
 set -eu
-. "$(dirname "$0")/stall_helpers.sh"
+. "$(dirname "$0")/helpers.sh"
+. "$(dirname "$0")/stall_jobs.sh"
 
 hung_ahead_of_the_queue() {
   submit_hung
@@ -39,8 +40,7 @@ stubborn_through_a_crash() {
   sleep 3
   submit_small
   wait_for says 3 'being stopped'
-  crash_daemon
-  serve
+  restart_daemon
   says 4 'has waited'
   fails is_gone "$(cat pid)"
   wait_for test -e state/logs/4.log
@@ -52,28 +52,26 @@ stubborn_through_a_crash() {
   test "$(grep -c starting state/logs/3.log)" = 1
 }
 
-has_hung() { test "$(grep -cs stalled state/logs/4.log)" = "$1"; }
-
 # Job 3 has more work to lose, and swells twice to have job 4 evicted.
 hung_after_two_evictions() {
   submit swelling -- sh -c 'for n in 1 2; do ./after swell$n "$0" pretend steady --peak 280M --time 1s; done' "$PROGRAM"
   sleep 3
   submit dft -- "$PROGRAM" pretend stall --peak 120M --time 200ms
   for n in 1 2; do
-    wait_for has_hung $n
+    wait_for has_filled 4 $n
     touch swell$n
     wait_for says 4 "evicted $n time"
   done
-  wait_for has_hung 3
+  wait_for has_filled 4 3
   wait_for says "$(submit_big)" 'ended: done'
   says 4 'ended: stalled'
   says 4 'evicted 2 times'
-  has_hung 3
+  has_filled 4 3
 }
 
-run_case hung_ahead_of_the_queue
-run_case hung_beside_a_working_job
-run_case hung_after_two_evictions
-grace=5s
-run_case stubborn_through_a_crash
+usual='--stall-after 3s --patience 2s'
+for each in hung_ahead_of_the_queue hung_beside_a_working_job hung_after_two_evictions; do
+  run_case "$usual --grace 1s" after_two_jobs $each
+done
+run_case "$usual --grace 5s" after_two_jobs stubborn_through_a_crash
 wait_for_cases

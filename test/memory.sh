@@ -2,8 +2,7 @@
 # Each of these calculations holds 200M, however it arranges its processes, and is seen to.
 set -eu
 . "$(dirname "$0")/helpers.sh"
-interval=10ms
-start_daemon --budget 400M
+serve --budget 400M --interval 10ms
 
 # holds_200M METHOD PYTHON: the code calls `fill` to take its memory.
 holds_200M() {

@@ -2,7 +2,7 @@
 # A growing job is really paused near the budget, still counts, and goes on when there's room.
 set -eu
 . "$(dirname "$0")/helpers.sh"
-start_daemon --budget 1000M
+serve --budget 1000M --interval 50ms
 
 steady=$(submit steady -- ./after grow "$PROGRAM" pretend stall --peak 780M --time 100ms)
 growing=$(submit growing -- ./after go sh -c 'echo $$ > pid; exec "$0" pretend stall --peak 200M --time 10s' "$PROGRAM")
@@ -15,8 +15,7 @@ wait_for says "$growing" 'is paused'
 wait_for grep -q '^State:.T' "/proc/$(cat pid)/status"
 
 # The next daemon takes the pause over.
-crash_daemon
-start_daemon --budget 1000M
+restart_daemon
 waiting=$(submit small -- true)
 says "$waiting" "job $growing holds 1[0-9][0-9]M (paused)"
 

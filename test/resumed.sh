@@ -1,9 +1,7 @@
 #!/bin/sh
 # A job that may have resumed from a checkpoint teaches nothing.
 set -eu
-. "$(dirname "$0")/stall_helpers.sh"
-
-serve() { start_daemon --budget 400M --patience 0s --grace 1s; }
+. "$(dirname "$0")/helpers.sh"
 
 # Its spike is over once it has saved 80%, and it then holds a tenth of that.
 spike='exec "$0" pretend spike --peak 300M --time 10s --checkpoint "$1"'
@@ -29,8 +27,6 @@ empty_at_first() {
   is_learned "$(submit_spike b :)"
 }
 
-restart() { crash_daemon; serve; }
-
 # there_at_first ACTION: that's done during the run.
 there_at_first() {
   echo 0 > a
@@ -41,8 +37,9 @@ there_at_first() {
   is_guessed "$(submit_spike b :)"
 }
 
-run_fresh_case submitted_again
-run_fresh_case empty_at_first
-run_fresh_case there_at_first true
-run_fresh_case there_at_first restart
+usual='--patience 0s --grace 1s'
+run_case "$usual" submitted_again
+run_case "$usual" empty_at_first
+run_case "$usual" there_at_first true
+run_case "$usual" there_at_first restart_daemon
 wait_for_cases

@@ -1,9 +1,7 @@
 #!/bin/sh
 # What a job's processes share counts, and counts once.
 set -eu
-. "$(dirname "$0")/stall_helpers.sh"
-
-serve() { start_daemon --budget 400M --patience 0s --grace 1s; }
+. "$(dirname "$0")/helpers.sh"
 
 # submit_python CODE
 submit_python() {
@@ -81,12 +79,13 @@ holds_what_was_filled() {
   logged_in_order 'job 1: done' 'job 2: started'
 }
 
-run_fresh_case fits_with_a_small_child
-run_fresh_case too_large_with_a_small_child
+usual='--patience 0s --grace 1s'
+run_case "$usual" fits_with_a_small_child
+run_case "$usual" too_large_with_a_small_child
 if can_see_segments; then
-  run_fresh_case too_large_once_filled
-  run_fresh_case holds_what_was_filled exit 212
+  run_case "$usual" too_large_once_filled
+  run_case "$usual" holds_what_was_filled exit 212
 fi
-run_fresh_case holds_what_was_filled read 212
-run_fresh_case holds_what_was_filled stay 225
+run_case "$usual" holds_what_was_filled read 212
+run_case "$usual" holds_what_was_filled stay 225
 wait_for_cases

@@ -1,7 +1,8 @@
 #!/bin/sh
 # Real runs are shown as stalled when they hang, and not when they work or are paused.
 set -eu
-. "$(dirname "$0")/stall_helpers.sh"
+. "$(dirname "$0")/helpers.sh"
+. "$(dirname "$0")/stall_jobs.sh"
 
 fails "$PROGRAM" serve --budget 400M --stall-after 0s
 
@@ -13,6 +14,12 @@ hung_but_in_nobodys_way() {
   fails is_gone "$(cat pid)"
   says 3 'is stalled'
   listed_as 3 stalled
+}
+
+# is_done_unstalled JOB: for wait_for. It ends the case if the job is shown as stalled.
+is_done_unstalled() {
+  if says "$1" stalled || listed_as "$1" stalled; then echo "job $1 is shown as stalled"; exit 1; fi
+  says "$1" 'ended: done'
 }
 
 # works_ahead_of_the_big_job COMMAND...
@@ -57,10 +64,9 @@ paused() {
   wait_for is_done_unstalled 4
 }
 
-run_case hung_but_in_nobodys_way
-run_case working
-run_case waiting_for_a_child
-run_case wakes_up
-patience=20s
-run_case paused
+usual='--stall-after 3s --grace 1s'
+for each in hung_but_in_nobodys_way working waiting_for_a_child wakes_up; do
+  run_case "$usual --patience 2s" after_two_jobs $each
+done
+run_case "$usual --patience 20s" after_two_jobs paused
 wait_for_cases

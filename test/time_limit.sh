@@ -1,10 +1,9 @@
 #!/bin/sh
 # Real runs are stopped at their time limits, and not before.
 set -eu
-. "$(dirname "$0")/needs_helpers.sh"
+. "$(dirname "$0")/helpers.sh"
 
 spin='while :; do :; done'
-now_ms() { date +%s%3N; }
 
 # runs_out MILLISECONDS ARGUMENT...: job 1 ends as out of time, and no sooner than that.
 runs_out() {
@@ -48,7 +47,7 @@ while_the_daemon_is_down() {
   sleep 4
   touch end
   sleep 2
-  serve
+  serve_again
   says 1 'out of time'
   wait_for says 1 'ended: out of time'
   says 2 'ended: done'
@@ -92,13 +91,11 @@ refusals() {
   serve_refuses --time-limit 0s
 }
 
+usual='--stall-after 3s --grace 1s'
 for each in spinning stubborn exits_politely leaves_a_helper while_the_daemon_is_down refusals; do
-  run_fresh_case $each
+  run_case "$usual --patience 2s --cores 4" $each
 done
-patience=1m
-run_fresh_case paused
-patience=0s  # With no patience, nothing is paused.
-run_fresh_case evicted
-options='--time-limit 2s'
-run_fresh_case by_default
+run_case "$usual --patience 1m --cores 4" paused
+run_case "$usual --patience 0s --cores 4" evicted  # With no patience, nothing is paused.
+run_case "$usual --patience 0s --time-limit 2s" by_default
 wait_for_cases

@@ -3,7 +3,7 @@
 set -eu
 . "$(dirname "$0")/helpers.sh"
 export MEMSCHED_RUN=outer  # The daemon might itself have been started by a job.
-start_daemon --budget 400M
+serve --budget 400M --interval 50ms
 
 job=$(submit new -- sh -c 'echo $MEMSCHED_RUN > token; echo $PPID > keeper; exec ./after finish true')
 wait_for test -s keeper

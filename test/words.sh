@@ -2,7 +2,7 @@
 # A job's words mean what they'd mean to a shell, whatever its program is called.
 set -eu
 . "$(dirname "$0")/helpers.sh"
-start_daemon --budget 400M
+serve --budget 400M --interval 50ms
 mkdir bin
 PATH=$PWD/bin:$PATH
 
