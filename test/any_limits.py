@@ -1,9 +1,8 @@
 #!/usr/bin/env python3
 """Whatever limits a submitter and the daemon have, a job gets the submitter's, up to the daemon's."""
-import json, os, random, resource, socket, subprocess, time
+import json, os, random, resource, socket
+from helpers import SOCKET, ask, serving, wait_for
 
-PROGRAM = os.environ["PROGRAM"]
-os.environ["MEMSCHED_DIR"] = "state"
 UNLIMITED = float("inf")
 SHOW = ["/bin/cat", "/proc/self/limits"]
 
@@ -44,19 +43,8 @@ def adopt(limits):
         resource.setrlimit(KINDS[name][0], [resource.RLIM_INFINITY if n == UNLIMITED else n for n in pair])
 
 
-def ask(*words, limits=OWN):
-    return subprocess.run([PROGRAM, *words], preexec_fn=lambda: adopt(limits), capture_output=True, text=True).stdout
-
-
-def wait_for(is_true):
-    deadline = time.monotonic() + 30
-    while not is_true():
-        assert time.monotonic() < deadline, "timed out"
-        time.sleep(0.05)
-
-
 def submit_by_command(limits):
-    assert ask("submit", "--method", "m", "--size", "1", "--", *SHOW, limits=limits)
+    assert ask("submit", "--method", "m", "--size", "1", "--", *SHOW, before=lambda: adopt(limits))
 
 
 def submit_asking_for_more(limits):
@@ -66,7 +54,7 @@ def submit_asking_for_more(limits):
             more = {"open_files": 1 << 20, "limits": [{"resource": "files", "soft": 1 << 20, "hard": 1 << 20}]}
             submission = {"method": "m", "size": 1, "invocation": {"words": SHOW, "folder": "/", **more}, **more}
             with socket.socket(socket.AF_UNIX) as client:
-                client.connect("state/socket")
+                client.connect(SOCKET)
                 client.sendall(json.dumps({"submit": submission}).encode() + b"\n")
                 client.recv(1000)
         finally:
@@ -77,10 +65,7 @@ def submit_asking_for_more(limits):
 job = 0
 for _ in range(4):
     ceilings = draw()
-    daemon = subprocess.Popen([PROGRAM, "serve", "--budget", "1G", "--interval", "50ms"],
-                              preexec_fn=lambda: adopt(ceilings), stderr=subprocess.DEVNULL)
-    try:
-        wait_for(lambda: ask("status"))
+    with serving("--budget", "1G", "--interval", "50ms", before=lambda: adopt(ceilings)):
         for submit in [submit_by_command, submit_asking_for_more] * 4:
             limits = draw()
             submit(limits)
@@ -89,6 +74,3 @@ for _ in range(4):
             expected = {name: tuple(min(n, ceilings[name][1]) for n in pair) for name, pair in limits.items()}
             found = parse(open(f"state/logs/{job}.log").read())
             assert found == expected, f"job {job} had {found}, and not {expected}"
-    finally:
-        daemon.kill()
-        daemon.wait()

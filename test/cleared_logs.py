@@ -1,24 +1,11 @@
 #!/usr/bin/env python3
 """However and whenever the logs are cleared, each job runs once, in its turn, with a private log."""
-import contextlib, glob, os, random, shutil, subprocess, threading, time
+import contextlib, glob, os, shutil, threading, time
+from helpers import ask, seeded_random, serving, wait_for
 
-PROGRAM = [os.environ["PROGRAM"], "--dir", "state"]
 JOBS = 100
 LOGS = "state/logs"
-SEED = int(os.environ.get("SEED", random.randrange(1 << 30)))
-print("SEED", SEED)
-draw = random.Random(SEED)
-
-
-def ask(*words):
-    return subprocess.run([*PROGRAM, *words], capture_output=True, text=True).stdout
-
-
-def wait_for(is_true):
-    deadline = time.monotonic() + 60
-    while not is_true():
-        assert time.monotonic() < deadline, "timed out"
-        time.sleep(0.05)
+draw = seeded_random()
 
 
 def remove_files():
@@ -56,16 +43,13 @@ def block_with_link():
 
 def keep_clearing():
     ways = [remove_files, remove_folder, move_folder, replace_folder, block_with_file, block_with_link]
-    while not is_over.wait(draw.uniform(0, 0.01)):
+    while True:
+        time.sleep(draw.uniform(0, 0.01))
         with contextlib.suppress(OSError):  # The daemon may get between two steps.
             draw.choice(ways)()
 
 
-is_over = threading.Event()
-daemon = subprocess.Popen([*PROGRAM, "serve", "--budget", "1G", "--interval", "10ms", "--cores", "1"],
-                          stderr=subprocess.DEVNULL)
-try:
-    wait_for(lambda: ask("status"))
+with serving("--budget", "1G", "--interval", "10ms", "--cores", "1"):
     threading.Thread(target=keep_clearing, daemon=True).start()
 
     # Each job notes its number and the mode of the file that its output goes to.
@@ -74,11 +58,7 @@ try:
         assert ask("submit", "--method", "hf", "--size", "1", "--", "sh", "-c", script) == f"{job}\n"
 
     for job in range(1, JOBS + 1):
-        wait_for(lambda: "has ended" in ask("why", str(job)))
+        wait_for(lambda: "has ended" in ask("why", str(job)), seconds=60)
         assert "ended: done" in ask("why", str(job)), ask("why", str(job))
 
     assert open("ran").read().splitlines() == [f"{job} 600" for job in range(1, JOBS + 1)]
-finally:
-    is_over.set()
-    daemon.kill()
-    daemon.wait()

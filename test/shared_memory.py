@@ -1,6 +1,7 @@
 #!/usr/bin/env python3
 """Draws ways for a real job to share memory, and expects it to hold just what has been filled."""
-import ctypes, glob, itertools, json, mmap, os, random, subprocess, sys, threading, time
+import ctypes, glob, itertools, json, mmap, os, sys, threading, time
+from helpers import ask, seeded_random, serving, wait_for
 
 PART = 20  # megabytes, which is more than the interpreters' own
 SEGMENTS = ["anonymous", "memfd", "system_v", "unlinked"]
@@ -88,17 +89,6 @@ def be_job(plan):
     libc.pthread_exit(None) if plan["ends_first_thread"] else stay()
 
 
-def ask(*words):
-    return subprocess.run([PROGRAM, "--dir", "state", *words], capture_output=True, text=True).stdout
-
-
-def wait_for(is_true, describe=lambda: "timed out"):
-    deadline = time.monotonic() + 30
-    while not is_true():
-        assert time.monotonic() < deadline, describe()
-        time.sleep(0.05)
-
-
 def draw_region(kind, filler):
     return {"kind": kind, "filler": filler, "parts": draw.randint(1, 2), "is_low": draw.random() < 0.3,
             "readers": draw.sample(["parent", "worker"], draw.randint(0, 2)),
@@ -117,7 +107,7 @@ def check(regions):
     try:
         wait_for(lambda: os.path.exists(name))
         time.sleep(0.2)
-        wait_for(lambda: expected <= held() < expected + PART, lambda: f"{held()}M for {expected}M, with {plan}")
+        wait_for(lambda: expected <= held() < expected + PART, describe=lambda: f"{held()}M for {expected}M, with {plan}")
     finally:
         ask("cancel", job)
         for path in glob.glob(f"/dev/shm/{name}*"):
@@ -132,17 +122,8 @@ if not any(map(os.path.exists, glob.glob("/proc/self/map_files/*"))):
     open(os.environ["SKIP_FILE"], "w").write("Linux only tells root how much shared memory is filled")
     sys.exit()
 
-PROGRAM = os.environ["PROGRAM"]
-SEED = int(os.environ.get("SEED", random.randrange(1 << 30)))
-print("SEED", SEED)
-draw = random.Random(SEED)
-daemon = subprocess.Popen([PROGRAM, "--dir", "state", "serve", "--budget", "1G", "--interval", "50ms"],
-                          stderr=subprocess.DEVNULL)
-try:
-    wait_for(lambda: ask("status"))
+draw = seeded_random()
+with serving("--budget", "1G", "--interval", "50ms"):
     for kind, filler in itertools.product(KINDS, FILLERS):
         others = [draw_region(draw.choice(KINDS), draw.choice(FILLERS)) for _ in range(draw.randint(0, 3))]
         check([draw_region(kind, filler), *others])
-finally:
-    daemon.kill()
-    daemon.wait()
