@@ -41,6 +41,21 @@ largest() {
   wait_for says "$(submit new --cores 4 --memory 380M -- true)" 'ended: done'
 }
 
+restarted_with_less() {
+  submit_until end
+  submit large --memory 380M -- true
+  wait_for test -e state/logs/1.log
+  crash_daemon
+  serve --budget 200M --interval 100ms --patience 0s --grace 1s
+  sleep 1
+  listed_as 2 waiting
+  touch end
+  wait_for says 2 'ended: done'
+  logged_in_order 'job 1: done' 'job 2: started'
+  fails submit large --memory 380M -- true 2> refusal
+  grep 'over 95% of the 200M budget' refusal
+}
+
 usual='--stall-after 3s --patience 2s --grace 1s'
 run_case "$usual --cores 4" learned
 run_case "$usual --cores 4" largest
@@ -48,4 +63,5 @@ run_case "$usual" together 10 --memory 30M
 run_case "$usual" together 8 --memory 40M
 run_case "$usual" together 2
 run_case "$usual" outgrown
+run_case '--patience 0s --grace 1s' restarted_with_less
 wait_for_cases

@@ -198,6 +198,17 @@ failed_and_restarted_in_the_grace() {
   says 1 '^Its command had already exited with code 3\.$'
 }
 
+finished_and_canceled_in_the_grace() {
+  leave_helper 'exit 0' --stubborn
+  submit_unfamiliar -- "$PROGRAM" pretend steady --peak 235M --time 8s
+  wait_for says 1 'is being evicted'
+  "$PROGRAM" cancel 1
+  wait_for says 1 'ended: canceled'
+  says 1 '^Its command had already exited with code 0\.$'
+  fails says 1 'free memory\|evict'
+  is_done_in_one_run 2
+}
+
 finished_without_a_keeper() {
   leave_helper 'kill -KILL $PPID'
   start_grower 5M 235M
@@ -227,4 +238,5 @@ for each in beside_a_balloon longest_stalled_first two_for_one too_small_to_help
   run_case "$usual --stall-after 2s" $each
 done
 run_case "$usual --stall-after 1h" not_yet_stalled
+run_case '--patience 0s --grace 4s --stall-after 2s' finished_and_canceled_in_the_grace
 wait_for_cases

@@ -54,8 +54,24 @@ blocked() {
   are_done_in_order 7
 }
 
+folder_in_a_logs_place() {
+  mkdir state/logs/1.log
+  for _ in 1 2; do submit_hello; done
+  trouble='No job can start while this lasts: .*1\.log'
+  wait_for says 2 "$trouble"
+  "$PROGRAM" status | grep "$trouble"
+  for job in 1 2; do listed_as $job waiting; done
+  rmdir state/logs/1.log
+  for job in 1 2; do
+    wait_for says $job 'ended: done'
+    test "$(cat "state/logs/$job.log")" = hello
+  done
+  logged_in_order 'job 1: started' 'job 2: started'
+}
+
 usual='--patience 0s --grace 1s --cores 1'
 run_case "$usual" removed
 run_case "$usual" blocked true
 run_case "$usual" blocked restart_daemon
+run_case '--patience 0s --grace 1s' folder_in_a_logs_place
 wait_for_cases

@@ -85,6 +85,21 @@ evicted() {
   grep '2 threads' state/logs/2.log
 }
 
+# It's killed at 5s, when its first grace is over. A second one would last until 7s.
+canceled_in_its_grace() {
+  earliest=$(($(now_ms) + 5000))
+  submit_light --time-limit 1s -- "$PROGRAM" pretend steady --peak 20M --time 60s --stubborn
+  wait_for says 1 'out of time, and being stopped'
+  sleep 2
+  says 1 'out of time, and being stopped'
+  too_late=$(($(now_ms) + 4000))
+  "$PROGRAM" cancel 1
+  wait_for says 1 'ended: canceled'
+  test "$(now_ms)" -ge $earliest
+  test "$(now_ms)" -lt $too_late
+  fails says 1 'time limit'
+}
+
 refusals() {
   is_refused 'above zero' --time-limit 0s
   is_refused 'time-limit.* has to be' --time-limit=-1s
@@ -98,4 +113,5 @@ done
 run_case "$usual --patience 1m --cores 4" paused
 run_case "$usual --patience 0s --cores 4" evicted  # With no patience, nothing is paused.
 run_case "$usual --patience 0s --time-limit 2s" by_default
+run_case '--patience 0s --grace 4s' canceled_in_its_grace
 wait_for_cases
