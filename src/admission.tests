@@ -1,14 +1,14 @@
+import ./fixtures { balloon, declaring, four_cores, gb, job, run_of, standard, with_cores }
 import ./jobs { RunState }
 import ./policy { Cores }
-import ./samples { balloon, declaring, four_cores, gb, job, run_of, standard, with_cores }
 
 fn known_methods() -> History {
   var past = History.new()
-  past.learn("ccsd", 10, balloon(5, 60, 8h))
-  past.learn("quick", 10, balloon(40, 40, 1h))
-  past.learn("slow", 10, balloon(40, 40, 20h))
-  past.learn("tiny", 10, balloon(1, 1, 1h))
-  past.learn("huge", 10, balloon(90, 90, 1h))
+  past.learn("ccsd", 10, balloon(5 * gb, 60 * gb, 8h))
+  past.learn("quick", 10, balloon(40 * gb, 40 * gb, 1h))
+  past.learn("slow", 10, balloon(40 * gb, 40 * gb, 20h))
+  past.learn("tiny", 10, balloon(gb, gb, 1h))
+  past.learn("huge", 10, balloon(90 * gb, 90 * gb, 1h))
   past
 }
 

@@ -1,15 +1,13 @@
 // These serve several users at once, over fake sockets.
 import fake_net
 import streams
-import system { FakeDisk }
+import system
 import unix { FakeProcess }
+import ./fixtures { FakeClient, disk_with_clients, folders, standard }
 import ./jobs { JobId }
 import ./keeper { Account, Invocation, Order }
-import ./samples { limits_file, standard }
 import ./store
 import ./ulimits
-
-const folders = Layout { top: "/state" }
 
 const colleagues = [
   Credentials { process: 50, user: 1000, group: 100 },
@@ -18,20 +16,11 @@ const colleagues = [
 ]
 
 // Each colleague has one more group, and a soft limit on open files, with their process's number.
-fn disk_with_clients() -> FakeDisk {
-  var disk = FakeDisk.new()
-  disk.files["/proc/sys/kernel/random/boot_id"] = copy "first".bytes
-  for peer in colleagues {
-    status = "Umask:\t0022\nUid:\t5\t{peer.user}\t5\t5\nGroups:\t{peer.process}\n"
-    disk.files["/proc/{peer.process}/status"] = copy status.bytes
-    disk.files["/proc/{peer.process}/limits"] =
-      limits_file.replace("1024", "{peer.process}").into_bytes()
-  }
-
-  disk
+fn client_of(peer: Credentials) -> FakeClient {
+  FakeClient { peer, umask: "0022", groups: "{peer.process}", open_files: peer.process }
 }
 
-with Fs, Disk, FileInfo, FileControl = disk_with_clients(),
+with Fs, Disk, FileInfo, FileControl = disk_with_clients(colleagues.map(client_of)),
   Process, ProcessControl = FakeProcess.new(),
   fake_net.Network = fake_net.new_fake_network(fake_net.no_faults),
   Net = fake_net.FakeNet {},

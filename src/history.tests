@@ -1,16 +1,8 @@
-// Sits at a tenth of its peak for the first three quarters of its time.
-fn balloon(peak: Memory, length: Duration) -> Curve {
-  var shape = Curve.new()
-  for step in 0..=100 {
-    shape.record(length * step / 100, if step < 75 { peak / 10 } else { peak })
-  }
-
-  shape
-}
+import ./fixtures { balloon }
 
 fn history_of(runs: [(ProblemSize, Memory, Duration)]) -> History {
   var past = History.new()
-  for (size, peak, length) in runs { past.learn("ccsd", size, balloon(peak, length)) }
+  for (size, peak, length) in runs { past.learn("ccsd", size, balloon(peak / 10, peak, length)) }
   past
 }
 
@@ -47,7 +39,7 @@ test "a size outside the known range gets a wider margin, and no curve" {
 test "the worst of the last three runs counts, and older ones are forgotten" {
   var past = history_of([(10, 9000, 1h), (10, 1000, 1h), (10, 2000, 1h)])
   expect past.forecast("ccsd", 10, 1).peak() == 10_350
-  past.learn("ccsd", 10, balloon(1000, 1h))
+  past.learn("ccsd", 10, balloon(100, 1000, 1h))
   expect past.forecast("ccsd", 10, 1).peak() == 2300
 }
 

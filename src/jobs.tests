@@ -1,4 +1,4 @@
-import ./samples { balloon, declaring, gb, job, run_of, standard }
+import ./fixtures { balloon, declaring, gb, job, run_of, standard }
 
 test "time that's spent paused isn't work" {
   var run = Run { job: job(1) }
@@ -57,7 +57,7 @@ test "an evicted job is expected to need more than it reached" {
 // At size 10, it's predicted to need 23G.
 fn with_ccsd_known() -> History {
   var past = History.new()
-  past.learn("ccsd", 10, balloon(2, 20, 1h))
+  past.learn("ccsd", 10, balloon(2 * gb, 20 * gb, 1h))
   past
 }
 

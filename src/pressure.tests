@@ -1,4 +1,4 @@
-import ./samples { gb, job, run_of, standard }
+import ./fixtures { gb, job, run_of, standard }
 
 fn growing(take run: Run) -> Run { Run { ..run, grew_at: run.worked } }
 

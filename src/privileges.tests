@@ -1,5 +1,5 @@
 import system { FakeDisk }
-import ./samples { limits_file }
+import ./fixtures { limits_file }
 
 with Fs, Disk, FileInfo, FileControl = FakeDisk.new()
 

@@ -1,6 +1,6 @@
+import ./fixtures { four_cores, gb, standard }
 import ./jobs { Needs }
 import ./policy { Cores }
-import ./samples { four_cores, gb, standard }
 import ./scheduler { Caller, Sample }
 
 // Job 1 is done, 2 is running, 3 is paused, and 4 and 5 wait.

@@ -1,30 +1,19 @@
 import io
-import system { FakeDisk }
 import unix { FakeProcess }
-import ./layout { Layout }
+import ./fixtures { FakeClient, disk_with_clients, folders, four_cores, standard }
 import ./policy { Policy }
-import ./samples { four_cores, limits_file, standard }
 import ./store
-
-const folders = Layout { top: "/state" }
 
 // Ann is process 50, and Bo is process 60.
 const ann = Credentials { process: 50, user: 1000, group: 100 }
 const bo = Credentials { process: 60, user: 1001, group: 100 }
 
-fn disk_with_clients() -> FakeDisk {
-  var disk = FakeDisk.new()
-  disk.files["/proc/sys/kernel/random/boot_id"] = copy "first".bytes
-  for peer in [ann, bo] {
-    status = "Umask:\t0027\nUid:\t5\t{peer.user}\t5\t5\nGroups:\t20 30 \n"
-    disk.files["/proc/{peer.process}/status"] = copy status.bytes
-    disk.files["/proc/{peer.process}/limits"] = copy limits_file.bytes
-  }
-
-  disk
+fn client_of(peer: Credentials) -> FakeClient {
+  FakeClient { peer, umask: "0027", groups: "20 30 ", open_files: 1024 }
 }
 
-with Fs, Disk, FileInfo, FileControl = disk_with_clients(), Process = FakeProcess.new()
+with Fs, Disk, FileInfo, FileControl = disk_with_clients([ann, bo].map(client_of)),
+  Process = FakeProcess.new()
 
 const submission =
   `{"submit":{"method":"hf","size":5,"invocation":{"words":["calc"],"folder":"/"}}}`

@@ -1,4 +1,4 @@
-import ./samples { gb, standard }
+import ./fixtures { gb, standard }
 
 const ann = Caller { user: 1000 }
 const success = Ending.by_itself(:exited(0))

@@ -1,11 +1,11 @@
+import ./fixtures { balloon, four_cores, gb, job, run_of, standard, with_cores }
 import ./jobs { RunState }
-import ./samples { balloon, four_cores, job, run_of, standard, with_cores }
 
 // A small run is expected to hold 11.5G, a medium one 57.5G and a big one 80.5G.
 fn known_methods() -> History {
   var past = History.new()
   for (method, peak_gb) in [("small", 10), ("medium", 50), ("big", 70)] {
-    past.learn(method, 10, balloon(peak_gb, peak_gb, 10h))
+    past.learn(method, 10, balloon(peak_gb * gb, peak_gb * gb, 10h))
   }
 
   past

@@ -6,12 +6,10 @@ import sim
 import system { FakeDisk, FakeLog, FileTime }
 import tasks
 import unix { FakeProcess }
+import ./fixtures { booted_disk, folders, gb, standard }
 import ./keeper { Account, Invocation }
 import ./processes { Pid, ProcessId }
-import ./samples { gb, standard }
 import ./scheduler { Outcome }
-
-const folders = Layout { top: "/state" }
 
 data FakeKeeper { token: Text, pid: Pid, job: JobId? = none, is_gone: Bool = false }
 
@@ -38,9 +36,8 @@ FakeKeepers is Keepers {
   fn reap(self) {}
 }
 
-fn booted_disk() -> FakeDisk {
-  var disk = FakeDisk.new()
-  disk.files["/proc/sys/kernel/random/boot_id"] = copy "first".bytes
+fn disk_with_folders() -> FakeDisk {
+  var disk = booted_disk()
   for name in ["logs", "private/orders", "private/endings"] {
     disk.files["/state/{name}/.keep"] = []
   }
@@ -48,7 +45,7 @@ fn booted_disk() -> FakeDisk {
   disk
 }
 
-with Fs, Disk, FileInfo, FileControl = booted_disk(),
+with Fs, Disk, FileInfo, FileControl = disk_with_folders(),
   Process, ProcessControl = FakeProcess.new(),
   Keepers = FakeKeepers {},
   Log = FakeLog.new()

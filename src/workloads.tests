@@ -1,9 +1,9 @@
 // Runs generated mixes of calculations through the scheduler, a minute at a time, and looks for the
 // harm that its users would notice. The calculations are plain arithmetic.
+import ./fixtures { gb }
 import ./jobs { JobId, Needs, total_held }
 import ./policy { Policy }
 import ./pressure
-import ./samples { gb }
 import ./scheduler { Sample, Scheduler }
 
 // There's a core for each job of the largest workload, so only those that ask for more can be

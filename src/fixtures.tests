@@ -1,6 +1,9 @@
-// Jobs for the other tests.
-import ./curve { Curve }
+// Jobs, settings and disks that several modules' tests use.
+import sockets { Credentials }
+import system { FakeDisk }
+import ./curve { Curve, Memory }
 import ./jobs { Job, JobId, Needs, Run, RunState }
+import ./layout { Layout }
 import ./policy { Cores, Policy }
 
 pub const gb = 1 << 30
@@ -28,12 +31,11 @@ pub fn run_of(
   Run { job: started, state, held: held_gb * gb, low_mark: held_gb * gb, worked }
 }
 
-// Holds `base_gb` for the first three quarters of its time, and then `peak_gb`.
-pub fn balloon(base_gb: Int, peak_gb: Int, length: Duration) -> Curve {
+// Holds `base` for the first three quarters of its time, and then `peak`.
+pub fn balloon(base: Memory, peak: Memory, length: Duration) -> Curve {
   var shape = Curve.new()
   for step in 0..=100 {
-    held_gb = if step < 75 { base_gb } else { peak_gb }
-    shape.record(length * step / 100, held_gb * gb)
+    shape.record(length * step / 100, if step < 75 { base } else { peak })
   }
 
   shape
@@ -54,3 +56,26 @@ pub const limits_file = """
   Max address space         3000000              4000000              bytes
   Max file locks            7                    7                    locks
   """
+
+pub const folders = Layout { top: "/state" }
+
+pub fn booted_disk() -> FakeDisk {
+  var disk = FakeDisk.new()
+  disk.files["/proc/sys/kernel/random/boot_id"] = copy "first".bytes
+  disk
+}
+
+// What /proc says of a client's process. `open_files` is its soft limit.
+pub data FakeClient { peer: Credentials, umask: Text, groups: Text, open_files: Int }
+
+pub fn disk_with_clients(clients: [FakeClient]) -> FakeDisk {
+  var disk = booted_disk()
+  for client in clients {
+    status = "Umask:\t{client.umask}\nUid:\t5\t{client.peer.user}\t5\t5\nGroups:\t{client.groups}\n"
+    disk.files["/proc/{client.peer.process}/status"] = copy status.bytes
+    disk.files["/proc/{client.peer.process}/limits"] =
+      limits_file.replace("1024", "{client.open_files}").into_bytes()
+  }
+
+  disk
+}
