@@ -9,6 +9,7 @@ import ./curve { Curve, Memory }
 import ./history { Forecast, History }
 import ./jobs { Job, JobId, Run, booked_cores, total_held }
 import ./policy { Policy }
+import ./stall_specs { is_stalled_or_making_way }
 
 const period_count = 90
 
@@ -114,11 +115,6 @@ pub fn is_short_of_cores(job: Job, booked: i128, rules: Policy) -> Bool {
   rules.cores is some(cores) and booked > cores - job.needs.cores
 }
 
-pub spec fn has_stalled(run: Run, rules: Policy) -> Bool {
-  (run.state is :running and run.idle_for >= rules.stall_after)
-    or run.state is :stopping(:stalled(_))
-}
-
 // A job that's out of patience is only overtaken while it waits for a run that can be expected to
 // end by itself.
 spec fn may_be_overtaken(job: Job, runs: [Run], rules: Policy) -> Bool {
@@ -126,7 +122,7 @@ spec fn may_be_overtaken(job: Job, runs: [Run], rules: Policy) -> Bool {
     or (job.evictions >= 2
       and runs.any(
         run => run.job.evictions >= 2
-          and not has_stalled(run, rules)
+          and not is_stalled_or_making_way(run, rules)
           and run.state is not :stopping(:out_of_time)
       ))
 }
@@ -196,7 +192,7 @@ pub fn review(waiting: [Job], runs: [Run], past: History, rules: Policy) -> List
   protected_run = runs.first_where(run => run.job.is_protected())?.job.id
   is_protected_run_going = runs.any(
     run => run.job.is_protected()
-      and not run.has_stalled(rules)
+      and not run.is_stalled_or_making_way(rules)
       and run.state is not :stopping(:out_of_time)
   )
   var verdicts = List<Verdict>(), overdue: JobId? = none

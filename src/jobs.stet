@@ -176,8 +176,7 @@ pub fn Run.is_stalled(self, rules: Policy) -> Bool {
   @state is :running and @idle_for >= rules.stall_after
 }
 
-// Whether it's stalled, or is being stopped for that.
-pub fn Run.has_stalled(self, rules: Policy) -> Bool {
+pub fn Run.is_stalled_or_making_way(self, rules: Policy) -> Bool {
   @is_stalled(rules) or @state is :stopping(:stalled(_))
 }
 

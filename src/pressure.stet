@@ -3,6 +3,7 @@ part proofs/pressure
 
 import ./jobs { Run, RunState, total_held }
 import ./policy { Policy }
+import ./stall_specs { is_stalled }
 
 // The run at this position is to change its state.
 pub data Step { at: Size, state: RunState }
@@ -27,8 +28,8 @@ pub fn next_step(runs: [Run], rules: Policy) -> Step? {
   // No working or paused run loses its work while the stalled ones that can go would free enough.
   claim if result is some(step)
       and step.state is :stopping(:evicted)
-      and not is_hung(runs[step.at], rules) {
-    (staying(runs) - held_by_hung(runs, rules)) * 100 > rules.budget * 95
+      and not is_stalled(runs[step.at], rules) {
+    (staying(runs) - held_by_stalled(runs, rules)) * 100 > rules.budget * 95
   }
 
   // Not even a stalled run is evicted while the jobs hold 95% or less.
@@ -92,7 +93,7 @@ pub fn next_step(runs: [Run], rules: Policy) -> Step? {
 
   if find_too_large(runs, rules) is some(at) { return Step { at, state: :stopping(:too_large) } }
   if find_victim(runs, rules) is some(at) {
-    proof hung_runs_go_first(runs[at], runs, rules)
+    proof stalled_runs_go_first(runs[at], runs, rules)
     return Step { at, state: :stopping(:evicted) }
   }
 
@@ -106,16 +107,12 @@ spec fn loss(run: Run) -> Duration {
   if run.is_checkpoint_gone { run.worked } else { run.worked - run.checkpointed_at }
 }
 
-spec fn is_hung(run: Run, rules: Policy) -> Bool {
-  run.state is :running and run.idle_for >= rules.stall_after
-}
-
 // Stalled runs are the cheapest to evict, longest stalled first. The rest cost what they'd lose.
 spec fn costs_no_more(run: Run, other: Run, rules: Policy) -> Bool {
-  if is_hung(other, rules) {
-    is_hung(run, rules) and run.idle_for >= other.idle_for
+  if is_stalled(other, rules) {
+    is_stalled(run, rules) and run.idle_for >= other.idle_for
   } else {
-    is_hung(run, rules) or loss(run) <= loss(other)
+    is_stalled(run, rules) or loss(run) <= loss(other)
   }
 }
 
@@ -128,8 +125,8 @@ spec fn staying(runs: [Run]) -> Int {
   runs.sum(run => if run.state is :running | :paused { run.held } else { 0 })
 }
 
-spec fn held_by_hung(runs: [Run], rules: Policy) -> Int {
-  runs.sum(run => if is_hung(run, rules) and run.job.evictions < 2 { run.held } else { 0 })
+spec fn held_by_stalled(runs: [Run], rules: Policy) -> Int {
+  runs.sum(run => if is_stalled(run, rules) and run.job.evictions < 2 { run.held } else { 0 })
 }
 
 // Whether evicting this run and all that cost no more than it does gets down to 95%.
@@ -157,7 +154,7 @@ spec fn is_pausable(run: Run, rules: Policy) -> Bool {
   run.state is :running
     and run.grew_at is some(grew_at)
     and run.worked - grew_at < rules.interval * 5
-    and run.idle_for < rules.stall_after
+    and not is_stalled(run, rules)
     and run.job.evictions < 2
     and run.paused_for < rules.patience
 }

@@ -7,6 +7,7 @@ import ./history { History, ProblemSize }
 import ./jobs { Activity, Job, JobId, Needs, Run, RunState, UserId }
 import ./policy { Policy }
 import ./pressure
+import ./stall_specs { is_stalled }
 import ./stalls
 
 const ended_jobs_kept = 1000
@@ -314,9 +315,7 @@ pub fn Scheduler.relieve(edit self, rules: Policy) -> (JobId, RunState)? {
   // It makes the change that was chosen, and no other. An eviction notes if the run was stalled.
   claim if pressure.next_step(old @runs, rules) is some(step) {
     run = (old @runs)[step.at]
-    was_evicted_stalled = step.state is :stopping(:evicted)
-      and run.state is :running
-      and run.idle_for >= rules.stall_after
+    was_evicted_stalled = step.state is :stopping(:evicted) and is_stalled(run, rules)
     replaces_only(old self, self, step.at, Run { ..run, state: step.state, was_evicted_stalled })
       and result == (@runs[step.at].job.id, step.state)
   } else {
@@ -339,10 +338,9 @@ pub fn Scheduler.relieve(edit self, rules: Policy) -> (JobId, RunState)? {
 // Stops one stalled run that's in the way of a waiting job, and returns the change. Call it until
 // there's none.
 pub fn Scheduler.make_way(edit self, rules: Policy) -> (JobId, RunState)? {
-  // Only a run that had been idle for too long is touched.
-  claim @runs.size == (old @runs).size and every at, run in old @runs {
-    @runs[at] == run or (run.state is :running and run.idle_for >= rules.stall_after)
-  }
+  // Only a stalled run is touched.
+  claim @runs.size == (old @runs).size
+    and every at, run in old @runs { @runs[at] == run or is_stalled(run, rules) }
 
   // It stops the run that was chosen, and no other.
   claim if stalls.next_stop(old @waiting, old @runs, old @past, rules) is some(stop) {

@@ -3,17 +3,14 @@ import ./admission
 import ./history { History }
 import ./jobs { Job, JobId, Run }
 import ./policy { Policy }
+import ./stall_specs { is_stalled, is_stalled_or_making_way }
 
 // The run at this position is to be stopped, so that this job can start.
 pub data Stop { at: Size, for_job: JobId }
 
-spec fn is_idle_too_long(run: Run, rules: Policy) -> Bool {
-  run.state is :running and run.idle_for >= rules.stall_after
-}
-
 spec fn is_longest_stalled(run: Run, rivals: [Run], rules: Policy) -> Bool {
-  is_idle_too_long(run, rules) and every rival in rivals {
-    if is_idle_too_long(rival, rules) { rival.idle_for <= run.idle_for }
+  is_stalled(run, rules) and every rival in rivals {
+    if is_stalled(rival, rules) { rival.idle_for <= run.idle_for }
   }
 }
 
@@ -37,7 +34,7 @@ pub fn next_stop(waiting: [Job], runs: [Run], past: History, rules: Policy) -> S
   }
 
   // No stalled run is left alone while such a job needs more room than is being made.
-  claim if result is none and runs.any(run => is_idle_too_long(run, rules)) {
+  claim if result is none and runs.any(run => is_stalled(run, rules)) {
     verdicts = admission.review(waiting, without_stalled(runs, rules), past, rules)
     every place, job in waiting {
       if job.waited >= rules.patience and verdicts[place] is :ready {
@@ -51,7 +48,7 @@ pub fn next_stop(waiting: [Job], runs: [Run], past: History, rules: Policy) -> S
   claim if waiting.size > 0
       and waiting[0].waited >= rules.patience
       and runs.size > 0
-      and runs.all(run => is_idle_too_long(run, rules)) {
+      and runs.all(run => is_stalled(run, rules)) {
     result is not none or admission.review([waiting[0]], runs, past, rules)[0] is :ready
   }
 
@@ -76,7 +73,7 @@ fn find_longest_stalled(runs: [Run], rules: Policy) -> Size? {
   claim if result is some(at) {
     at < runs.size and is_longest_stalled(runs[at], runs, rules)
   } else {
-    every run in runs { not is_idle_too_long(run, rules) }
+    every run in runs { not is_stalled(run, rules) }
   }
 
   var longest: Size? = none
@@ -90,9 +87,9 @@ fn find_longest_stalled(runs: [Run], rules: Policy) -> Size? {
 }
 
 fn without_stalled(runs: [Run], rules: Policy) -> List<Run> {
-  claim result == runs.filter(run => not admission.has_stalled(run, rules))
+  claim result == runs.filter(run => not is_stalled_or_making_way(run, rules))
 
-  runs.filter(run => not run.has_stalled(rules))
+  runs.filter(run => not run.is_stalled_or_making_way(rules))
 }
 
 // Room that's already being made mustn't cost a second run its work.

@@ -28,18 +28,18 @@ proof fn some_eviction_suffices(runs: [Run], rules: Policy) {
 }
 
 // If the stalled runs could free enough, the last of them would suffice, and be the cheaper victim.
-proof fn hung_runs_go_first(victim: Run, runs: [Run], rules: Policy) {
+proof fn stalled_runs_go_first(victim: Run, runs: [Run], rules: Policy) {
   require is_cheapest_that_suffices(victim, runs, runs, rules)
   require staying(runs) * 100 > rules.budget * 95
 
-  claim is_hung(victim, rules)
-    or (staying(runs) - held_by_hung(runs, rules)) * 100 > rules.budget * 95
+  claim is_stalled(victim, rules)
+    or (staying(runs) - held_by_stalled(runs, rules)) * 100 > rules.budget * 95
 
-  if costliest(runs.filter(run => is_hung(run, rules)), rules) is some(last) {
-    prove runs.has(last) and is_hung(last, rules)
-    prove is_hung(victim, rules) or not suffices(last, runs, rules)
+  if costliest(runs.filter(run => is_stalled(run, rules)), rules) is some(last) {
+    prove runs.has(last) and is_stalled(last, rules)
+    prove is_stalled(victim, rules) or not suffices(last, runs, rules)
   } else {
-    prove held_by_hung(runs, rules) == 0
+    prove held_by_stalled(runs, rules) == 0
   }
 }
 
