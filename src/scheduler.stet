@@ -268,11 +268,17 @@ pub fn Scheduler.note_downtime(edit self, time: Duration) {
 }
 
 // Whether the run at this position has taken this state, and nothing else has changed.
-spec fn changes_only(before: Scheduler, after: Scheduler, at: Size, state: RunState) -> Bool {
-  at < before.runs.size and replaces_only(before, after, at, Run { ..before.runs[at], state })
+spec fn is_same_but_for_state(
+  before: Scheduler,
+  after: Scheduler,
+  at: Size,
+  state: RunState,
+) -> Bool {
+  at < before.runs.size and is_same_but_for_run(before, after, at, Run { ..before.runs[at], state })
 }
 
-spec fn replaces_only(before: Scheduler, after: Scheduler, at: Size, run: Run) -> Bool {
+// Whether this run has taken the place of the one at this position, and nothing else has changed.
+spec fn is_same_but_for_run(before: Scheduler, after: Scheduler, at: Size, run: Run) -> Bool {
   at < before.runs.size
     and after.runs == before.runs.with_item_at(at, run)
     and after.waiting == before.waiting
@@ -294,7 +300,7 @@ pub fn Scheduler.stop_out_of_time(edit self) -> (JobId, RunState)? {
       run.job.id == id
         and has_reached_its_limit(run)
         and run.state is :running | :paused
-        and changes_only(old self, self, at, state)
+        and is_same_but_for_state(old self, self, at, state)
     }
   } else {
     identical(self, old self)
@@ -316,8 +322,11 @@ pub fn Scheduler.relieve(edit self, rules: Policy) -> (JobId, RunState)? {
   claim if pressure.next_step(old @runs, rules) is some(step) {
     run = (old @runs)[step.at]
     was_evicted_stalled = step.state is :stopping(:evicted) and is_stalled(run, rules)
-    replaces_only(old self, self, step.at, Run { ..run, state: step.state, was_evicted_stalled })
-      and result == (@runs[step.at].job.id, step.state)
+    is_same_but_for_run(old self, self, step.at, Run {
+      ..run,
+      state: step.state,
+      was_evicted_stalled,
+    }) and result == (@runs[step.at].job.id, step.state)
   } else {
     result is none and identical(self, old self)
   }
@@ -345,7 +354,8 @@ pub fn Scheduler.make_way(edit self, rules: Policy) -> (JobId, RunState)? {
   // It stops the run that was chosen, and no other.
   claim if stalls.next_stop(old @waiting, old @runs, old @past, rules) is some(stop) {
     state = RunState.stopping(:stalled(stop.for_job))
-    changes_only(old self, self, stop.at, state) and result == (@runs[stop.at].job.id, state)
+    is_same_but_for_state(old self, self, stop.at, state)
+      and result == (@runs[stop.at].job.id, state)
   } else {
     result is none and identical(self, old self)
   }
@@ -356,9 +366,9 @@ pub fn Scheduler.make_way(edit self, rules: Policy) -> (JobId, RunState)? {
 }
 
 // Takes back what `make_way` has just decided, before the run has been signaled.
-pub fn Scheduler.spare(edit self, id: JobId) {
+pub fn Scheduler.undo_make_way(edit self, id: JobId) {
   claim any at, run in old @runs {
-    run.job.id == id and changes_only(old self, self, at, :running)
+    run.job.id == id and is_same_but_for_state(old self, self, at, :running)
   }
 
   at = @find_run(id) else panic("it was just told to make way")

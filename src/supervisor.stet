@@ -145,7 +145,7 @@ pub fn Supervisor.round(edit self) {
 
   // Stalled runs make way until none has to. A stop is only taken back if it couldn't be saved.
   claim if @trouble is none { last Scheduler.make_way(_, _) returned none }
-  claim before Scheduler.spare(_, spared) {
+  claim before Scheduler.undo_make_way(_, spared) {
     last Scheduler.make_way(_, _) returned some((id, _))
       and id == spared
       and store.save_state failed _
@@ -189,7 +189,7 @@ fn Supervisor.try_round(edit self) {
   while @state.queue.make_way(@rules) is some((id, state)) {
     @save() catch e {
       // If it were stopped now, a crash would leave it lost, with no word of why.
-      @state.queue.spare(id)
+      @state.queue.undo_make_way(id)
       fail e
     }
 
