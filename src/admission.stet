@@ -138,14 +138,8 @@ spec fn has_its_turn(at: Int, waiting: [Job], runs: [Run], rules: Policy) -> Boo
 pub fn review(waiting: [Job], runs: [Run], past: History, rules: Policy) -> List<Verdict> {
   claim result.size == waiting.size
 
-  // Nothing joins other runs once they hold over 85% of the budget, whatever their states.
-  claim every verdict in result {
-    if verdict is :ready {
-      runs.is_empty() or runs.sum(run => run.held) * 100 <= rules.budget * 85
-    }
-  }
-
-  // Nor does a job whose own predicted need at its start would take them over that.
+  // No job joins other runs if all that they hold, whatever their states, and its own predicted
+  // need at its start come to over 85% of the budget.
   claim every at in 0..waiting.size {
     if result[at] is :ready and not runs.is_empty() {
       (runs.sum(run => run.held) + room_for_job(waiting[at].forecast(past, rules), 0)) * 100
@@ -153,7 +147,7 @@ pub fn review(waiting: [Job], runs: [Run], past: History, rules: Policy) -> List
     }
   }
 
-  // Nor does one that would leave them with more cores than there are.
+  // Nor does one if it would leave them with more cores than there are.
   claim every at, job in waiting {
     if result[at] is :ready and not runs.is_empty() and rules.cores is some(cores) {
       runs.sum(run => run.job.needs.cores) + job.needs.cores <= cores

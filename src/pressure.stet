@@ -14,7 +14,7 @@ pub fn next_step(runs: [Run], rules: Policy) -> Step? {
     step.at < runs.size and runs[step.at].state is not :stopping(_)
   }
 
-  // Nobody is evicted a third time, or while there's room.
+  // Nobody is evicted a third time, or while there's room, not even a stalled run.
   claim if result is some(step) and step.state is :stopping(:evicted) {
     runs[step.at].job.evictions < 2 and staying(runs) * 100 > rules.budget * 95
   }
@@ -30,11 +30,6 @@ pub fn next_step(runs: [Run], rules: Policy) -> Step? {
       and step.state is :stopping(:evicted)
       and not is_stalled(runs[step.at], rules) {
     (staying(runs) - held_by_stalled(runs, rules)) * 100 > rules.budget * 95
-  }
-
-  // Not even a stalled run is evicted while the jobs hold 95% or less.
-  claim if result is some(step) and step.state is :stopping(:evicted) {
-    runs.sum(run => run.held) * 100 > rules.budget * 95
   }
 
   // A pause never hits a protected job, one whose patience is used up, or the last one going.

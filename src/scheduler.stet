@@ -392,74 +392,49 @@ pub fn Scheduler.finish(
       or (began_with_checkpoint and ended.job.evictions == 0 and ending is not :never_started),
   }
 
-  // A job goes back in the queue only if it never started, or if it was evicted before it could
-  // finish, and that eviction is counted.
-  claim if result is not none { @waiting == old @waiting }
-  claim if result is none and ending is not :never_started {
-    ended.state is :stopping(:evicted)
-      and ending is not :by_itself(_)
-      and @waiting.any(queued => queued.id == job.id and queued.evictions == job.evictions + 1)
-  }
-
-  // One that was evicted as stalled is only run again if its command is known not to have finished.
-  claim if (old @runs)[at].was_evicted_stalled and result is none {
-    ending is :interrupted | :never_started
-  }
-
-  // A run that was stopped as stalled ends for good, and teaches nothing.
-  claim if (old @runs)[at].state is :stopping(:stalled(for_job)) and ending is not :by_itself(_) {
-    result == :stalled(for_job) and identical(@past, old @past)
-  }
-
-  // Nor does one that failed, ran out of time, was canceled, was evicted or was lost. Only a
-  // command that exited with 0 by itself teaches, and only if the daemon watched nearly all of it.
-  claim identical(@past, old @past)
-    or (ending is :by_itself(:exited(0))
-      and (old @runs)[at].unwatched <= (old @runs)[at].worked / 20)
-
-  // A job that may have resumed another's calculation teaches nothing.
-  claim if job.began_with_checkpoint { identical(@past, old @past) }
-
-  // Any other such run is passed on to the history, under its own method and size.
-  claim if ending is :by_itself(:exited(0))
-      and not job.began_with_checkpoint
-      and (old @runs)[at].unwatched <= (old @runs)[at].worked / 20 {
-    History.learn(_, job.method, job.size, _) called
-  }
-
   // What's reported is what happened, and a run whose end nobody saw is never taken for a success.
-  claim match (ending, (old @runs)[at].state) {
+  claim match (ending, ended.state) {
     (:by_itself(exit), _) => result == :finished(exit)
     (_, :stopping(:canceled)) => result == :canceled
     (_, :stopping(:too_large)) => result == :too_large
     (_, :stopping(:out_of_time)) => result == :out_of_time
     (_, :stopping(:stalled(for_job))) => result == :stalled(for_job)
-    (:leftovers_stopped(_) | :unknown, :stopping(:evicted))
-      if (old @runs)[at].was_evicted_stalled => result == :evicted_stalled
+    (:leftovers_stopped(_) | :unknown, :stopping(:evicted)) if ended.was_evicted_stalled =>
+      result == :evicted_stalled
     (_, :stopping(:evicted)) | (:never_started, _) => result is none
     else => result == :lost
   }
 
-  // No job is forgotten: this one is on record or back in the queue, and the others stay.
+  // A job is only run again if it never started, or was evicted before it could finish. If it was
+  // evicted as stalled, its command has to be known not to have finished.
+  claim if result is none and ending is not :never_started {
+    ended.state is :stopping(:evicted)
+      and ending is not :by_itself(_)
+      and (ending is :interrupted or not ended.was_evicted_stalled)
+  }
+
+  // No job is forgotten, and the others stay. This one is on record, or else it's back in the queue
+  // as the job that it was, with any eviction counted.
   claim @runs == (old @runs).without(at)
   claim if result is some(outcome) {
     earlier_exit: Exit? = if ending is :leftovers_stopped(exit) { exit } else { none }
-    @ended.last() == EndedJob { job, outcome, earlier_exit }
+    @ended.last() == EndedJob { job, outcome, earlier_exit } and @waiting == old @waiting
   } else {
+    evictions = if ending is :never_started { job.evictions } else { job.evictions + 1 }
     any place, queued in @waiting {
-      queued.id == job.id
-        and queued.owner == job.owner
-        and queued.waited == job.waited
+      queued == Job { ..job, evictions, worked_before: queued.worked_before }
         and @waiting.without(place) == old @waiting
     }
   }
 
-  // It goes back as the job that it was, and never with less protection.
-  claim if result is none {
-    any queued in @waiting {
-      queued == Job { ..job, evictions: queued.evictions, worked_before: queued.worked_before }
-        and queued.evictions >= job.evictions
-    }
+  // A run teaches, under its own method and size, just if it exited with 0 by itself, the daemon
+  // watched nearly all of it, and its job can't have resumed another's calculation.
+  claim if ending is :by_itself(:exited(0))
+      and ended.unwatched <= ended.worked / 20
+      and not job.began_with_checkpoint {
+    History.learn(_, job.method, job.size, _) called
+  } else {
+    identical(@past, old @past)
   }
 
   var run = @runs.remove(at)
