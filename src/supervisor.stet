@@ -15,15 +15,13 @@ import ./pressure
 import ./processes { Seen }
 import ./procfs
 import ./report
+import ./save_schedule { SaveSchedule }
 import ./scheduler { Caller, Ending, Sample, Scheduler }
 import ./store { State }
 import ./tracking { Tracker }
 
 // Each start waits for the disk, and the runs aren't watched meanwhile.
 const max_starts_per_round = 8
-
-// Samples alone are saved this often. Any other change is saved at once.
-const save_interval = 30s
 
 // A round that's later than this has left the runs unwatched. A large machine's take some seconds.
 const longest_delay = 1m
@@ -33,9 +31,8 @@ pub type Supervisor {
   pub readonly rules: Policy,
   pub readonly state: State,
   pub readonly trouble: Text? = none,  // why the last round failed
-  has_unsaved_change: Bool = true,
+  saves: SaveSchedule = SaveSchedule.new(),
   has_sampled: Bool = false,
-  saved_at: Duration = 0s,
   accounted_until: Duration = 0s,  // the uptime until which the runs count as watched or unwatched
 }
 
@@ -168,10 +165,12 @@ fn Supervisor.try_round(edit self) {
   // The daemon may have been suspended or stuck, or its last rounds may have failed.
   if scanned_at - @accounted_until > @rules.interval + longest_delay { @note_absence(scanned_at) }
   @follow(alive)
+  unsampled = copy @state.queue.runs
   @sample()
+  @saves.note_sample(unsampled, @state.queue.runs, @rules)
   @accounted_until = scanned_at
   while (@state.queue.stop_out_of_time() else @state.queue.relieve(@rules)) is some((id, state)) {
-    @has_unsaved_change = true
+    @saves.note(:run_state_changed)
     log(id, report.state_text(state))
   }
 
@@ -231,7 +230,7 @@ fn Supervisor.finish(edit self, at: Size, ending: Ending) {
   id = @state.queue.runs[at].job.id
   tracker = @state.trackers.swap_remove(id)  // A run that couldn't be prepared may have none.
   began_with_checkpoint = tracker?.checkpoint.value.began_with_checkpoint() else false
-  @has_unsaved_change = true
+  @saves.note(:run_ended)
   if @state.queue.finish(at, ending, began_with_checkpoint) is some(outcome) {
     log(id, report.outcome_text(outcome))
   } else {
@@ -277,21 +276,10 @@ fn Supervisor.sample(edit self) {
   // This follows the reads that can fail, since news that's dropped isn't reported again.
   for at, run in @state.queue.runs {
     edit tracker = @state.trackers.get(run.job.id) else panic("every run has a tracker")
-    news = tracker.checkpoint.value.read_news(run.job.checkpoint)
-    samples[at].checkpoint = news
-
-    // Otherwise the next daemon would count the lost file, if it found a new one half written.
-    if news is :gone and not run.is_checkpoint_gone { @has_unsaved_change = true }
+    samples[at].checkpoint = tracker.checkpoint.value.read_news(run.job.checkpoint)
   }
 
-  were_stalled = @state.queue.runs.map(run => run.is_stalled(@rules))
   @state.queue.observe(now - @state.uptime, samples)
-
-  // Otherwise the next daemon could take a stalled run for a working one, and evict another.
-  for at, run in @state.queue.runs {
-    if run.is_stalled(@rules) and not were_stalled[at] { @has_unsaved_change = true }
-  }
-
   @state.uptime = now
   @has_sampled = true
   for _, edit tracker in @state.trackers { tracker.forget_activity() }
@@ -331,9 +319,7 @@ fn Supervisor.enforce(edit self) {
     had_asked = tracker.asked_at is not none
     tracker.enforce(run.state, pressure.must_kill(run, held, @rules), uptime())
     if run.state is :running and tracker.is_stopped() { tracker.note_release(uptime()) }
-
-    // Otherwise the next daemon would ask again, and give it a second grace.
-    if not had_asked and tracker.asked_at is not none { @has_unsaved_change = true }
+    if not had_asked and tracker.asked_at is not none { @saves.note(:grace_began) }
   }
 }
 
@@ -364,9 +350,9 @@ fn Supervisor.launch(edit self, job: Job) {
   _ = Keepers.release(@tracker(job.id).token, Launch { id: job.id, order })
   log(job.id, "started")
 
-  // Its time limit runs from now, and the next daemon has to know that too.
+  // Its time limit runs from now.
   @tracker(job.id).note_release(uptime())
-  if job.needs.time_limit is not none { @has_unsaved_change = true }
+  if job.needs.time_limit is not none { @saves.note(:time_limit_began) }
 }
 
 // Gets a keeper ready for the job and saves who it is. Returns none if the job's order is lost.
@@ -386,18 +372,19 @@ fn Supervisor.prepare(edit self, job: Job) -> Order? {
 }
 
 fn Supervisor.save_if_due(edit self) {
-  is_idle = @state.queue.runs.is_empty()
-  if @has_unsaved_change or (not is_idle and @state.uptime - @saved_at >= save_interval) {
+  if @saves.is_due(@state.uptime, @state.queue.runs) {
     @save()
     store.tidy(@folders, @state)
   }
 }
 
 fn Supervisor.save(edit self) {
-  @has_unsaved_change = true
-  store.save_state(@folders, @state)
-  @has_unsaved_change = false
-  @saved_at = @state.uptime
+  store.save_state(@folders, @state) catch e {
+    @saves.note(:save_failed)
+    fail e
+  }
+
+  @saves.note_saved(@state.uptime)
 }
 
 fn log(id: JobId, news: Str) { Log.line("job {id}: {system.unquoted_line(news)}") }
