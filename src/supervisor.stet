@@ -202,8 +202,9 @@ fn Supervisor.note_absence(edit self, until: Duration) {
   @accounted_until = until
 }
 
-fn Supervisor.tracker(self, id: JobId) -> edit Tracker {
-  @state.trackers.get(id) else panic("every run has a tracker")
+// It isn't a method, so that the rest of the supervisor can be used while a tracker is edited.
+fn tracker_of(trackers: Map<JobId, Tracker>, id: JobId) -> edit Tracker {
+  trackers.get(id) else panic("every run has a tracker")
 }
 
 fn Supervisor.follow(edit self, alive: [Seen]) {
@@ -215,7 +216,7 @@ fn Supervisor.follow(edit self, alive: [Seen]) {
   }
 
   for at in reverse 0..@state.queue.runs.size {
-    edit tracker = @tracker(@state.queue.runs[at].job.id)
+    edit tracker = tracker_of(edit @state.trackers, @state.queue.runs[at].job.id)
     tracker.refresh(alive)
     if tracker.is_over() { @collect(at) }
   }
@@ -223,7 +224,9 @@ fn Supervisor.follow(edit self, alive: [Seen]) {
 
 // Ends a run whose processes are all gone.
 fn Supervisor.collect(edit self, at: Size) {
-  @finish(at, store.load_ending(@folders, @tracker(@state.queue.runs[at].job.id).token))
+  tracker = tracker_of(@state.trackers, @state.queue.runs[at].job.id)
+  ending = store.load_ending(@folders, tracker.token)
+  @finish(at, ending)
 }
 
 fn Supervisor.finish(edit self, at: Size, ending: Ending) {
@@ -255,9 +258,26 @@ fn Supervisor.sample(edit self) {
 
   // The reads below can be slow, and the scan says nothing of what the runs do meanwhile.
   now = uptime()
+  var samples = @read_processes(now)
+
+  // This follows the reads that can fail, since news that's dropped isn't reported again.
+  @add_checkpoint_news(edit samples)
+  @advance_to(now, samples)
+}
+
+// Returns a sample for each run, in order, with no news of its checkpoint.
+fn Supervisor.read_processes(self, now: Duration) -> List<Sample> {
+  claim fails or result.size == @state.queue.runs.size
+  claim fails or every at, sample in result {
+    if @state.trackers.get(@state.queue.runs[at].job.id) is some(tracker) {
+      sample.since_asked == tracker.since_asked(now)
+        and footprint.memory_of(tracker.members.map(member => member.id)) returned sample.held
+    }
+  }
+
   var samples = List<Sample>()
-  for at in 0..@state.queue.runs.size {
-    tracker = @tracker(@state.queue.runs[at].job.id)
+  for run in @state.queue.runs {
+    tracker = tracker_of(@state.trackers, run.job.id)
 
     // The last daemon may have died before it could resume this run, or save that it had paused it.
     was_left_stopped = not @has_sampled and tracker.is_stopped()
@@ -273,12 +293,21 @@ fn Supervisor.sample(edit self) {
     })
   }
 
-  // This follows the reads that can fail, since news that's dropped isn't reported again.
-  for at, run in @state.queue.runs {
-    edit tracker = @state.trackers.get(run.job.id) else panic("every run has a tracker")
-    samples[at].checkpoint = tracker.checkpoint.value.read_news(run.job.checkpoint)
+  samples
+}
+
+fn Supervisor.add_checkpoint_news(edit self, edit samples: [Sample]) {
+  claim every at, sample in old samples {
+    samples[at] == Sample { ..sample, checkpoint: samples[at].checkpoint }
   }
 
+  for at, run in @state.queue.runs {
+    edit watch = tracker_of(edit @state.trackers, run.job.id).checkpoint.value
+    samples[at].checkpoint = watch.read_news(run.job.checkpoint)
+  }
+}
+
+fn Supervisor.advance_to(edit self, now: Duration, samples: [Sample]) {
   @state.queue.observe(now - @state.uptime, samples)
   @state.uptime = now
   @has_sampled = true
@@ -315,7 +344,7 @@ fn Supervisor.enforce(edit self) {
 
   held = total_held(@state.queue.runs)
   for run in @state.queue.runs {
-    edit tracker = @state.trackers.get(run.job.id) else panic("every run has a tracker")
+    edit tracker = tracker_of(edit @state.trackers, run.job.id)
     had_asked = tracker.asked_at is not none
     tracker.enforce(run.state, pressure.must_kill(run, held, @rules), uptime())
     if run.state is :running and tracker.is_stopped() { tracker.note_release(uptime()) }
@@ -347,11 +376,11 @@ fn Supervisor.launch(edit self, job: Job) {
 
   order =
     prepared else return @finish(at, :by_itself(:cannot_start("its saved command is damaged")))
-  _ = Keepers.release(@tracker(job.id).token, Launch { id: job.id, order })
+  _ = Keepers.release(tracker_of(@state.trackers, job.id).token, Launch { id: job.id, order })
   log(job.id, "started")
 
   // Its time limit runs from now.
-  @tracker(job.id).note_release(uptime())
+  tracker_of(edit @state.trackers, job.id).note_release(uptime())
   if job.needs.time_limit is not none { @saves.note(:time_limit_began) }
 }
 
