@@ -66,7 +66,8 @@ reaches its limit gets SIGTERM, and SIGKILL after the grace, even if it's protec
 **Prediction.** Each successful run leaves a curve of memory over working time, unless its job began
 with a checkpoint. A new job gets the worst of up to three runs of its method that are nearest in size,
 scaled by a fitted power law, plus 15%. Outside the known sizes it gets 50% more, and is assumed to
-need its peak throughout. A method that has never finished is assumed to need 40% of the budget.
+need its peak throughout. If nothing has been learned from its method, it's assumed to need 40% of
+the budget.
 
 | Share of the budget | What happens |
 |-|-|

@@ -16,8 +16,8 @@ const extrapolated_margin = 1.5
 const steepest_exponent = 8.0
 
 pub type Forecast =
-  | unfamiliar(Memory)    // The method has never finished here.
-  | extrapolated(Memory)  // It has, but only at sizes that are all smaller or all larger.
+  | unfamiliar(Memory)    // Nothing has been learned from the method.
+  | extrapolated(Memory)  // Something has, but only at sizes that are all smaller or all larger.
   | outgrown(Memory)      // This job was evicted, and may need its peak at once when it resumes.
   | declared(Memory)      // This job's owner said what it needs.
   | learned(Curve)
@@ -50,7 +50,7 @@ pub fn History.learn(edit self, method: Str, size: ProblemSize, take shape: Curv
   if runs.size > runs_kept_per_method { runs.remove(0) }
 }
 
-// `guess` is what a method that has never finished is assumed to need.
+// `guess` is what a job is assumed to need if nothing has been learned from its method.
 pub fn History.forecast(self, method: Str, size: ProblemSize, guess: Memory) -> Forecast {
   runs = @by_method.get(method) else return :unfamiliar(guess)
   memory_exponent = fit_exponent(runs, run => run.shape.peak())

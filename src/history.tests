@@ -6,7 +6,7 @@ fn history_of(runs: [(ProblemSize, Memory, Duration)]) -> History {
   past
 }
 
-test "a method that has never finished gets the guess" {
+test "a method that nothing has been learned from gets the guess" {
   expect history_of([(10, 1000, 1h)]).forecast("mp2", 10, 777) == :unfamiliar(777)
 }
 

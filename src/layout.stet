@@ -1,9 +1,11 @@
 // The daemon's folder.
 //
-//   socket                   anyone may connect
-//   logs/ID.log              a job's output, which only its owner may read
-//   private/state.json       the queue, the runs and what has been learned
-//   private/orders/ID.json   an unfinished job's command and environment
+//   socket                      anyone may connect
+//   logs/ID.log                 a job's output, which only its owner may read
+//   private/lock                held by the daemon, so that there's only one
+//   private/state.json          the queue, the runs and what has been learned
+//   private/keepers.log         the keepers' own errors
+//   private/orders/ID.json      an unfinished job's command and environment
 //   private/endings/TOKEN.json  how a run ended, until that's in the state
 import error
 import file_details

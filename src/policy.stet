@@ -24,5 +24,6 @@ pub fn Policy.pause_line(self) -> Memory { @budget * 90 / 100 }
 // Above this, jobs are evicted. The rest of the budget is for what they allocate while they stop.
 pub fn Policy.evict_line(self) -> Memory { @budget * 95 / 100 }
 
-// What a method that has never finished is assumed to need. Two such jobs can run together.
+// What a job is assumed to need if nothing has been learned from its method. Two such jobs can run
+// together.
 pub fn Policy.guess(self) -> Memory { @budget * 40 / 100 }
