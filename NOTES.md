@@ -1,10 +1,12 @@
 # Notes
 
 ## Rules that must always hold
+README.md's limits list the known cases that fall short of these.
+
 1. A job starts beside others only if it fits with all the memory that they hold, paused or not, and
    if together they have no more cores than the daemon was given.
 2. All the memory that a job really holds is counted, whatever it declared, and what its processes
-   share counts once, within README.md's limits.
+   share counts once.
 3. Jobs are evicted only while they hold over 95% of the budget, and they're those that lose the least
    work. A stalled run loses none, so no working or paused job is evicted when the stalled runs that
    aren't protected could free enough. A checkpoint that's been seen to be gone saves nothing.

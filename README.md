@@ -107,12 +107,14 @@ known by its number, its start time and the boot, and never by its number alone.
 gone, a run's processes are found by a secret *token* in their variable `MEMSCHED_RUN`.
 
 ## Limits
+**Keeping the budget**
 - The budget is kept by sampling, and not by the kernel. A job can overshoot it between two samples,
   while the daemon is down, or while the daemon waits for a slow disk. So leave the machine some room,
   and keep the daemon's folder off the scratch disk.
-- To count shared pages once, Linux has to walk them, so a large job whose processes share any is slow
-  to sample: about a second for 100G.
 - Time limits are kept by sampling too, so no run is stopped while the daemon is down.
+- To count shared pages once, Linux has to walk them, so a large job whose processes share any is slow
+  to sample. That takes about a second for 100G, for each process that has the pages. A 4G job took
+  31 ms a round with one small child, and 262 ms with eight workers that shared it all.
 - Shared memory that a job has mapped counts as far as it's been filled, even by processes that have
   gone. But Linux only tells that to a daemon that's root, with `CAP_SYS_ADMIN` (which a container often
   lacks) or `CAP_CHECKPOINT_RESTORE`, and that may look into the process. Otherwise only the pages that
@@ -120,15 +122,54 @@ gone, a run's processes are found by a secret *token* in their variable `MEMSCHE
   /dev/shm or another tmpfs.
 - Shared memory and files in /dev/shm that a job hasn't mapped aren't counted, so the budget must leave
   room for scratch files there.
+- A System V segment that an evicted run leaves behind is neither freed nor counted, so that eviction
+  may free nothing.
+- Memory that two jobs share counts for each, so one can be evicted when there's really plenty of room.
+- Memory that a job has given back with `MADV_FREE` still counts, and can get it stopped as too large.
+
+**Checkpoints**
 - A checkpoint that's never left alone for a second never counts, as it can't be told from one long
-  write. Nor does one count while it's missing or empty.
+  write. Nor does one count while it's missing, or is an empty file.
+- If a checkpoint is a folder, making it or deleting what's in it counts as saving, so a job with
+  nothing saved can look cheap to evict.
+- While a checkpoint is being overwritten in place, its old contents still count, so its job can look
+  cheap to evict just when that would ruin the file.
 - Nobody can tell whether a command resumed, so a job teaches nothing if its checkpoint was there, and
   not empty, when its first run started. A method whose jobs always begin with one is never learned.
   One that resumes from a file that isn't its `--checkpoint` is taken for a whole run.
-- An evicted job that finishes within its grace is run again.
+
+**Pauses and stalls**
+- A working job can stay paused beside a hung one for all of its patience, with nothing working, though
+  `why` says that it resumes when nothing else is running.
+- A paused calculation that runs under a tracer such as `strace` is never resumed, and can then be
+  stopped for good as stalled.
+- A job can notice its pause: under `gdb -batch`, one quit as if it had crashed, and was shown as done.
+- A paused calculation dies if its keeper is killed, unless it ignores SIGHUP.
+- A hang that keeps stopping itself, as one that prompts from the background does, never counts as
+  stalled, so it can hold up a big job until it's canceled or out of time.
+- A run that hung shortly before the daemon crashed can look like a working one to the next daemon,
+  which may then evict one that really is working.
+
+**Stopping**
+- An evicted job that finishes within its grace is run again. So is one whose command had already
+  exited, if what it left running hadn't stalled.
+- If `--interval` is longer than `--grace`, a process that started since the last sample can be killed
+  with no SIGTERM when its job is canceled.
+- A job that exits with 0 when a shutdown sends it SIGTERM is shown as done, however little it had done.
+
+**What a job gets**
+- A job's standard input is empty, and `submit` doesn't warn that it drops its own.
+- A job has the daemon's priority, processors and OOM score, and not its submitter's.
+- A job that's submitted by another job inherits that one's `OMP_NUM_THREADS`, whatever its `--cores`.
+
+**Running the daemon**
 - Old logs must be cleared by hand, and no job starts once they fill the disk. You may remove the whole
   logs folder, though that loses the running jobs' output. The daemon makes it again, and while it
   can't, jobs are accepted and wait in their places.
+- A restart with a smaller budget ends for good each job that's too large for it, running or queued, so
+  typing 120M for 120G can empty the whole queue.
+- If the saved state is removed, job numbers start again, so a new job adds to an old one's log, and
+  its owner can read what a colleague's job wrote there.
 
 ## What's proved
 The daemon works in *rounds*, one each `--interval`: it samples the runs, decides, and acts. A *run* is
@@ -137,7 +178,7 @@ one attempt at a job, and lasts until the last process in its *tree* has exited.
 
 Each rule here is about one step of a round, and takes the predictions and the samples as given. So how
 much a run holds, whether it has worked, which of its processes are stopped, and how much time has
-passed are only tested. REVIEWS.md has cases in which a sample is wrong.
+passed are only tested. The limits have cases in which a sample is wrong.
 
 **Starting**
 - A job is cleared to join others only if their memory, plus its own predicted need at its start, is
