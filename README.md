@@ -1,34 +1,59 @@
 # memsched
-A Linux daemon that shares one workstation's memory among calculations. It learns how each method
-grows, starts the jobs that will fit, and pauses or evicts the cheapest when the budget gets tight.
+memsched is a Linux daemon for a group that shares one workstation, where calculations sit small for
+hours and then balloon. You give it a memory budget, and submit your commands to it as *jobs*. It learns
+how each method grows, and starts the jobs that will fit. When memory gets tight all the same, it pauses
+the jobs that are growing, or *evicts* the one that has the least work to lose, and runs that one again
+later. Each attempt at a job is a *run*.
 
 ## Try it
 Build it with `stet build`, which writes tmp/main. It needs Linux 5.3 and GNU coreutils 8.28, or later.
+Then paste this into a shell in the project's folder. It takes 40 seconds, and gives three pretend
+calculations a budget of 500M. The first two each balloon to 300M, so they can't both finish at once.
 
     cp tmp/main tmp/memsched && PATH=$PWD/tmp:$PATH
     cd "$(mktemp -d)" && export MEMSCHED_DIR=$PWD/state
-    memsched serve --budget 500M --cores 4 --interval 100ms --grace 2s &
+    memsched serve --budget 500M --interval 100ms &
     sleep 1
-    memsched submit --method ccsd --size 40 -- memsched pretend balloon --peak 300M
+    memsched submit --method ccsd --size 40 -- memsched pretend balloon --peak 300M --time 20s
     memsched submit --method mp2 --size 90 --checkpoint mp2.chk -- \
-      memsched pretend balloon --peak 300M --time 20s --checkpoint mp2.chk --stubborn
-    memsched submit --method hf --size 20 -- memsched pretend spike --peak 100M
-    memsched submit --method dft --size 60 --cores 2 --memory 20M --time-limit 5s -- \
-      sh -c 'while :; do :; done'
-    sleep 1; memsched why 3; memsched why 4
-    sleep 30; memsched status
+      memsched pretend balloon --peak 300M --time 20s --checkpoint mp2.chk
+    memsched submit --method hf --size 20 -- memsched pretend spike --peak 100M --time 2s
+    sleep 2; memsched why 3
+    sleep 35; memsched status; cat state/logs/2.log
     kill $!
 
-The mp2 job saves every two seconds, which leaves each save alone for long enough to count. The dft
-job is a hang that spins, and ends as `out of time`.
+Each `submit` prints its job's number, and the daemon prints a line whenever a job's state changes.
+It knows none of these methods yet, so it guesses 200M for each. Jobs 1 and 2 start, and `why` explains
+what job 3 is waiting for:
 
+    Job 3 has waited 2s. There isn't room for it.
+    At once it could need 200M while the others need 400M, and jobs may plan on 425M in all. Right now:
+      job 1 holds 31M (running)
+      job 2 holds 31M (running)
+    Its expected peak is 200M: a cautious guess, as no hf run has been learned from yet.
+
+After about 15 seconds, both have grown and memory is tight. Job 2 saves a checkpoint every two seconds,
+so it has less to lose, and it's paused and then evicted. Once job 1 is done, job 2 resumes from its
+checkpoint, and job 3 runs last. `status` and job 2's log show the end, though your figures may differ
+a little:
+
+    Jobs hold 0M of 500M. They have booked 0 cores.
+    JOB  USER  METHOD  SIZE  HOLDS  PEAK  CORES  STATE
+    1    0     ccsd    40    -      306M  1      done
+    2    0     mp2     90    -      306M  1      done
+    3    0     hf      20    -      103M  1      done
+    starting at 0%
+    starting at 70%
+    finished, with 300M
+
+## Commands
 | Command | What it does |
 |-|-|
 | `serve --budget 120G` | Runs the daemon. It also takes `--cores`, `--time-limit`, `--patience` (1h), `--stall-after` (1h), `--grace` (30s) and `--interval` (1s) |
 | `submit --method NAME --size N [--checkpoint FILE] [--cores N] [--memory 12G] [--time-limit 48h] -- COMMAND…` | Queues a job and prints its number. It runs as you, in your folder, with your variables, umask and limits |
 | `status` | Lists the jobs, and how many cores are booked. A `~` marks a predicted peak |
 | `why JOB` | Says why a job is waiting, paused, stalled or over. Anyone may ask |
-| `cancel JOB` | Stops a job of yours. Root may cancel any |
+| `cancel JOB` | Stops a job of yours. Root and the daemon's own user may cancel any |
 | `pretend steady\|balloon\|spike\|stall --peak 200M` | Acts like a calculation, and keeps a core busy while it works. `--stubborn` ignores polite signals |
 
 The daemon's folder is `--dir`, `$MEMSCHED_DIR` or /var/lib/memsched, and a job's output is in its
@@ -63,6 +88,9 @@ reaches its limit gets SIGTERM, and SIGKILL after the grace, even if it's protec
 `submit` refuses more cores than the daemon has, and more memory than 95% of the budget.
 
 ## How it decides
+The daemon works in *rounds*, one each `--interval`. It samples the memory of each run's processes
+through /proc, decides, and acts.
+
 **Prediction.** Each successful run leaves a curve of memory over working time, unless its job began
 with a checkpoint. A new job gets the worst of up to three runs of its method that are nearest in size,
 scaled by a fitted power law, plus 15%. Outside the known sizes it gets 50% more, and is assumed to
@@ -85,8 +113,9 @@ can't say. Then it ends as `stalled`, and `why` says that it was stopped to free
 job is never evicted, even if it has stalled.
 
 **Fairness.** Once a job has waited for `--patience`, nothing overtakes it, and on an empty machine
-anything starts. A run is paused for at most `--patience` in all. A job that has been evicted twice
-is *protected* from both pauses and eviction, and only one such job runs at a time.
+anything starts. A run is paused for at most `--patience` in all, and if only paused runs are left, one
+resumes. A job that has been evicted twice is *protected* from both pauses and eviction, and only one
+such job runs at a time.
 
 **Stalls.** A run is *stalled* once none of its processes has used processor time for
 `--stall-after`, not counting pauses, and until it works again. `status` and `why` show it. Nobody
@@ -172,136 +201,57 @@ gone, a run's processes are found by a secret *token* in their variable `MEMSCHE
   its owner can read what a colleague's job wrote there.
 
 ## What's proved
-The daemon works in *rounds*, one each `--interval`: it samples the runs, decides, and acts. A *run* is
-one attempt at a job, and lasts until the last process in its *tree* has exited. A waiting job is
-*cleared* when the daemon decides that it may start.
+`stet prove` checks these promises for every input. They're about what the daemon decides and asks Linux
+to do, given its samples and predictions. Whether those are right is only tested, and the limits above
+have cases in which they aren't.
 
-Each rule here is about one step of a round, and takes the predictions and the samples as given. So how
-much a run holds, whether it has worked, which of its processes are stopped, and how much time has
-passed are only tested. The limits have cases in which a sample is wrong.
-
-**Starting**
-- A job is cleared to join others only if their memory, plus its own predicted need at its start, is
-  within 85% of the budget. All of their sampled memory counts, even if they're paused or declared less.
-  If the predictions come true, the total stays within 85% throughout its run, up to three years ahead.
-- No job starts beside others if together they'd have more cores than the daemon was given. Every run's
-  cores count, whatever its state.
-- A job is cleared whenever its turn has come, its cores fit, and its memory fits in each stretch of
-  its run, even if runs go a quarter faster or slower. So the first job is always cleared if everyone's
-  cores and peaks fit together, unless it's protected and another protected job is running.
-- A job's expected peak is never below what it declared, or what was learned within its method's known
-  sizes. Until it's evicted, a declared peak is used as it is, unless a learned one is higher.
-- No job is cleared ahead of one whose patience has run out, unless that one is protected and is
-  waiting for another protected job that hasn't stalled or run out of time. On an empty machine the
-  first job is always cleared.
-- Only the first job that's cleared can start next, and only once its run has been saved. None starts
-  while a pause or an eviction is called for. That a cleared job does get started is only tested.
-- No job starts, and no stalled run makes way, in a round whose check on the logs folder has failed.
-
-**Pausing and evicting**
-- A job is chosen for eviction only above 95%, and only if the unprotected jobs that are ahead of it in
-  the order of eviction can't free enough. No job is evicted more than twice.
-- No working or paused job is chosen while the stalled runs that aren't protected could free enough.
-- Enough is evicted: the runs that aren't being stopped are left with at most 95%. Two protected jobs
-  never run together. A job is only stopped as too large if it's over 95% by itself.
-- Over 90%, and only then, growing jobs are paused, cheapest first. The only ones that go on are those
-  that are protected, have used up their patience or are the last one unpaused.
-- The daemon decides to resume a job at 85%, when it has used up its patience or when all runs are
-  paused, and not otherwise. A stalled run counts as unpaused, so a job can stay paused beside a hung
-  one for all of its patience, with nothing working.
-
-**Stalls**
-- Only the longest stalled run is chosen to make way, and never a working or a paused one.
-- One is chosen when, and only when, a job is out of patience, would be cleared without the stalled
-  runs, and needs more room than is already being made. A round that fails may choose none.
-- If only stalled runs are left and the first job is out of patience, either it's cleared beside them
-  or one of them is chosen.
-- The chosen run ends as stalled, unless it's canceled or is seen to end by itself first.
-
-**Time limits**
-- A run is chosen as out of time only if the time that's been counted against it has reached its limit,
-  and it isn't already being stopped. Every round that can sample the runs stops each such run, before
-  it pauses or evicts any, and even if it can't save.
-- A run that ends while it's being stopped for that goes on record as out of time, unless it's seen to
-  have ended by itself first.
-
-**The queue**
-- Each pause, eviction and stop that's chosen is recorded for that run, and changes no other.
-- The queue stays in the order of submission. No job is in it twice, runs twice at once, or waits while
-  it runs. A saved state is checked for these rules when it's read, and for those on protection.
-- A new job's method and checkpoint path, which are saved with it, come to 5,000 bytes at most.
-- A new job is saved with the cores, memory and time limit that its request gives, or their defaults.
-  None is made with more cores than the daemon has, or with over 95% of the budget declared.
-- A run is counted at the memory that was read for its whole tree, even if it's paused or being
-  stopped. Growth of a megabyte is noticed.
-- The time between samples counts toward every waiting job's patience, and as a run's work or pause.
-  A sample that shows work resets a run's idle time, an idle one adds to it, and a pause adds nothing.
-- Once a sample says that a run's checkpoint is gone, all of its work is unsaved until one says that a
-  file is back. The same file then saves what it did before.
-- Short of a reboot, a run ends only once its keeper and all of its known processes are gone.
-- A job goes back in the queue only if it never started, or was evicted and its run wasn't seen to end
-  by itself. A run hasn't ended while a helper is left, so even a command that exited with 0 can be run
-  again. The job keeps its waiting time, its checkpoint's path, its peak and its count of evictions.
-- An eviction records whether the run was stalled. With that on record, the job goes back only if its
-  keeper says that the command was cut short or never started. That the record lasts through the grace
-  and through restarts is only tested.
-- Any other run that ends goes on record, with its own exit code, or why it was stopped, or as lost.
-  If its keeper says that the command had ended before the stop, that's on record too.
-- A run is passed on to be learned from if it ended by itself with 0 and the daemon watched nearly all
-  of it, unless its job is on record as having begun with a checkpoint. No other teaches anything: not
-  one that failed, was lost, or was stopped. Making that record is only tested.
-
-**Signals**
-- In every round that can sample the runs, even if it can't save, SIGKILL is sent to each known process
-  of a run that's being stopped, if its grace is over or the jobs hold over 100%. No other run gets it.
-  A grace doesn't run until one of the run's processes has been sent SIGTERM.
-- Each known process is likewise sent the signal to pause or stop when its run calls for that, and
-  never otherwise. But a process that starts in its run's grace gets no SIGTERM.
-- The signal to resume is sent to each process that the sample shows as stopped, unless its run is
-  paused. One that's stopped under a tracer such as `strace` doesn't show that way, and isn't resumed.
-- Signals go only to a run's keeper or a process in its tree, by exact number and start time. After a
-  reboot, no old run is kept.
-- A tree has every descendant that was seen of the keeper or of its own members, and they stay in it
-  until they exit. Another process joins only if the keeper is gone and that process has the run's token.
-
-**Accounts**
-- A client is whoever the kernel says connected. Its job is saved with that user and group, and the
-  calling process's other groups, whatever the request says. A daemon that isn't root takes no other
-  user's job.
-- A job is saved before its number is given out.
-- A keeper starts one command at most, and asks Linux to run it with exactly the saved user and groups.
-  The exception is a job of the daemon's own user, which keeps the daemon's groups.
-- A job is saved with the limits that were read of the calling process, and a request can only lower
-  the soft one on open files. Its keeper asks Linux for exactly those, up to the daemon's hard limits,
-  and isn't bound by them itself.
-- The queue lets a job be canceled by its owner, root and the daemon's own user, and nobody else. A
-  cancel touches no other job.
+- **A job only joins others if it fits.** All that they hold, paused or not, and its own predicted need
+  are within 85% of the budget, and its cores fit too. If the predictions come true, the total stays
+  within 85% for its whole run, up to three years ahead.
+- **Big jobs aren't overtaken forever.** No later job starts ahead of one whose patience has run out,
+  unless that one is protected and is waiting for another protected job. On an empty machine, the first
+  job in the queue may start, however big it is.
+- **Eviction is a last resort, and follows the order above.** A job is evicted only over 95%, and only if
+  the unprotected runs ahead of it in that order can't free enough. Enough is stopped that the other
+  runs hold at most 95%.
+- **The same job isn't sacrificed again and again.** None is evicted more than twice, and the daemon
+  decides to resume a run once its pauses have used up its patience.
+- **Only a stalled run makes way for a waiting job,** and only for one that's out of patience and could
+  start without the stalled runs.
+- **No run is stopped as out of time early.** Once the time that's counted against it reaches its limit,
+  the next round that can sample the runs stops it, even if the disk is full.
+- **No run is killed without cause.** SIGKILL goes only to a run that's being stopped, once its grace is
+  over or the jobs hold over 100%. Each round that can sample the runs then sends it to every process
+  that the run is known to have.
+- **No stranger is signaled.** A signal goes only to a run's keeper or one of its processes, by number
+  and start time. After a reboot, no old run is kept.
+- **A job is saved before anything depends on it.** It's on disk before you get its number, and so is its
+  run before its command starts. The queue never has a job twice, or one that's running.
+- **A job is only run again if it was evicted or never started.** Any other ending goes on record, and a
+  run whose end nobody saw is never taken for a success.
+- **Only a success is learned from,** and only if the daemon watched nearly all of it, and the job wasn't
+  found to have begun with a checkpoint.
+- **Nobody can act as someone else.** A job is saved with the user and groups of the process that
+  submitted it, and no higher limits. Its keeper asks Linux for just those, up to the daemon's limits,
+  though a job of the daemon's own user keeps the daemon's groups. Only a job's owner, root and the
+  daemon's user can cancel it.
 
 ## What's only tested
-- The predictions, the extra quarter after an eviction, and what's learned from a run.
-- That the steps add up: generated workloads check that every job that can fit finishes, whichever
-  others hang.
-- That each accepted job runs exactly once through crashes and disk errors, both in simulation and by
-  killing the real daemon. Simulation also checks that a stalled run's stop survives them.
-- That a run that's earlier in the order of eviction is spared if it isn't needed, which is compared
-  with a plain model, and that a new daemon still knows which runs are stalled.
-- Which time counts against a limit around a late start, a late resumption or a restart, and that what a
-  job needs is read back after a restart.
-- That clearing the logs at any moment costs no job its run or its place, and that a log is private.
-- Reading the options, and setting `OMP_NUM_THREADS`.
-- Reading /proc and the clock, telling whether a run has worked, and noticing checkpoints and reboots.
-- How much a run holds, which every rule on memory rests on. /proc can't be read in an instant, so a
-  sample can be low while processes that share memory come and go. That each shared page counts,
-  and counts once, is tested on generated layouts and on real jobs.
-- Counting the time for which a run went unwatched, and that other users can't find out a run's token.
-- That a signal that's sent takes effect, that a keeper reports the right ending, and that a grace
-  goes on through a restart. The scripts in test/ use real processes and memory.
-- That each connection's bytes are credited to its own client, that a valid request is accepted, and
-  that a command gets its order's words, folder, variables and umask.
-- That limits are read rightly and take effect, and that `submit` finds its soft one on open files.
-  slow/deep_recursion.sh tries a calculation that needs a large stack, and isn't part of the gate.
-- What `status` and `why` say.
+`stet test --scripts` runs the tests, which include simulated failures and real daemons with real jobs.
 
-## What isn't tested
+- Everything that's read from Linux is only tested. That includes how much memory a run holds, which every
+  promise on memory rests on, and whether it has worked, has saved a checkpoint or began with one. /proc
+  can't be read in an instant, so a sample can be low while processes that share memory come and go.
+- So are the predictions, and which time counts against a limit around a late start or a restart.
+- The proofs are each about one step. That the steps add up, so that every job that can fit gets started
+  and finishes whichever others hang, is tested on generated workloads.
+- That each accepted job runs exactly once through crashes and disk errors is tested in simulation, and by
+  killing the real daemon. Tests also show that stalls and graces last through a restart, and that
+  clearing the logs costs no job its run or its place.
+- That signals and limits take effect, that a keeper reports the right ending, and that a command gets
+  its words, folder, variables and umask are tested on real processes. slow/deep_recursion.sh tries a
+  calculation that needs a large stack, and has to be run by hand.
+- Reading the options, what `status` and `why` say, and keeping logs and tokens private are only tested.
+
 No test really switches to a second user. Several users are tested together on fake sockets, and the
 scripts check what the real kernel says of the one user that runs them.
