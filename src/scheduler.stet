@@ -322,11 +322,8 @@ pub fn Scheduler.relieve(edit self, rules: Policy) -> (JobId, RunState)? {
   claim if pressure.next_step(old @runs, rules) is some(step) {
     run = (old @runs)[step.at]
     was_evicted_stalled = step.state is :stopping(:evicted) and is_stalled(run, rules)
-    is_same_but_for_run(old self, self, step.at, Run {
-      ..run,
-      state: step.state,
-      was_evicted_stalled,
-    }) and result == (@runs[step.at].job.id, step.state)
+    changed = Run { ..run, state: step.state, was_evicted_stalled }
+    is_same_but_for_run(old self, self, step.at, changed) and result == (run.job.id, step.state)
   } else {
     result is none and identical(self, old self)
   }
